@@ -1,0 +1,36 @@
+import ./helpers { rule, rulebook }
+
+const from_gus = Incoming { from: :gus, subject: "One new chair", body: "It's URGENT." }
+
+test "a rule needs both its sender and one of its words" {
+  expect rule(:approve).matches(from_gus)
+  expect rule(:approve, from: :gus).matches(from_gus)
+  expect rule(:approve, from: :gus, words: ["bees", "urgent"]).matches(from_gus)
+  expect not rule(:approve, from: :rex, words: ["urgent"]).matches(from_gus)
+  expect not rule(:approve, from: :gus, words: ["bees"]).matches(from_gus)
+}
+
+test "a word is found in the subject or the body, but not across the two" {
+  expect rule(:approve, words: ["chair"]).matches(from_gus)
+  expect rule(:approve, words: ["it's"]).matches(from_gus)
+  expect not rule(:approve, words: ["chair it's", "chairit's"]).matches(from_gus)
+}
+
+test "the first rule that matches wins, even over a closer match" {
+  close = rule(:approve, from: :gus, words: ["chair"])
+  rules = rulebook([rule(:stall, from: :rex), rule(:decline), close])
+  expect first_match(rules, from_gus) == 1
+  expect first_match(rulebook([]), from_gus) is none
+}
+
+test "a rule is hidden by an earlier one that takes all of its mail" {
+  rules = rulebook([
+    rule(:approve, from: :gus),
+    rule(:decline, from: :gus, words: ["bees"]),
+    rule(:stall, words: ["bees", "roof"]),
+    rule(:decline, from: :rex, words: ["roof"]),
+    rule(:decline, words: ["roof", "cellar"]),
+  ])
+
+  expect [0, 1, 2, 3, 4].map(at => hidden_by(rules, at)) == [none, 0, none, 2, none]
+}
