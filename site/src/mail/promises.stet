@@ -1,0 +1,71 @@
+// What the post promises of every message. These are only used in proofs, and are written apart
+// from the code that they judge.
+import ./message { Message }
+import ./rules { Rule, Rulebook }
+
+// Colleagues act only on mail that they received, and nobody acts on mail that went in a circle.
+pub spec fn follows_from_received_mail(messages: [Message], id: Int) -> Bool {
+  can_be_sent(messages[..id], messages[id])
+}
+
+pub spec fn can_be_sent(earlier: [Message], message: Message) -> Bool {
+  is_new = message.original == earlier.size
+  cause = message.cause else return message.from.is_outsider() and is_new
+  if cause >= earlier.size { return false }
+  received = earlier[cause]
+  is_same = message.original == received.original and message.body == received.body
+  received.to == message.from
+    and received.fate != :circled
+    and received.sent <= message.sent
+    and if message.kind is :forward(_) { is_same } else { is_new }
+}
+
+// A message is stopped when it reaches the same person again, and at no other time.
+pub spec fn stops_only_on_a_second_visit(messages: [Message], id: Int) -> Bool {
+  (messages[id].fate == :circled) == any earlier in 0..id {
+    messages[earlier].original == messages[id].original and messages[earlier].to == messages[id].to
+  }
+}
+
+// The rule that a message shows is the first that matches it, of those in force on its day.
+pub spec fn shows_first_matching_rule(rulebooks: [Rulebook], message: Message) -> Bool {
+  if message.sent.day >= rulebooks.size { return false }
+  rules = rulebooks[message.sent.day]
+  mail = message.incoming()
+  match message.fate {
+    :handled(at) => message.to == :you
+      and rules[at].matches(mail)
+      and every earlier in 0..at { not rules[earlier].matches(mail) }
+    :unmatched => message.to == :you and every rule in rules { not rule.matches(mail) }
+    :delivered => message.to != :you
+    :circled => true
+  }
+}
+
+// The very next message does what that rule says, and nothing else is ever sent in your name.
+pub spec fn is_answered_by_its_rule(rulebooks: [Rulebook], messages: [Message], id: Int) -> Bool {
+  message = messages[id]
+  if message.from == :you {
+    return id > 0 and message.cause == some(id - 1) and message.to != :you
+  }
+
+  if message.fate is :delivered | :circled { return true }
+  if id + 1 >= messages.size { return false }
+  reply = messages[id + 1]
+  reply.from == :you
+    and if message.fate is :handled(at) {
+      does_as_it_says(rulebooks[message.sent.day][at], message, reply)
+    } else {
+      reply.to == message.from and reply.kind == :answer(:away)
+    }
+}
+
+spec fn does_as_it_says(rule: Rule, message: Message, reply: Message) -> Bool {
+  is_reply = reply.to == message.from and reply.body == rule.reply
+  match rule.action {
+    :approve => is_reply and reply.kind == :answer(:yes)
+    :decline => is_reply and reply.kind == :answer(:no)
+    :stall => is_reply and reply.kind == :answer(:later)
+    :forward(colleague) => reply.to == colleague and reply.kind == :forward(rule.reply)
+  }
+}
