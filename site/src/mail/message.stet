@@ -1,4 +1,5 @@
 // One delivery of a message to one person.
+import ../story/news { News }
 import ./people { Person }
 import ./rules { Incoming, Position }
 
@@ -12,7 +13,8 @@ pub Time is Ordered
 // `away` is the out-of-office reply, which goes out when no rule matches.
 pub type Answer = yes | no | later | away
 
-pub type Kind = letter | answer(Answer) | forward(note: Text)
+// A `boast` is Kit telling Odile who really did the work.
+pub type Kind = letter | answer(Answer) | forward(note: Text) | report(News) | boast
 
 // What became of a message. Mail to you is `handled` by a rule or `unmatched`, and anyone else's is
 // `delivered`. It's `circled` if it has reached the same person for a second time.

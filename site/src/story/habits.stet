@@ -1,0 +1,130 @@
+// How people decide what to write. A person is shown their own inbox and nobody else's, so they
+// can't act on mail that they didn't receive.
+import ../mail/message { Answer, Draft, Message, Time }
+import ../mail/people { Person }
+import ./news { Prop }
+import ./script { Request, Step }
+
+// People chase a stalled request with each of these in turn, and then give up.
+const reminders = ["You said “<reply>”, so I gave it a day.", "This is now urgent."]
+
+// A request that's waiting for an answer. `body` is what was asked, with its blanks filled in.
+pub data Matter { request: Request, asker: Person, body: Text, stalls: Size = 0 }
+
+pub type Task = follow(Step) | respond(Matter) | chase(Matter)
+
+// A message to send, and the task for whoever ends up with it.
+pub data Outgoing { draft: Draft, then: Task? = none }
+
+pub type Decision = send(List<Outgoing>) | wait(until: Time, task: Task)
+
+// All that a person knows. `reading` is the message that they're acting on.
+pub data Mind { who: Person, inbox: List<Message>, reading: Message?, your_name: Text, now: Time }
+
+pub fn Mind.decide(self, task: Task) -> Decision {
+  match task {
+    :follow(step) => @follow(step)
+    :respond(matter) => @respond(matter)
+    :chase(matter) => @ask(matter, "{@fill(reminders[matter.stalls - 1])} {matter.body}")
+  }
+}
+
+fn Mind.follow(self, step: Step) -> Decision {
+  match step {
+    :tell(to, body, then) => send(Draft { to, body: @fill(body) }, then: :follow(then))
+    :ask(request) => {
+      body = @fill(request.body)
+      @ask(Matter { request, asker: @who, body }, body)
+    }
+    :report(body, news) => send(Draft { to: :odile, kind: :report(news), body: @fill(body) })
+    :tomorrow(next) => :wait(@tomorrow(), :follow(next))
+    :if_told(prop, then, otherwise) => @follow(if @was_told(prop) { then } else { otherwise })
+  }
+}
+
+fn Mind.ask(self, matter: Matter, body: Str) -> Decision {
+  send(Draft { to: :you, body }, then: :respond(matter))
+}
+
+fn Mind.respond(self, matter: Matter) -> Decision {
+  match @reading?.kind {
+    some(:answer(:yes)) => @follow(matter.request.yes)
+    some(:answer(:no)) => @follow(matter.request.no)
+    some(:answer(:later)) if matter.stalls < reminders.size =>
+      :wait(@tomorrow(), :chase(Matter { ..matter, stalls: matter.stalls + 1 }))
+    some(:answer(_)) => @follow(matter.request.silence)
+    else => @handle_forward(matter)
+  }
+}
+
+fn Mind.handle_forward(self, matter: Matter) -> Decision {
+  if @who == matter.asker {
+    return pass_on(matter, :you, "I think this is my own message?")
+  }
+
+  if @who == matter.request.desk {
+    return :send([@verdict(matter, @best_answer(matter.request))])
+  }
+
+  match @who {
+    :rex => :send([@verdict(matter, :yes)])
+    :kit => :send([@verdict(matter, @best_answer(matter.request)), @boast()])
+    :bernard => pass_on(matter, :noor, "Not a Finance matter. Legal?")
+    :noor => pass_on(matter, :bernard, "Without prejudice, this looks like money.")
+    :gus => pass_on(matter, :wen, "This came on the computer, so it's yours.")
+    :wen => pass_on(matter, :you, "Ticket reassigned to the person who opened it.")
+    else => pass_on(matter, :you, "This is what I pay you for.")
+  }
+}
+
+// A colleague answers in your place.
+fn Mind.verdict(self, matter: Matter, answer: Answer) -> Outgoing {
+  body = match (@who, answer) {
+    (:rex, :yes) => "Didn't read it, love it, <you> says go."
+    (_, :yes) => "On behalf of <you>: yes."
+    else => "On behalf of <you>: no."
+  }
+
+  draft = Draft { to: matter.asker, kind: :answer(answer), body: @fill(body) }
+  Outgoing { draft, then: :respond(matter) }
+}
+
+fn Mind.boast(self) -> Outgoing {
+  body = @fill("Just so you know, I took care of this one for <you>. Happy to do more!")
+  Outgoing { draft: Draft { to: :odile, kind: :boast, body } }
+}
+
+// Someone who knows their job gives the answer that can turn out best.
+fn Mind.best_answer(self, request: Request) -> Answer {
+  if @best_merit(request.yes) > @best_merit(request.no) { :yes } else { :no }
+}
+
+fn Mind.best_merit(self, step: Step) -> Int {
+  match step {
+    :report(_, news) => news.merit
+    :ask(request) => max(@best_merit(request.yes), @best_merit(request.no))
+    :tell(_, _, next) | :tomorrow(next) => @best_merit(next)
+    :if_told(prop, then, otherwise) => @best_merit(if @was_told(prop) { then } else { otherwise })
+  }
+}
+
+fn Mind.was_told(self, prop: Prop) -> Bool {
+  @inbox.any(message => message.kind is :report(news) and news.prop == prop)
+}
+
+// Work that's put off is spread over the next morning.
+fn Mind.tomorrow(self) -> Time {
+  Time { day: @now.day + 1, minute: 9 * 60 + 5 + @now.minute % 200 }
+}
+
+fn Mind.fill(self, text: Str) -> Text {
+  text.replace("\n", " ").replace("<reply>", @reading?.body else "").replace("<you>", @your_name)
+}
+
+fn pass_on(matter: Matter, to: Person, note: Str) -> Decision {
+  send(Draft { to, kind: :forward(note), body: "" }, then: :respond(matter))
+}
+
+fn send(take draft: Draft, take then: Task? = none) -> Decision {
+  :send([Outgoing { draft, then }])
+}

@@ -1,0 +1,12 @@
+// What comes of a thread, as it's told to Odile.
+
+// Something that turns up in the office, and that people can have heard about.
+pub table Prop | sighting: Str {
+  chairs       | "a great many chairs"
+  no_chairs    | "nowhere to sit"
+  yacht        | "a suspiciously new yacht"
+  committee    | "a committee"
+}
+
+// `merit` is how much it raises you in Odile's eyes. `clears` is a prop that it takes away.
+pub data News { headline: Text, merit: Int, prop: Prop? = none, clears: Prop? = none }

@@ -1,0 +1,76 @@
+import ../mail/helpers { rule, rulebook }
+import ../mail/rules { Rule }
+import ./plots/monday
+
+// Plays the plot about your chair, with the same rules every day.
+fn chair_plot(rules: [Rule], days: Size = 4) -> Post {
+  run([monday.chair], "Sam", List.filled(days, rulebook(rules)))
+}
+
+fn route(post: Post) -> Text {
+  post.messages.map(message => "{message.from.name}>{message.to.name}").join(" ")
+}
+
+fn headlines(post: Post) -> List<Text> {
+  post.messages.filter_map(message => if message.kind is :report(news) {
+    news.headline
+  } else {
+    none
+  })
+}
+
+test "a colleague takes an automatic reply as a decision, and writes back" {
+  post = chair_plot([rule(:decline, words: ["400"]), rule(:approve)])
+  expect route(post) == "building>gus gus>you you>gus gus>you you>gus gus>odile"
+  expect post.messages.map(message => message.sent.day) == [0, 0, 0, 1, 1, 1]
+  expect post.messages[3].body.starts_with("I have “Noted.” pinned above my desk.")
+  expect post.messages[5].body.starts_with("Sam bought one chair")
+  expect headlines(post) == ["Exactly one chair is bought"]
+}
+
+test "the words of your own reply can set off another rule when they're quoted" {
+  post = chair_plot([rule(:decline, words: ["noted"]), rule(:approve)])
+  expect (post.messages[1].fate, post.messages[3].fate) == (:handled(1), :handled(0))
+}
+
+test "only the days that have rules are played" {
+  expect route(chair_plot([rule(:approve)], days: 1)) == "building>gus gus>you you>gus"
+  expect chair_plot([], days: 0).messages.is_empty()
+}
+
+test "a stalled request is chased on two more days, and then given up" {
+  post = chair_plot([rule(:stall)])
+  asked = post.received_by(:you)
+  expect asked.map(message => message.sent.day) == [0, 1, 2]
+  expect asked[1].body.starts_with("You said “Noted.”, so I gave it a day. Your chair")
+  expect asked[2].body.starts_with("This is now urgent. Your chair")
+  expect headlines(post) == ["Your chair is wired to a dynamo"]
+}
+
+test "the out-of-office reply leaves people to their own devices" {
+  expect headlines(chair_plot([], days: 1)) == ["Your chair is wired to a dynamo"]
+}
+
+test "the right desk answers well, and Rex says yes to anything" {
+  expect headlines(chair_plot([rule(:forward(:bernard))])) == ["Exactly one chair is bought"]
+  expect headlines(chair_plot([rule(:forward(:rex))])) == ["Four hundred chairs are delivered"]
+}
+
+test "Kit answers well, and tells Odile each time" {
+  post = chair_plot([rule(:forward(:kit))])
+  expect headlines(post) == ["Exactly one chair is bought"]
+  expect post.received_by(:odile).count(message => message.kind == :boast) == 2
+}
+
+test "the wrong desk passes a request on, and it may find the right one" {
+  post = chair_plot([rule(:forward(:noor))], days: 1)
+  expect route(post) == "building>gus gus>you you>noor noor>bernard bernard>gus"
+}
+
+test "a circle stops, and becomes news" {
+  to = each(Person.wen, Person.odile, Person.gus)
+  post = chair_plot([rule(:forward(to))])
+  expect route(post) == "building>gus gus>you you>{to.name} {to.name}>you postmaster>odile"
+  expect post.messages[3].fate == :circled
+  expect headlines(post) == [monday.chair.circle]
+}

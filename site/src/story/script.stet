@@ -1,0 +1,25 @@
+// The shape of a plot. In its text, <you> stands for your name, and <reply> for the answer that
+// the writer has just had. Line breaks are read as spaces.
+import ../mail/message { Time }
+import ../mail/people { Colleague, Person }
+import ./news { News, Prop }
+
+// Each plot is one thread, and is begun by an outsider. `circle` is the headline if its mail is
+// forwarded in a circle.
+pub data Plot { subject: Text, opens: Time, from: Person, first: Step, circle: Text }
+
+// What a person does next.
+pub type Step =
+  | tell(to: Colleague, body: Text, then: Step)  // The colleague takes the next step.
+  | ask(Request)
+  | report(body: Text, news: News)  // This goes to Odile, and ends the thread.
+  | tomorrow(Step)
+  | if_told(about: Prop, then: Step, otherwise: Step)
+
+// A question for you, and what the writer does about each answer. `desk` is the colleague whose
+// job it would be to decide, and `silence` is what happens if nobody does.
+pub data Request { body: Text, desk: Colleague? = none, yes: Step, no: Step, silence: Step }
+
+pub fn report(merit: Int, headline: Str, body: Str, prop: Prop? = none) -> Step {
+  :report(body, News { headline, merit, prop })
+}
