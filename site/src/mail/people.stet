@@ -1,4 +1,5 @@
 // Everyone who sends or receives mail at the Tolliver Clip Company.
+import json { Json }
 
 pub table Person | label: Str          | job: Str                    | is_colleague: Bool {
   you            | "You"               | "Deputy Head of Operations" | false
@@ -21,6 +22,8 @@ pub table Person | label: Str          | job: Str                    | is_collea
   payroll        | "Payroll"           | "Automatic payments"        | false
   postmaster     | "Postmaster"        | "The mail server"           | false
 }
+
+pub Person is Json
 
 pub type Colleague = Person where it.is_colleague
 

@@ -1,4 +1,5 @@
 // Mail rules, and which of them gets a message.
+import json { Json }
 import ./people { Colleague, Person }
 import ./wording { mentions }
 
@@ -8,10 +9,12 @@ pub const rule_count = 5
 pub type Position = Int where 0 <= it < rule_count
 
 pub type Action = approve | decline | stall | forward(Colleague)
+pub Action is Json
 
 // A rule with no sender takes mail from anyone, and one with no words takes any wording.
 // `reply` is what it writes back, or its covering note if it forwards.
 pub data Rule { sender: Person? = none, words: List<Text> = [], action: Action, reply: Text }
+pub Rule is Json
 
 pub type Rulebook = List<Rule> where it.size == rule_count
 

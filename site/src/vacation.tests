@@ -1,0 +1,64 @@
+import ./mail/helpers { rule, rulebook }
+
+fn named(name: Str) -> Rule { rule(:approve, words: [name]) }
+
+fn names(rules: Rulebook) -> Text { rules.map(rule => rule.words.join("")).join("") }
+
+fn at_desk() -> Vacation {
+  Vacation(rulebook(["a", "b", "c", "d", "e"].map(name => named(name))))
+}
+
+fn on_beach() -> Vacation {
+  var vacation = at_desk()
+  vacation.next_day()
+  vacation
+}
+
+fn put(name: Str, from: Position, to: Position) -> Change { Change { from, to, rule: named(name) } }
+
+test "at the desk, any number of rules can be changed" {
+  var vacation = at_desk()
+  expect vacation.change_rule(put("X", 0, 0)) and vacation.change_rule(put("Y", 4, 1))
+  expect names(vacation.rules()) == "XYbcd"
+}
+
+test "on the beach, a change starts the next morning, and a second rule has to wait" {
+  var vacation = on_beach()
+  expect vacation.change_rule(put("X", 3, 0))
+  expect not vacation.change_rule(put("Y", 3, 3))
+  expect vacation.rulebooks().map(names) == ["abcde"]
+  vacation.next_day()
+  expect vacation.change_rule(put("Y", 3, 3))
+  vacation.next_day()
+  expect vacation.rulebooks().map(names) == ["abcde", "Xabce", "XabYe"]
+}
+
+test "the rule that was changed today can be changed again, from where it now is" {
+  var vacation = on_beach()
+  expect vacation.change_rule(put("X", 3, 0)) and vacation.change_rule(put("Y", 0, 4))
+  expect names(vacation.rules()) == "abceY"
+}
+
+test "undoing a change, or changing nothing, leaves the day's change free" {
+  var vacation = on_beach()
+  expect vacation.change_rule(put("b", 1, 1)) and vacation.change_rule(put("X", 2, 2))
+  vacation.undo_change()
+  expect vacation.change_rule(put("Y", 4, 4))
+  expect names(vacation.rules()) == "abcdY"
+}
+
+test "one thread can be read each day, as often as you like" {
+  var vacation = on_beach()
+  expect vacation.read_thread(2) and vacation.read_thread(2) and not vacation.read_thread(0)
+  vacation.next_day()
+  expect vacation.read_thread(0)
+}
+
+test "you're back after seven evenings, and stay back" {
+  var vacation = at_desk()
+  for _ in 0..7 { vacation.next_day() }
+  expect (vacation.place(), vacation.today()) == (:beach, 6)
+  for _ in 0..2 { vacation.next_day() }
+  expect (vacation.place(), vacation.today()) == (:back, 7)
+  expect not vacation.change_rule(put("X", 0, 0))
+}
