@@ -1,0 +1,79 @@
+// The morning that you leave, when you can change as many rules as you like.
+import extra/sortable { Sortable }
+import ../game
+import ../mail/rules { Position, first_match }
+import ../story/handover { Letter }
+import ../ui/parts { DesktopWindow, Highlighted, MenuBar, NoRuleStamp, Stamp }
+import ../ui/rule_card { RuleCard, condition }
+import ../vacation { Change }
+
+pub view Desk() {
+  <div class="desktop">
+    <MenuBar time="Monday 12 July, 8:55"/>
+    <main>
+      <div class="column">
+        <hgroup>
+          <h1>"Back on the " <em>"Nineteenth"</em></h1>
+          <p>
+            "You're off for a week, and five mail rules will answer for you. "
+            "Your colleagues will think that you meant every word. There's a promotion going."
+          </p>
+        </hgroup>
+      </div>
+      <div class="column">
+        <RuleWindow/>
+        <DesktopWindow title="Last week's mail, as these rules would handle it">
+          <ul class="samples">
+            for at, letter in handover.last_week key at { <Sample letter={letter}/> }
+          </ul>
+        </DesktopWindow>
+      </div>
+    </main>
+  </div>
+}
+
+view RuleWindow() {
+  // Rules have no names of their own, so these follow them around as they're dragged.
+  var row_ids: List<Position> = [0, 1, 2, 3, 4]
+
+  fn position_of(id: Position) -> Position { @row_ids.find(id) else panic("every row is listed") }
+
+  fn reorder(move: sortable.Move<Position>) {
+    from = position_of(move.id)
+    move.apply(edit @row_ids, id => id)
+    _ = game.change_rule(Change { from, to: position_of(move.id), rule: game.rules[from] })
+  }
+
+  <DesktopWindow title="Mail rules">
+    <p class="hint">"The first rule that matches a message handles it. Drag them into order."</p>
+    <Sortable
+      class="rules"
+      items={@row_ids}
+      id={id => id}
+      name={id => condition(game.rules[position_of(id)])}
+      label="Your five rules"
+      on.move={reorder(value)}
+    >
+      view row(id) {
+        <RuleCard rules={game.rules} position={position_of(id)}></RuleCard>
+      }
+    </Sortable>
+  </DesktopWindow>
+}
+
+view Sample(letter: Letter) {
+  handler = first_match(game.rules, letter.incoming())
+  words = if handler is some(at) { game.rules[at].words } else { [] }
+
+  <li>
+    <p>
+      <b>"{letter.from.label}: " <Highlighted text={letter.subject} words={words}/></b>
+      <Highlighted text={letter.body} words={words}/>
+    </p>
+    if handler is some(at) {
+      <Stamp position={at} action={game.rules[at].action}/>
+    } else {
+      <NoRuleStamp/>
+    }
+  </li>
+}
