@@ -1,7 +1,7 @@
 import ./people { Person }
-import ./rules { Action, Rule, Rulebook, rule_count }
+import ./rules { Action, Rule, Rulebook, Words, rule_count }
 
-pub fn rule(action: Action, from: Person? = none, words: List<Text> = []) -> Rule {
+pub fn rule(action: Action, from: Person? = none, words: Words = []) -> Rule {
   Rule { sender: from, words, action, reply: "Noted." }
 }
 

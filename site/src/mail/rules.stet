@@ -5,6 +5,11 @@ import ./wording { mentions }
 
 pub const rule_count = 5
 
+// With no limit, one rule could list every request that deserves a yes.
+pub const max_words = 3
+
+pub type Words = List<Text> where it.size <= max_words
+
 // A rule's place in the list, counted from 0.
 pub type Position = Int where 0 <= it < rule_count
 
@@ -13,7 +18,7 @@ pub Action is Json
 
 // A rule with no sender takes mail from anyone, and one with no words takes any wording.
 // `reply` is what it writes back, or its covering note if it forwards.
-pub data Rule { sender: Person? = none, words: List<Text> = [], action: Action, reply: Text }
+pub data Rule { sender: Person? = none, words: Words = [], action: Action, reply: Text }
 pub Rule is Json
 
 pub type Rulebook = List<Rule> where it.size == rule_count

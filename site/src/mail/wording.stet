@@ -1,4 +1,8 @@
 // How a rule's words are found in a message. The mail is in English, so only A to Z have capitals.
+import unicode
+
+// Cleans up what someone has typed. A phone types a curly apostrophe, which the mail doesn't use.
+pub fn tidy(typed: Str) -> Text { unicode.trim(typed).replace("’", "'") }
 
 fn is_at(text: Str, at: Size, word: Str) -> Bool {
   word.size <= text.size - at and text.bytes[at..at + word.size].equals_no_case_ascii(word)

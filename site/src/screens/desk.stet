@@ -5,6 +5,7 @@ import ../mail/rules { Position, first_match }
 import ../story/handover { Letter }
 import ../ui/parts { DesktopWindow, Highlighted, MenuBar, NoRuleStamp, Stamp }
 import ../ui/rule_card { RuleCard, condition }
+import ../ui/rule_editor { RuleEditor }
 import ../vacation { Change }
 
 pub view Desk() {
@@ -35,6 +36,7 @@ pub view Desk() {
 view RuleWindow() {
   // Rules have no names of their own, so these follow them around as they're dragged.
   var row_ids: List<Position> = [0, 1, 2, 3, 4]
+  var editing: Position? = none
 
   fn position_of(id: Position) -> Position { @row_ids.find(id) else panic("every row is listed") }
 
@@ -55,9 +57,22 @@ view RuleWindow() {
       on.move={reorder(value)}
     >
       view row(id) {
-        <RuleCard rules={game.rules} position={position_of(id)}></RuleCard>
+        position = position_of(id)
+        <RuleCard rules={game.rules} position={position}>
+          <button aria-label="Edit rule {position + 1}" on.click={@editing = position}>
+            "Edit"
+          </button>
+        </RuleCard>
       }
     </Sortable>
+    if @editing is some(position) {
+      <RuleEditor
+        position={position}
+        samples={handover.last_week}
+        samples_label="Of last week's mail"
+        on.close={@editing = none}
+      />
+    }
   </DesktopWindow>
 }
 

@@ -1,0 +1,16 @@
+dialog { width: min(34rem, 100vw - 1.5rem); padding: 0; overflow: auto; }
+form { display: grid; gap: 1rem; margin: 0; padding: 1.1rem 1.25rem; }
+.pair { display: grid; grid-template-columns: minmax(0, 1fr) auto; gap: 1rem; }
+.words { display: grid; gap: 0.35rem; }
+.verbs { display: grid; grid-template-columns: repeat(4, 1fr); gap: 0.4rem; }
+
+.verbs button {
+  padding-inline: 0;
+  border: 2px solid var(--tone);
+  background: none;
+  color: var(--tone);
+  font-weight: 700;
+}
+
+.verbs button[aria-pressed="true"] { background: var(--tone); color: white; }
+.preview { margin: 0; padding: 0.5rem 0.75rem; border-radius: 4px; background: var(--manila); }

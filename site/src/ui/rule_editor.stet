@@ -1,0 +1,176 @@
+// The dialog for changing one rule. Nothing is changed until it's saved.
+import widgets/combobox { MultiSelect, Option }
+import widgets/dialog { Dialog }
+import widgets/toasts
+import ../game
+import ../mail/people { Colleague, Person, colleagues }
+import ../mail/rules { Action, Position, Rule, Words, first_match, max_words, rule_count }
+import ../mail/wording { tidy }
+import ../story/handover { Letter }
+import ../vacation { Change, changed }
+
+table Verb | label: Str | stock_reply: Str {
+  approve  | "Approve"  | "Make it so."
+  decline  | "Decline"  | "Not on my watch."
+  stall    | "Stall"    | "Let me sit with this."
+  forward  | "Forward"  | "One for you, I think."
+}
+
+fn verb_of(action: Action) -> Verb {
+  match action {
+    :approve => :approve
+    :decline => :decline
+    :stall => :stall
+    :forward(_) => :forward
+  }
+}
+
+const senders = Person.all.filter(it => it.is_colleague or it is :impostor | :press)
+const common_words: List<Text> = ["urgent", "please", "invoice", "repair", "bulk", "exciting"]
+
+// `samples` is some mail that you've seen, to try the rule on.
+pub view RuleEditor(position: Position, samples: [Letter], samples_label: Str, on.close) {
+  var sender = game.rules[position].sender
+  var words: List<Text> = game.rules[position].words
+  var verb = verb_of(game.rules[position].action)
+  var colleague: Colleague = if game.rules[position].action is :forward(to) { to } else { :bernard }
+  var reply = game.rules[position].reply
+  var new_position = position
+
+  live change: Change? = Words.of(@words).map(words => {
+    rule = Rule { sender: @sender, words, action: action(), reply: reply_or_stock() }
+    Change { from: position, to: @new_position, rule }
+  })
+
+  fn action() -> Action {
+    match @verb {
+      :approve => :approve
+      :decline => :decline
+      :stall => :stall
+      :forward => :forward(@colleague)
+    }
+  }
+
+  fn reply_or_stock() -> Text {
+    if tidy(@reply).is_empty() { @verb.stock_reply } else { tidy(@reply) }
+  }
+
+  // A reply that was written for another action would say the wrong thing, unless it's just been
+  // typed for this one.
+  fn choose(chosen: Verb) {
+    is_untouched = @reply == game.rules[position].reply or @reply == @verb.stock_reply
+    if is_untouched and chosen != @verb { @reply = chosen.stock_reply }
+    @verb = chosen
+  }
+
+  fn save() {
+    if not game.change_rule(@change else return) {
+      toasts.show("That rule can't be changed today.", kind: :error)
+    }
+
+    on.close()
+  }
+
+  <Dialog aria-label="Rule {position + 1}" class="window" on.close={on.close()}>
+    <header class="title-bar"><h2>"Rule {position + 1}"</h2></header>
+    <form on.submit={save()}>
+      <div class="pair">
+        <label>
+          "When mail is from"
+          <select value={edit @sender}>
+            <option value="">"Anyone"</option>
+            for person in senders key person {
+              <option value={person.name}>"{person.label} · {person.job}"</option>
+            }
+          </select>
+        </label>
+        <label>
+          "Place in the list"
+          <select value={edit @new_position}>
+            for at in 0..rule_count { <option value="{at}">"{at + 1}"</option> }
+          </select>
+        </label>
+      </div>
+      <WordField words={edit @words}/>
+      <div class="verbs" role="group" aria-label="What to do">
+        for choice in Verb.all {
+          <button
+            type="button"
+            class={choice.name}
+            aria-pressed={choice == @verb}
+            on.click={choose(choice)}
+          >
+            {choice.label}
+          </button>
+        }
+      </div>
+      if @verb == :forward {
+        <label>
+          "Forward it to"
+          <select value={edit @colleague}>
+            for person in colleagues() key person {
+              <option value={person.name}>"{person.label} · {person.job}"</option>
+            }
+          </select>
+        </label>
+      }
+      <label>
+        if @verb == :forward { "With the note" } else { "With the reply" }
+        <input maxlength="60" placeholder={@verb.stock_reply} value={edit @reply}/>
+      </label>
+      if @change is some(change) and not samples.is_empty() {
+        <p class="preview" role="status">"{samples_label}, {preview(change, samples)}"</p>
+      }
+      <footer>
+        <button type="button" on.click={on.close()}>"Cancel"</button>
+        <button class="primary" disabled={@change is none}>"Save rule"</button>
+      </footer>
+    </form>
+  </Dialog>
+}
+
+fn preview(change: Change, samples: [Letter]) -> Text {
+  rules = changed(game.rules, change)
+  caught = samples.filter(letter => first_match(rules, letter.incoming()) == change.to)
+  names = caught.map(letter => "“{letter.subject}”").join(", ")
+  if caught.is_empty() { "this would get none." } else { "this would get {caught.size}: {names}." }
+}
+
+view WordField(edit words: List<Text>) {
+  var search = ""
+
+  fn set(chosen: [Option]) {
+    @words.clear()
+    for option in chosen {
+      word = tidy(option.value).lower_ascii()
+      if not word.is_empty() and not @words.has(word) { @words.push(word) }
+    }
+  }
+
+  <div class="words">
+    <label for="words">"And mentions any of"</label>
+    <MultiSelect
+      id="words"
+      maxlength="30"
+      placeholder={if @words.is_empty() { "Any wording" } else { "" }}
+      allows_custom={true}
+      chosen={as_options(@words)}
+      options={as_options(common_words.filter(word => word.starts_with(@search)))}
+      on.search={@search = tidy(value).lower_ascii()}
+      on.change={set(value)}
+    />
+    if @words.size > max_words {
+      <small class="danger" role="alert">
+        "A rule has room for {max_words} words or phrases. Remove {@words.size - max_words}."
+      </small>
+    } else {
+      <small>
+        "Up to {max_words} words or phrases, in the subject or the text. Press Enter after each."
+      </small>
+    }
+  </div>
+}
+
+fn as_options(words: [Text]) -> List<Option> {
+  words.map(word => Option { value: word, label: word })
+}

@@ -1,0 +1,78 @@
+import test_tabs { BrowserTab, css, open_tab }
+
+with test_tabs
+
+fn editing(number: Int) -> BrowserTab {
+  tab = open_tab("/")
+  tab.click("Edit rule {number}")
+  tab
+}
+
+fn add_word(tab: BrowserTab, word: Str) {
+  tab.type("And mentions any of", word)
+  tab.press("enter")
+}
+
+test "a rule's sender, words, action, reply and place can all be changed" {
+  tab = editing(5)
+  tab.type("When mail is from", "Anyone")
+  add_word(tab, "  BULK ")
+  add_word(tab, "it’s an app")
+  tab.click("Forward")
+  tab.type("Forward it to", "Kit · Intern")
+  tab.type("With the note", "Good practice for you.")
+  tab.type("Place in the list", "1")
+  expect tab.is_visible("Of last week's mail, this would get 2: “Hall lights”, “Idea”.")
+  tab.click("Save rule")
+  expect tab.texts(css(".condition"))[..2]
+    == ["From anyone, mentioning “bulk” or “it's an app”", "From Odile"]
+  expect tab.texts(css(".effect"))[0] == "Forward to Kit Good practice for you."
+  expect tab.texts(css(".samples .stamp"))[1..3]
+    == ["No rule · Out of office", "Rule 1 · Forward to Kit"]
+}
+
+test "a word that's typed but not entered is still saved" {
+  tab = editing(5)
+  tab.type("And mentions any of", "light")
+  tab.click("Save rule")
+  expect tab.texts(css(".condition"))[4] == "From Gus, mentioning “light”"
+}
+
+test "canceling leaves the rule alone, and the next edit starts afresh" {
+  tab = editing(1)
+  tab.click("Decline")
+  tab.click("Cancel")
+  expect tab.texts(css(".effect"))[0] == "Approve Absolutely. I was thinking the same."
+  tab.click("Edit rule 1")
+  expect tab.attribute("Approve", "aria-pressed") == "true"
+}
+
+test "a new action brings its own reply, unless one has been typed" {
+  tab = editing(1)
+  tab.click("Decline")
+  expect tab.value("With the reply") == "Not on my watch."
+  tab.type("With the reply", "Hmm.")
+  tab.click("Stall")
+  expect tab.value("With the reply") == "Hmm."
+  tab.type("With the reply", "  ")
+  tab.click("Save rule")
+  expect tab.texts(css(".effect"))[0] == "Stall Let me sit with this."
+}
+
+test "a fourth word has to be removed before saving, and a repeated one doesn't count" {
+  tab = editing(2)
+  add_word(tab, "Invoice")
+  add_word(tab, "bees")
+  expect not tab.is_disabled("Save rule")
+  add_word(tab, "roof")
+  expect tab.is_disabled("Save rule")
+  expect tab.is_visible("A rule has room for 3 words or phrases. Remove 1.")
+}
+
+test "a rule that can never run says so" {
+  tab = editing(4)
+  expect tab.count(css(".caution")) == 0
+  tab.type("When mail is from", "Gus · Facilities")
+  tab.click("Save rule")
+  expect tab.texts(css(".caution")) == ["This never runs, since rule 4 gets its mail first."]
+}
