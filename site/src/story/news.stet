@@ -4,7 +4,13 @@
 pub table Prop | sighting: Str {
   chairs       | "a great many chairs"
   no_chairs    | "nowhere to sit"
-  yacht        | "a suspiciously new yacht"
+  yacht        | "a postcard of a yacht"
+  spaghetti    | "a vat of spaghetti"
+  new_sign     | "a new name on the wall"
+  hive         | "jars of honey"
+  swarm        | "bees"
+  fire         | "a modest fire"
+  statue       | "a golden paper clip"
   committee    | "a committee"
 }
 

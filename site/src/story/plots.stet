@@ -1,5 +1,9 @@
 // Every plot of the week. Its place in this list is its thread's number.
 import ./plots/monday
+import ./plots/tuesday
 import ./script { Plot }
 
-pub const all: List<Plot> = [monday.chair]
+pub const all: List<Plot> = [
+  monday.chair, monday.favor, monday.wire, monday.rebrand,
+  tuesday.bees, tuesday.server, tuesday.order,
+]
