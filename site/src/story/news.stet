@@ -11,6 +11,13 @@ pub table Prop | sighting: Str {
   swarm        | "bees"
   fire         | "a modest fire"
   statue       | "a golden paper clip"
+  poster       | "your face on a magazine"
+  alpaca       | "an alpaca"
+  border       | "a border"
+  no_coffee    | "no coffee"
+  picket       | "a picket line"
+  pond         | "ducks"
+  party        | "a mirror ball"
   committee    | "a committee"
 }
 

@@ -56,3 +56,12 @@ test "tonight's change leaves earlier mail as it was" (before: List<Choice>, aft
   so_far = office.run(all, "Sam", days).messages
   expect office.run(all, "Sam", days + [rules_from(after)]).messages.starts_with(so_far)
 }
+
+fn asks_about_chairs(rules: Rulebook) -> Bool {
+  week_with(rules).any(message => message.from == :odile and message.body.contains("400 chairs"))
+}
+
+test "Odile asks about the chairs only if she was told of them" {
+  expect asks_about_chairs(rulebook([rule(:approve)]))
+  expect not asks_about_chairs(rulebook([rule(:decline, words: ["400"]), rule(:approve)]))
+}

@@ -1,5 +1,5 @@
-// The plots that first reach you on Tuesday and Wednesday. Some begin a day earlier, so that you
-// can see them coming.
+// The plots that begin on Tuesday, or late on Monday. Two take a day to reach you, so that you can
+// see them coming.
 import ../../mail/week { time_on }
 import ../script { Plot, Request, report }
 
