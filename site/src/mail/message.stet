@@ -1,4 +1,5 @@
 // One delivery of a message to one person.
+import ../story/endings { Ending }
 import ../story/news { News }
 import ./people { Person }
 import ./rules { Incoming, Position }
@@ -14,7 +15,13 @@ pub Time is Ordered
 pub type Answer = yes | no | later | away
 
 // A `boast` is Kit telling Odile who really did the work.
-pub type Kind = letter | answer(Answer) | forward(note: Text) | report(News) | boast
+pub type Kind =
+  | letter
+  | answer(Answer)
+  | forward(note: Text)
+  | report(News)
+  | boast
+  | ending(Ending)
 
 // What became of a message. Mail to you is `handled` by a rule or `unmatched`, and anyone else's is
 // `delivered`. It's `circled` if it has reached the same person for a second time.

@@ -2,16 +2,21 @@
 // can't act on mail that they didn't receive.
 import ../mail/message { Answer, Draft, Message, Time }
 import ../mail/people { Person }
+import ../mail/week { days_away }
+import ./endings { Response }
 import ./news { Prop }
+import ./review { Verdict }
 import ./script { Request, Step }
 
 // People chase a stalled request with each of these in turn, and then give up.
 const reminders = ["You said “<reply>”, so I gave it a day.", "This is now urgent."]
 
+const review_time = Time { day: days_away, minute: 8 * 60 + 10 }
+
 // A request that's waiting for an answer. `body` is what was asked, with its blanks filled in.
 pub data Matter { request: Request, asker: Person, body: Text, stalls: Size = 0 }
 
-pub type Task = follow(Step) | respond(Matter) | chase(Matter)
+pub type Task = follow(Step) | respond(Matter) | chase(Matter) | conclude(Verdict)
 
 // A message to send, and the task for whoever ends up with it.
 pub data Outgoing { draft: Draft, then: Task? = none }
@@ -26,6 +31,7 @@ pub fn Mind.decide(self, task: Task) -> Decision {
     :follow(step) => @follow(step)
     :respond(matter) => @respond(matter)
     :chase(matter) => @ask(matter, "{@fill(reminders[matter.stalls - 1])} {matter.body}")
+    :conclude(verdict) => @conclude(verdict)
   }
 }
 
@@ -39,6 +45,7 @@ fn Mind.follow(self, step: Step) -> Decision {
     :report(body, news) => send(Draft { to: :odile, kind: :report(news), body: @fill(body) })
     :tomorrow(next) => :wait(@tomorrow(), :follow(next))
     :if_told(prop, then, otherwise) => @follow(if @was_told(prop) { then } else { otherwise })
+    :review => if @now < review_time { :wait(review_time, :follow(step)) } else { @review() }
   }
 }
 
@@ -63,12 +70,12 @@ fn Mind.handle_forward(self, matter: Matter) -> Decision {
   }
 
   if @who == matter.request.desk {
-    return :send([@verdict(matter, @best_answer(matter.request))])
+    return :send([@answer_for_you(matter, @best_answer(matter.request))])
   }
 
   match @who {
-    :rex => :send([@verdict(matter, :yes)])
-    :kit => :send([@verdict(matter, @best_answer(matter.request)), @boast()])
+    :rex => :send([@answer_for_you(matter, :yes)])
+    :kit => :send([@answer_for_you(matter, @best_answer(matter.request)), @boast()])
     :bernard => pass_on(matter, :noor, "Not a Finance matter. Legal?")
     :noor => pass_on(matter, :bernard, "Without prejudice, this looks like money.")
     :gus => pass_on(matter, :wen, "This came on the computer, so it's yours.")
@@ -77,8 +84,7 @@ fn Mind.handle_forward(self, matter: Matter) -> Decision {
   }
 }
 
-// A colleague answers in your place.
-fn Mind.verdict(self, matter: Matter, answer: Answer) -> Outgoing {
+fn Mind.answer_for_you(self, matter: Matter, answer: Answer) -> Outgoing {
   body = match (@who, answer) {
     (:rex, :yes) => "Didn't read it, love it, <you> says go."
     (_, :yes) => "On behalf of <you>: yes."
@@ -105,7 +111,24 @@ fn Mind.best_merit(self, step: Step) -> Int {
     :ask(request) => max(@best_merit(request.yes), @best_merit(request.no))
     :tell(_, _, next) | :tomorrow(next) => @best_merit(next)
     :if_told(prop, then, otherwise) => @best_merit(if @was_told(prop) { then } else { otherwise })
+    :review => 0
   }
+}
+
+fn Mind.review(self) -> Decision {
+  verdict = review.verdict(review.merit(@inbox), review.boasts(@inbox))
+  send(Draft { to: :you, body: @fill(review.letter(verdict)) }, then: :conclude(verdict))
+}
+
+fn Mind.conclude(self, verdict: Verdict) -> Decision {
+  response: Response = if @reading?.kind is some(:answer(it)) {
+    :answered(it)
+  } else {
+    :forwarded(@who)
+  }
+
+  ending = endings.ending(verdict, response)
+  send(Draft { to: :payroll, kind: :ending(ending), body: @fill(endings.last_word(ending)) })
 }
 
 fn Mind.was_told(self, prop: Prop) -> Bool {

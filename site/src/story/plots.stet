@@ -9,5 +9,5 @@ pub const all: List<Plot> = [
   monday.chair, monday.favor, monday.wire, monday.rebrand,
   tuesday.bees, tuesday.server, tuesday.order,
   midweek.interview, midweek.morale, midweek.contract, midweek.inspection,
-  weekend.savings, weekend.payday, weekend.leak, weekend.party,
+  weekend.savings, weekend.payday, weekend.leak, weekend.party, weekend.future,
 ]

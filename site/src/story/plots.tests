@@ -26,6 +26,7 @@ fn check_week(messages: [Message]) {
     expect not message.body.contains("<") and not message.body.contains("\n")
   }
 
+  expect messages.last()?.kind is some(:ending(_))
   for thread in 0..all.size {
     mail = messages.filter(message => message.thread == thread)
     news = mail.filter(message => message.kind is :report(_))
@@ -43,7 +44,7 @@ test "whatever one answer is given to everything, each plot comes to an end" {
   for action in [Action.approve, :decline] + colleagues().map(it => Action.forward(it)) {
     messages = week_with(rulebook([rule(action)]))
     check_week(messages)
-    expect messages.count(message => message.kind is :report(_)) == all.size
+    expect messages.count(message => message.kind is :report(_) | :ending(_)) == all.size
   }
 }
 

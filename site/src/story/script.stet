@@ -15,6 +15,7 @@ pub type Step =
   | report(body: Text, news: News)  // This goes to Odile, and ends the thread.
   | tomorrow(Step)
   | if_told(about: Prop, then: Step, otherwise: Step)
+  | review  // Odile decides your future, just before you're back.
 
 // A question for you, and what the writer does about each answer. `desk` is the colleague whose
 // job it would be to decide, and `silence` is what happens if nobody does.

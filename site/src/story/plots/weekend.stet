@@ -221,3 +221,19 @@ const borrow_office = Request {
     prop: :party,
   ),
 }
+
+// Her letter can't go in a circle, since whoever gets it takes it personally.
+pub const future = Plot {
+  subject: "Your future",
+  opens: time_on(:sunday, 16, 0),
+  from: :calendar,
+  first: :tell(
+    :odile,
+    """
+      Tomorrow, before <you> gets in: write with either the word promotion or the word resign.
+      Whatever comes back is final.
+      """,
+    :review,
+  ),
+  circle: "",
+}

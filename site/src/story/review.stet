@@ -1,0 +1,54 @@
+// How Odile makes up her mind about you. She goes by her own inbox, and by nothing else.
+import ../mail/message { Message }
+
+pub const promotion_merit = 10
+pub const top_merit = 22
+
+// If Kit has done this many of your jobs, Odile knows who to promote.
+pub const too_many_boasts = 5
+
+pub type Verdict = top | promoted | unchanged | replaced | dismissed
+
+pub fn merit(inbox: [Message]) -> Int {
+  inbox.sum(message => if message.kind is :report(news) { news.merit } else { 0 })
+}
+
+pub fn boasts(inbox: [Message]) -> Int { inbox.count(message => message.kind == :boast) }
+
+pub fn verdict(merit: Int, boasts: Int) -> Verdict {
+  claim (result is :top | :promoted) == (merit >= promotion_merit and boasts < too_many_boasts)
+  claim (result == :dismissed) == (merit < 0)
+
+  if merit < 0 { return :dismissed }
+  if boasts >= too_many_boasts { return :replaced }
+  if merit >= top_merit { :top } else if merit >= promotion_merit { :promoted } else { :unchanged }
+}
+
+pub fn letter(verdict: Verdict) -> Str {
+  match verdict {
+    :top => """
+      I've read everything that was sent to me this week, and you have never been sharper. I'm
+      retiring to keep bees. Will you accept a promotion to Managing Director?
+      """
+    :promoted => """
+      I've read everything that was sent to me this week. You were quick, firm, and at times
+      almost present. Will you accept a promotion to Head of Operations?
+      """
+    :unchanged => """
+      I've read everything that was sent to me this week, and it was much like any other. Your job
+      stays as it is. I'm told that you're taking a vacation at some point?
+      """
+    :replaced => """
+      I've read everything that was sent to me this week, and most of the work was Kit's. Kit is
+      now Head of Operations, and would like a coffee.
+      """
+    :dismissed => """
+      I've read everything that was sent to me this week, and then I read it again. I think it
+      would be best if you resigned. Will you?
+      """
+  }
+}
+
+expect (verdict(-1, 9), verdict(0, 4), verdict(0, 5)) == (:dismissed, :unchanged, :replaced)
+expect (verdict(9, 0), verdict(10, 0)) == (:unchanged, :promoted)
+expect (verdict(21, 0), verdict(22, 0)) == (:promoted, :top)
