@@ -105,3 +105,28 @@ mark { border-radius: 2px; background: var(--yellow); color: var(--ink); padding
   white-space: nowrap;
   rotate: -1.5deg;
 }
+
+.merit { flex: none; color: var(--tone); font: 700 1rem var(--font-mono); }
+
+/* The one button on each screen that moves the story on. */
+button.big {
+  height: 2.9rem;
+  padding-inline: 1.3rem;
+  border: 2px solid var(--ink);
+  background: var(--yellow);
+  box-shadow: 4px 4px 0 var(--ink);
+  color: var(--ink);
+  font-size: 1.1rem;
+  font-weight: 700;
+}
+
+button.big:hover { background: #ffe392; }
+button.big:active { box-shadow: none; translate: 4px 4px; }
+.desktop button.big:focus-visible { outline: 3px solid white; }
+
+/* Each screen's heading takes the focus, only so that a screen reader starts there. */
+h1:focus { outline: none; scroll-margin-top: 10rem; }
+
+.dawn { position: fixed; z-index: 10; inset: 0; background: #16213c; animation: dawn 0.7s ease-in both; }
+
+@keyframes dawn { to { opacity: 0; } }

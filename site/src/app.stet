@@ -1,10 +1,16 @@
 // Back on the Nineteenth: set five mail rules, go on vacation, and read what they did.
 import widgets/toasts { ToastList }
+import ./game
+import ./screens/beach { Beach }
 import ./screens/desk { Desk }
 
 view Page() {
   <div class="light">
-    <Desk/>
+    match game.trip.place() {
+      :desk => <Desk/>
+      else => <Beach key={game.trip.today()} day={game.trip.today()}/>
+    }
+    if game.next_day.running { <div class="dawn"></div> }
     <ToastList/>
   </div>
 }

@@ -1,14 +1,40 @@
 // The page's state. Only your choices are saved, and the mail is worked out from them.
 import json { Json }
 import storage
+import ./mail/wording { tidy }
 import ./story/handover
+import ./story/office
+import ./story/plots
+import ./story/threads { all_threads }
 import ./vacation { Change, Vacation }
 
-data Saved is Json { vacation: Vacation }
+pub const usual_name = "Sam"
+
+data Saved is Json { vacation: Vacation, name: Text = "" }
 
 live store = storage.slot("nineteenth", Saved { vacation: Vacation(handover.first_draft) })
 
 pub live trip = @store.value.vacation
 pub live rules = @trip.rules()
+pub live typed_name = @store.value.name
+pub live name = if tidy(@typed_name).is_empty() { usual_name } else { tidy(@typed_name) }
+
+live rulebooks = @trip.rulebooks()
+pub live post = office.run(plots.all, @name, @rulebooks)
+pub live threads = all_threads(@post)
+
+pub fn set_name(typed: Str) { @store.change(it => it.name = typed) }
 
 pub fn change_rule(change: Change) -> Bool { @store.change(it => it.vacation.change_rule(change)) }
+
+pub fn undo_change() { @store.change(it => it.vacation.undo_change()) }
+
+pub fn read_thread(number: Size) -> Bool { @store.change(it => it.vacation.read_thread(number)) }
+
+// The new day takes a moment to dawn, so a double click can't lose you one.
+pub action next_day() {
+  skip if running
+
+  @store.change(it => it.vacation.next_day())
+  await sleep(700ms)
+}

@@ -11,6 +11,10 @@ h1 { margin: 0; color: var(--paper); font-size: clamp(2.3rem, 4vw, 3.4rem); line
 h1 em { color: var(--yellow); }
 hgroup p { margin-top: 0.7rem; color: var(--paper); font-size: 1.1rem; }
 
+.leaving { display: flex; flex-wrap: wrap; align-items: end; gap: 1rem; }
+.leaving label { flex: 0 1 11rem; color: var(--paper); }
+.leaving input { height: 2.9rem; border: 2px solid var(--ink); background: var(--paper); color: var(--ink); }
+
 .samples { margin: 0; padding: 0; list-style: none; }
 
 .samples li {

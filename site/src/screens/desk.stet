@@ -1,9 +1,10 @@
 // The morning that you leave, when you can change as many rules as you like.
+import icons { Icon }
 import extra/sortable { Sortable }
 import ../game
 import ../mail/rules { Position, first_match }
 import ../story/handover { Letter }
-import ../ui/parts { DesktopWindow, Highlighted, MenuBar, NoRuleStamp, Stamp }
+import ../ui/parts { DesktopWindow, Highlighted, MenuBar, NoRuleStamp, RuleStamp }
 import ../ui/rule_card { RuleCard, condition }
 import ../ui/rule_editor { RuleEditor }
 import ../vacation { Change }
@@ -14,12 +15,26 @@ pub view Desk() {
     <main>
       <div class="column">
         <hgroup>
-          <h1>"Back on the " <em>"Nineteenth"</em></h1>
+          <h1 tabindex="-1" autofocus>"Back on the " <em>"Nineteenth"</em></h1>
           <p>
             "You're off for a week, and five mail rules will answer for you. "
             "Your colleagues will think that you meant every word. There's a promotion going."
           </p>
         </hgroup>
+        <div class="leaving">
+          <label>
+            "Your name"
+            <input
+              maxlength="20"
+              placeholder={game.usual_name}
+              value={game.typed_name}
+              on.input={game.set_name(value)}
+            />
+          </label>
+          <button class="big" on.click={game.next_day()}>
+            "Leave for the beach" <Icon name={icons.tree_palm}/>
+          </button>
+        </div>
       </div>
       <div class="column">
         <RuleWindow/>
@@ -86,7 +101,7 @@ view Sample(letter: Letter) {
       <Highlighted text={letter.body} words={words}/>
     </p>
     if handler is some(at) {
-      <Stamp position={at} action={game.rules[at].action}/>
+      <RuleStamp position={at} action={game.rules[at].action}/>
     } else {
       <NoRuleStamp/>
     }

@@ -1,5 +1,7 @@
 // Small pieces that several screens share.
 import icons { Icon }
+import ../mail/message { Message }
+import ../mail/post { Post }
 import ../mail/rules { Action, Position }
 import ../mail/wording
 
@@ -37,12 +39,31 @@ pub fn tone(action: Action) -> Literal {
   }
 }
 
-// Shows which rule handled a message.
-pub view Stamp(position: Position, action: Action) {
+pub view RuleStamp(position: Position, action: Action) {
   <span class="stamp {tone(action)}">"Rule {position + 1} · {action_label(action)}"</span>
 }
 
-pub view NoRuleStamp() { <span class="stamp">"No rule · Out of office"</span> }
+pub view NoRuleStamp() {
+  <span class="stamp">"No rule · Out of office"</span>
+}
+
+// Shows which rule handled a message, or why none did.
+pub view Stamp(post: Post, message: Message) {
+  match message.fate {
+    :handled(at) => <RuleStamp position={at} action={post.rulebooks[message.sent.day][at].action}/>
+    :unmatched => <NoRuleStamp/>
+    :circled => <span class="stamp circled">"Circle · Stopped"</span>
+    :delivered => {}
+  }
+}
+
+pub fn signed(merit: Int) -> Text {
+  if merit > 0 { "+{merit}" } else if merit < 0 { "−{-merit}" } else { "0" }
+}
+
+pub view Merit(merit: Int) {
+  <b class="merit" class.approve={merit > 0} class.decline={merit < 0}>{signed(merit)}</b>
+}
 
 pub view Highlighted(text: Str, words: [Text]) {
   for at, piece in wording.pieces(text, words) key at {

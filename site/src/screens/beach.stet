@@ -1,0 +1,38 @@
+// An evening on the beach, after the office has had its day.
+import icons { Icon }
+import ../game
+import ../mail/week { date, days_away, weekday }
+import ./phone { Phone }
+
+pub view Beach(day: Size) {
+  <main class="beach">
+    <header>
+      <h1 tabindex="-1" autofocus>"{weekday(day)} the {date(day)}th"</h1>
+      <WeekStrip today={day}/>
+    </header>
+    <div class="in-hand"><Phone day={day}/></div>
+    <footer>
+      <button class="big" on.click={game.next_day()}>
+        if day + 1 < days_away {
+          "Sleep until {weekday(day + 1)}" <Icon name={icons.moon}/>
+        } else {
+          "Fly home" <Icon name={icons.plane}/>
+        }
+      </button>
+    </footer>
+  </main>
+}
+
+view WeekStrip(today: Size) {
+  <ol class="week" aria-label="Your week">
+    for day in 0..=days_away {
+      <li
+        class.past={day < today}
+        class.last={day == days_away}
+        aria-current={if day == today { "date" } else { "false" }}
+      >
+        "{date(day)}"
+      </li>
+    }
+  </ol>
+}

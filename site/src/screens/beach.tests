@@ -1,0 +1,108 @@
+import test_tabs { BrowserTab, css, open_tab, wait }
+import ./helpers { leave, sleep_through, tab_on }
+
+with test_tabs
+
+fn open_rules(tab: BrowserTab) { tab.click(css("[role=tab]:last-child")) }
+
+fn decline_with(tab: BrowserTab, rule: Int) {
+  tab.click("Edit rule {rule}")
+  tab.click("Decline")
+  tab.click("Save rule")
+}
+
+test "the phone lists the day's threads, and which rules ran in each" {
+  tab = tab_on(0)
+  expect tab.texts(css(".subject"))
+    == ["Your chair", "Quick favor", "Wire", "Thinking outside the clip", "Bees"]
+  expect tab.texts(css(".count"))
+    == ["3 messages", "3 messages", "6 messages", "3 messages", "1 message"]
+  expect tab.texts(css(".thread-row .stamp")) == [
+    "Rule 5 · Approve",
+    "Rule 3 · Decline",
+    "Rule 2 · Forward to Noor",
+    "Circle · Stopped",
+    "Rule 4 · Stall",
+  ]
+  expect tab.count(css(".mail")) == 0
+}
+
+test "a thread shows each message, its rule and the word that set the rule off" {
+  tab = open_tab("/")
+  tab.type("Your name", " Ada ")
+  leave(tab)
+  tab.click("Read “Quick favor”")
+  expect tab.texts(css(".route"))
+    == ["0dile (personal) to you", "Your rules to 0dile (personal)", "0dile (personal) to Odile"]
+  expect tab.texts(css(".mail time")) == ["10:20", "10:20", "10:37"]
+  expect tab.texts(css(".mail .stamp")) == ["Rule 3 · Decline"]
+  expect tab.texts(css("mark")) == ["Urgent"]
+  expect tab.texts(css(".body"))[2].ends_with(
+    "“Nothing is as urgent as it seems.” I am going back to dentistry. Thank Ada for me."
+  )
+  expect tab.texts(css(".news .merit")) == ["+2"]
+}
+
+test "a circle is shown where it stopped, and then as news" {
+  tab = tab_on(0)
+  tab.click("Read “Wire”")
+  expect tab.texts(css(".route"))[2..]
+    == ["Your rules to Noor", "Noor to Bernard", "Bernard to you", "Postmaster to Odile"]
+  expect tab.is_visible("You had already had this message.")
+  expect tab.is_visible("A working group is asked to define “wire”")
+}
+
+test "only one thread can be read each day, even after a reload or in another tab" {
+  tab = tab_on(0)
+  other = open_tab("/")
+  tab.click("Read “Bees”")
+  tab.reload()
+  tab.click("All threads")
+  expect tab.is_disabled("Read “Wire”") and not tab.is_disabled("Read “Bees”")
+  expect other.is_disabled("Read “Wire”")
+  sleep_through(tab, 0, 1)
+  expect not tab.is_disabled("Read “Your chair”")
+}
+
+test "one rule can be changed each day, and Undo frees the change" {
+  tab = tab_on(0)
+  open_rules(tab)
+  decline_with(tab, 5)
+  expect tab.is_visible("Rule 5 is today's change, and starts tomorrow.")
+  expect tab.is_disabled("Edit rule 1") and not tab.is_disabled("Edit rule 5")
+  tab.click("Undo")
+  expect tab.texts(css(".effect"))[4] == "Approve Make it so."
+  expect not tab.is_disabled("Edit rule 1")
+}
+
+test "a change handles tomorrow's mail, and yesterday's still shows the old rule" {
+  tab = tab_on(0)
+  open_rules(tab)
+  decline_with(tab, 5)
+  sleep_through(tab, 0, 1)
+  tab.click("Read “Your chair”")
+  expect tab.texts(css(".mail .stamp")) == ["Rule 5 · Approve", "Rule 5 · Decline"]
+  expect tab.is_visible("Exactly one chair is bought")
+}
+
+test "two tabs that are both editing get one change between them" {
+  tab = tab_on(0)
+  other = open_tab("/")
+  open_rules(tab)
+  open_rules(other)
+  other.click("Edit rule 1")
+  other.click("Stall")
+  decline_with(tab, 5)
+  other.click("Save rule")
+  expect other.is_visible("That rule can't be changed today.")
+  expect other.texts(css(".effect b"))
+    == ["Approve", "Forward to Noor", "Decline", "Stall", "Decline"]
+}
+
+test "an impatient second click doesn't skip a day" {
+  tab = tab_on(0)
+  tab.click("Sleep until Tuesday")
+  tab.press_in("Sleep until Wednesday", "enter")
+  wait(2s)
+  expect tab.texts(css("h1")) == ["Tuesday the 13th"]
+}

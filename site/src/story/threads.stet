@@ -1,0 +1,33 @@
+// The mail, sorted into threads for reading.
+import ../mail/message { Message }
+import ../mail/people { Person }
+import ../mail/post { Post }
+import ../mail/rules { Rule }
+
+pub data Thread { key number: Size, subject: Text, messages: List<Message> }
+
+// The threads are in the order that they began.
+pub fn all_threads(post: Post) -> List<Thread> {
+  post.messages
+    .group_by(message => message.thread)
+    .map((number, messages) => Thread { number, subject: messages[0].subject, messages })
+}
+
+pub fn Thread.mail_on(self, day: Size) -> List<Message> {
+  @messages.filter(it => it.sent.day == day)
+}
+
+// Everyone but you who has written in it, in order.
+pub fn Thread.writers(self) -> List<Person> {
+  var found = List<Person>()
+  for message in @messages {
+    if message.from != :you and not found.has(message.from) { found.push(message.from) }
+  }
+
+  found
+}
+
+// The rule that handled a message, as it was on that day.
+pub fn handler(post: Post, message: Message) -> Rule? {
+  if message.fate is :handled(at) { post.rulebooks[message.sent.day][at] } else { none }
+}

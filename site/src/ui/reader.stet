@@ -1,0 +1,57 @@
+// A thread, opened for reading.
+import avatar { Avatar }
+import ../game
+import ../mail/message { Message }
+import ../mail/week { clock, date, weekday }
+import ../story/threads { Thread, handler }
+import ./parts { Highlighted, Merit, Stamp }
+import ./rule_card { condition }
+
+pub view Reader(thread: Thread) {
+  <ol class="thread" aria-label={thread.subject}>
+    for at, message in thread.messages key at {
+      day = message.sent.day
+      <li>
+        if at == 0 or thread.messages[at - 1].sent.day != day {
+          <p class="day">"{weekday(day)} the {date(day)}th"</p>
+        }
+        <Mail message={message}/>
+        if message.kind is :report(news) {
+          <p class="news"><span>{news.headline}</span> <Merit merit={news.merit}/></p>
+        }
+      </li>
+    }
+  </ol>
+}
+
+view Mail(message: Message) {
+  rule = handler(game.post, message)
+  is_automatic = message.from == :you
+
+  <article class="mail" class.automatic={is_automatic}>
+    <header>
+      if not is_automatic { <Avatar name={message.from.label}/> }
+      <span class="route">
+        <b>
+          if is_automatic { "Your rules" } else { {message.from.label} }
+        </b>
+        " to {if message.to == :you { "you" } else { message.to.label }}"
+      </span>
+      <time>{clock(message.sent)}</time>
+    </header>
+    if message.kind is :forward(note) {
+      <p class="body"><i>"Forwarded: "</i>{note}</p>
+    } else {
+      <p class="body"><Highlighted text={message.body} words={rule?.words else []}/></p>
+    }
+    if message.fate != :delivered {
+      <footer>
+        <Stamp post={game.post} message={message}/>
+        if rule is some(it) { <small>{condition(it)}</small> }
+        if message.fate == :circled {
+          <small>"{message.to.label} had already had this message."</small>
+        }
+      </footer>
+    }
+  </article>
+}

@@ -1,0 +1,25 @@
+// What can be seen of a thread without opening it.
+import avatar { Avatar }
+import ../game
+import ../mail/message { Message }
+import ../story/threads { Thread }
+import ./parts { Stamp }
+
+// `mail` is the part of the thread to count and show the stamps of.
+pub view ThreadRow(thread: Thread, mail: [Message], ...button) {
+  writers = thread.writers()
+  main_writer = writers.first_where(it => it.is_colleague) else writers[0]
+  <button class="plain thread-row" aria-label="Read “{thread.subject}”" ...>
+    <Avatar name={main_writer.label}/>
+    <span class="about">
+      <span class="top">
+        <b class="subject">{thread.subject}</b>
+        <small class="count">{mail.size.with_noun("message", "messages")}</small>
+      </span>
+      <small class="writers">{writers.map(it => "{it.label}").join(", ")}</small>
+      <span class="stamps">
+        for at, message in mail key at { <Stamp post={game.post} message={message}/> }
+      </span>
+    </span>
+  </button>
+}
