@@ -69,7 +69,7 @@ mark { border-radius: 2px; background: var(--yellow); color: var(--ink); padding
   background: var(--manila);
 }
 
-.title-bar h2 { margin: 0; font: 700 0.82rem/1.4 var(--font-mono); text-align: center; }
+.title-bar h2 { flex: 0 1 auto; margin: 0; font: 700 0.82rem/1.4 var(--font-mono); text-align: center; }
 
 .title-bar::before,
 .title-bar::after {
@@ -130,3 +130,17 @@ h1:focus { outline: none; scroll-margin-top: 10rem; }
 .dawn { position: fixed; z-index: 10; inset: 0; background: #16213c; animation: dawn 0.7s ease-in both; }
 
 @keyframes dawn { to { opacity: 0; } }
+
+/* The drawings */
+
+.building { display: block; width: 100%; }
+.building text { fill: var(--ink); stroke: none; font-family: var(--font-mono); font-weight: 700; text-anchor: middle; }
+.seaside { position: fixed; z-index: -1; inset: 0; width: 100%; height: 100%; }
+
+@media (prefers-reduced-motion: no-preference) {
+  .spinning { animation: spin 1.1s ease-in-out infinite alternate; }
+  .surf { animation: surf 4s ease-in-out infinite alternate; }
+}
+
+@keyframes spin { to { scale: -1 1; } }
+@keyframes surf { to { translate: 30px -12px; } }

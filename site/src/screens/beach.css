@@ -3,12 +3,14 @@
   grid-template: "header phone" auto "camera phone" auto "footer phone" 1fr / minmax(0, 46rem) 26.5rem;
   gap: 1.1rem 2.5rem;
   justify-content: center;
+  isolation: isolate;
   min-height: 100dvh;
   padding: 1.75rem clamp(0.8rem, 3vw, 2.25rem);
 }
 
 header { display: flex; flex-wrap: wrap; grid-area: header; align-items: center; justify-content: space-between; gap: 0.6rem 1rem; }
 h1 { margin: 0; font-size: clamp(1.9rem, 3.2vw, 2.7rem); line-height: 1; }
+.camera { grid-area: camera; }
 .in-hand { grid-area: phone; }
 footer { grid-area: footer; text-align: end; }
 

@@ -1,15 +1,22 @@
 // An evening on the beach, after the office has had its day.
 import icons { Icon }
+import ../art/building { Building }
+import ../art/seaside { Seaside }
 import ../game
 import ../mail/week { date, days_away, weekday }
+import ../ui/parts { DesktopWindow }
 import ./phone { Phone }
 
 pub view Beach(day: Size) {
   <main class="beach">
+    <Seaside day={day}/>
     <header>
       <h1 tabindex="-1" autofocus>"{weekday(day)} the {date(day)}th"</h1>
       <WeekStrip today={day}/>
     </header>
+    <DesktopWindow title="Meanwhile, at the office" class="camera">
+      <Building mail={game.post.messages} label="The office"></Building>
+    </DesktopWindow>
     <div class="in-hand"><Phone day={day}/></div>
     <footer>
       <button class="big" on.click={game.next_day()}>

@@ -29,6 +29,33 @@ hgroup p { margin-top: 0.7rem; color: var(--paper); font-size: 1.1rem; }
 .samples p { margin: 0; }
 .samples b { display: block; }
 
+.directory { display: grid; gap: 0.6rem; margin: 0; padding: 0.8rem 1rem; list-style: none; }
+.directory li { display: flex; align-items: center; gap: 0.75rem; margin: 0; }
+.directory :global(.avatar) { width: 2.6rem; height: 2.6rem; }
+.directory p { margin: 0; line-height: 1.35; }
+.directory small { color: var(--faded); }
+
+.notes {
+  display: grid;
+  grid-template-columns: repeat(auto-fit, minmax(10rem, 1fr));
+  gap: 1rem;
+  margin: 0;
+  padding: 0;
+  list-style: none;
+}
+
+.notes li {
+  margin: 0;
+  padding: 1rem;
+  background: #ffe88f;
+  box-shadow: 3px 4px 0 #10262a59;
+  font: italic 1.1rem/1.3 var(--font-heading);
+  rotate: -1.5deg;
+}
+
+.notes li:nth-child(2) { background: #ffc9c0; rotate: 1deg; }
+.notes li:nth-child(3) { background: #c8ecd0; rotate: -0.5deg; }
+
 @media (width < 56rem) {
   main { grid-template-columns: minmax(0, 1fr); }
   .samples li { flex-direction: column; align-items: start; }

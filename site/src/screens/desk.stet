@@ -1,9 +1,13 @@
 // The morning that you leave, when you can change as many rules as you like.
 import icons { Icon }
 import extra/sortable { Sortable }
+import ../art/building { Building }
+import ../art/figures { Face }
 import ../game
+import ../mail/people { colleagues }
 import ../mail/rules { Position, first_match }
 import ../story/handover { Letter }
+import ../story/review { promotion_merit }
 import ../ui/parts { DesktopWindow, Highlighted, MenuBar, NoRuleStamp, RuleStamp }
 import ../ui/rule_card { RuleCard, condition }
 import ../ui/rule_editor { RuleEditor }
@@ -35,6 +39,13 @@ pub view Desk() {
             "Leave for the beach" <Icon name={icons.tree_palm}/>
           </button>
         </div>
+        <DesktopWindow title="The office">
+          <Building
+            mail={[]}
+            label="The office, with seven colleagues at their desks and your chair spinning"
+          ></Building>
+        </DesktopWindow>
+        <Directory/>
       </div>
       <div class="column">
         <RuleWindow/>
@@ -43,6 +54,7 @@ pub view Desk() {
             for at, letter in handover.last_week key at { <Sample letter={letter}/> }
           </ul>
         </DesktopWindow>
+        <StickyNotes/>
       </div>
     </main>
   </div>
@@ -88,6 +100,27 @@ view RuleWindow() {
         on.close={@editing = none}
       />
     }
+  </DesktopWindow>
+}
+
+view StickyNotes() {
+  <ul class="notes" aria-label="Notes to self">
+    <li>"From the beach I can read one thread and change one rule a day."</li>
+    <li>"Stall, and they ask again tomorrow, twice. No rule, and they use their own judgment."</li>
+    <li>"Odile scores each report she gets. It takes {promotion_merit} points to be promoted."</li>
+  </ul>
+}
+
+view Directory() {
+  <DesktopWindow title="Who's who">
+    <ul class="directory">
+      for person in colleagues() key person {
+        <li>
+          <Face person={person}/>
+          <p><b>{person.label}</b> <small>" {person.job}"</small><br/>{handover.note_on(person)}</p>
+        </li>
+      }
+    </ul>
   </DesktopWindow>
 }
 

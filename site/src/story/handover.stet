@@ -39,3 +39,14 @@ pub const last_week: List<Letter> = [
     body: "I'm thinking of making them longer. Be honest.",
   },
 ]
+
+pub table note_on(person: Person) -> Str {
+  :odile   => "Decides the promotion, going only by the mail that reaches her."
+  :bernard => "Sound on money. Forwards anything else to Noor."
+  :noor    => "Sound on law and risk. Forwards anything else to Bernard."
+  :gus     => "His first idea is good. His second idea is the same, but bigger."
+  :wen     => "When Wen says urgent, it is. Sends other people's problems back."
+  :rex     => "Says yes to anything that you forward. Is right about once a year."
+  :kit     => "Gets nearly everything right, and makes sure that Odile knows."
+  else     => ""
+}

@@ -1,5 +1,5 @@
 // A thread, opened for reading.
-import avatar { Avatar }
+import ../art/figures { Face }
 import ../game
 import ../mail/message { Message }
 import ../mail/week { clock, date, weekday }
@@ -30,7 +30,7 @@ view Mail(message: Message) {
 
   <article class="mail" class.automatic={is_automatic}>
     <header>
-      if not is_automatic { <Avatar name={message.from.label}/> }
+      if not is_automatic { <Face person={message.from}/> }
       <span class="route">
         <b>
           if is_automatic { "Your rules" } else { {message.from.label} }

@@ -1,5 +1,5 @@
 // What can be seen of a thread without opening it.
-import avatar { Avatar }
+import ../art/figures { Face }
 import ../game
 import ../mail/message { Message }
 import ../story/threads { Thread }
@@ -10,7 +10,7 @@ pub view ThreadRow(thread: Thread, mail: [Message], ...button) {
   writers = thread.writers()
   main_writer = writers.first_where(it => it.is_colleague) else writers[0]
   <button class="plain thread-row" aria-label="Read “{thread.subject}”" ...>
-    <Avatar name={main_writer.label}/>
+    <Face person={main_writer}/>
     <span class="about">
       <span class="top">
         <b class="subject">{thread.subject}</b>
