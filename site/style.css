@@ -139,8 +139,15 @@ h1:focus { outline: none; scroll-margin-top: 10rem; }
 
 @media (prefers-reduced-motion: no-preference) {
   .spinning { animation: spin 1.1s ease-in-out infinite alternate; }
+  .prop { transform-box: fill-box; transform-origin: bottom; animation: turn-up 0.5s cubic-bezier(0.3, 1.6, 0.6, 1); }
+  .buzzing { animation: drift 0.45s ease-in-out infinite alternate; }
+  .bobbing { animation: drift 1.6s ease-in-out infinite alternate; }
+  .flickering { animation: flicker 0.3s ease-in-out infinite alternate; }
   .surf { animation: surf 4s ease-in-out infinite alternate; }
 }
 
 @keyframes spin { to { scale: -1 1; } }
+@keyframes turn-up { from { scale: 0.3; opacity: 0; } }
+@keyframes drift { to { translate: 3px -3px; } }
+@keyframes flicker { to { scale: 0.92 1.1; } }
 @keyframes surf { to { translate: 30px -12px; } }

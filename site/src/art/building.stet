@@ -1,7 +1,9 @@
 // The office, with its front wall taken off.
-import ../mail/message { Message }
 import ../mail/people { Person, colleagues }
+import ../story/news { Prop }
+import ../story/scene { Scene }
 import ./figures { Figure }
+import ./props { PropDrawing }
 
 pub const upstairs = 235
 pub const downstairs = 400
@@ -19,17 +21,22 @@ pub table spot(person: Person) -> (Int, Int) {
   else     => (32, downstairs + 20)
 }
 
-// `mail` is all that has been sent so far. The children are drawn on top.
-pub view Building(mail: [Message], label: Str, children: view()) {
+// The children are drawn on top.
+pub view Building(scene: Scene, children: view()) {
+  label = "The office, with seven colleagues and your empty desk. {scene.description()}"
+
   <svg class="building" viewBox="0 0 760 440" role="img" aria-label={label}>
     <Street/>
     <g stroke="#20303a" stroke-width="2" stroke-linejoin="round" stroke-linecap="round">
       <Walls/>
-      <RoofSign/>
-      <CoffeeMachine/>
+      <RoofSign is_rebranded={scene.props.has(:new_sign)}/>
+      <CoffeeCorner has_machine={not scene.props.has(:no_coffee)}/>
       <Server/>
-      for person in colleagues() key person { <Workplace person={person}/> }
-      <YourDesk inbox={mail.count(message => message.to == :you)}/>
+      for person in colleagues() key person { <Workplace person={person} scene={scene}/> }
+      <YourDesk scene={scene}/>
+      for prop in Prop.all {
+        if scene.props.has(prop) { <PropDrawing prop={prop} committees={scene.committees}/> }
+      }
       children()
     </g>
   </svg>
@@ -71,16 +78,25 @@ view WallWindow(x: Int, y: Int) {
   </g>
 }
 
-view RoofSign() {
+view RoofSign(is_rebranded: Bool) {
   <path d="M190 70V56M380 70V56"/>
-  <rect x="160" y="20" width="250" height="36" rx="4" fill="#fffaef"/>
-  <text x="285" y="45" font-size="19">"TOLLIVER CLIP CO."</text>
+  if is_rebranded {
+    <rect x="160" y="14" width="250" height="42" rx="21" fill="#ff7ad9"/>
+    <text x="292" y="46" font-size="30" font-style="italic" letter-spacing="14">"CLYP"</text>
+  } else {
+    <rect x="160" y="20" width="250" height="36" rx="4" fill="#fffaef"/>
+    <text x="285" y="45" font-size="19">"TOLLIVER CLIP CO."</text>
+  }
 }
 
-view CoffeeMachine() {
+view CoffeeCorner(has_machine: Bool) {
   <rect x="672" y="200" width="48" height="35" fill="#d9b98a"/>
-  <path d="M680 200v-40h32v40h-8v-24h-16v24z" fill="#bb372c"/>
-  <rect x="691" y="189" width="10" height="11" fill="white"/>
+  if has_machine {
+    <path d="M680 200v-40h32v40h-8v-24h-16v24z" fill="#bb372c"/>
+    <rect x="691" y="189" width="10" height="11" fill="white"/>
+  } else {
+    <path d="M680 200v-40h32v40" fill="none" stroke-dasharray="3 5"/>
+  }
 }
 
 view Server() {
@@ -91,12 +107,20 @@ view Server() {
   }
 }
 
-view Workplace(person: Person) {
+view Workplace(person: Person, scene: Scene) {
+  (has_chair, is_asleep) = (not scene.props.has(:no_chairs), scene.props.has(:no_coffee))
   (x, floor) = spot(person)
 
   <g transform="translate({x} {floor})">
-    <rect x="-31" y="-68" width="46" height="40" rx="9" fill="#55666f"/>
-    <g transform="translate(-8 -76)"><Figure person={person}/></g>
+    if has_chair {
+      <rect x="-31" y="-68" width="46" height="40" rx="9" fill="#55666f"/>
+    }
+    <g transform="translate(-8 {if has_chair { -76 } else { -46 }})">
+      <Figure person={person} is_asleep={is_asleep}/>
+    </g>
+    if is_asleep {
+      <text class="bobbing" x="24" y="-72" font-size="14">"zZ"</text>
+    }
     <DeskFront name={person.label}/>
     <path d="M16-36l5-22h24l-5 22z" fill="#dfe3e0"/>
   </g>
@@ -109,19 +133,13 @@ view DeskFront(name: Str) {
 }
 
 // Each message that reaches you adds a sheet to the pile.
-view YourDesk(inbox: Int) {
+view YourDesk(scene: Scene) {
   (x, floor) = spot(:you)
 
   <g transform="translate({x} {floor})">
-    <g transform="translate(-14 0)">
-      <g class="spinning">
-        <path d="M0-36v-14" stroke-width="5"/>
-        <rect x="-21" y="-88" width="42" height="40" rx="11" fill="#bb372c"/>
-        <path d="M-27-38v-16h7M27-38v-16h-7" fill="none" stroke-width="3"/>
-      </g>
-    </g>
+    if not scene.props.has(:no_chairs) { <YourChair/> }
     <DeskFront name="You"/>
-    for sheet in 0..inbox {
+    for sheet in 0..scene.inbox {
       <rect
         class="sheet"
         x={17 + sheet * 7 % 5}
@@ -132,5 +150,15 @@ view YourDesk(inbox: Int) {
         stroke-width="0.8"
       />
     }
+  </g>
+}
+
+view YourChair() {
+  <g transform="translate(-14 0)">
+    <g class="spinning">
+      <path d="M0-36v-14" stroke-width="5"/>
+      <rect x="-21" y="-88" width="42" height="40" rx="11" fill="#bb372c"/>
+      <path d="M-27-38v-16h7M27-38v-16h-7" fill="none" stroke-width="3"/>
+    </g>
   </g>
 }

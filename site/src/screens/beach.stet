@@ -4,6 +4,7 @@ import ../art/building { Building }
 import ../art/seaside { Seaside }
 import ../game
 import ../mail/week { date, days_away, weekday }
+import ../story/scene { scene_after }
 import ../ui/parts { DesktopWindow }
 import ./phone { Phone }
 
@@ -15,7 +16,7 @@ pub view Beach(day: Size) {
       <WeekStrip today={day}/>
     </header>
     <DesktopWindow title="Meanwhile, at the office" class="camera">
-      <Building mail={game.post.messages} label="The office"></Building>
+      <Building scene={scene_after(game.post.messages)}></Building>
     </DesktopWindow>
     <div class="in-hand"><Phone day={day}/></div>
     <footer>

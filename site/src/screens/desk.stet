@@ -8,6 +8,7 @@ import ../mail/people { colleagues }
 import ../mail/rules { Position, first_match }
 import ../story/handover { Letter }
 import ../story/review { promotion_merit }
+import ../story/scene { Scene }
 import ../ui/parts { DesktopWindow, Highlighted, MenuBar, NoRuleStamp, RuleStamp }
 import ../ui/rule_card { RuleCard, condition }
 import ../ui/rule_editor { RuleEditor }
@@ -40,10 +41,7 @@ pub view Desk() {
           </button>
         </div>
         <DesktopWindow title="The office">
-          <Building
-            mail={[]}
-            label="The office, with seven colleagues at their desks and your chair spinning"
-          ></Building>
+          <Building scene={Scene {}}></Building>
         </DesktopWindow>
         <Directory/>
       </div>

@@ -11,7 +11,7 @@ pub table Prop | sighting: Str {
   swarm        | "bees"
   fire         | "a modest fire"
   statue       | "a golden paper clip"
-  poster       | "your face on a magazine"
+  poster       | "your chair on a magazine cover"
   alpaca       | "an alpaca"
   border       | "a border"
   no_coffee    | "no coffee"
