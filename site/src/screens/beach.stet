@@ -1,11 +1,9 @@
 // An evening on the beach, after the office has had its day.
 import icons { Icon }
-import ../art/building { Building }
 import ../art/seaside { Seaside }
 import ../game
 import ../mail/week { date, days_away, weekday }
-import ../story/scene { scene_after }
-import ../ui/parts { DesktopWindow }
+import ../ui/camera { Camera }
 import ./phone { Phone }
 
 pub view Beach(day: Size) {
@@ -15,9 +13,7 @@ pub view Beach(day: Size) {
       <h1 tabindex="-1" autofocus>"{weekday(day)} the {date(day)}th"</h1>
       <WeekStrip today={day}/>
     </header>
-    <DesktopWindow title="Meanwhile, at the office" class="camera">
-      <Building scene={scene_after(game.post.messages)}></Building>
-    </DesktopWindow>
+    <div class="camera"><Camera day={day}/></div>
     <div class="in-hand"><Phone day={day}/></div>
     <footer>
       <button class="big" on.click={game.next_day()}>

@@ -20,6 +20,14 @@ pub view MenuBar(time: Str) {
   </header>
 }
 
+pub fn sender_label(message: Message) -> Str {
+  if message.from == :you { "Your rules" } else { message.from.label }
+}
+
+pub fn recipient_label(message: Message) -> Str {
+  if message.to == :you { "you" } else { message.to.label }
+}
+
 pub fn action_label(action: Action) -> Text {
   match action {
     :approve => "Approve"

@@ -4,7 +4,7 @@ import ../game
 import ../mail/message { Message }
 import ../mail/week { clock, date, weekday }
 import ../story/threads { Thread, handler }
-import ./parts { Highlighted, Merit, Stamp }
+import ./parts { Highlighted, Merit, Stamp, recipient_label, sender_label }
 import ./rule_card { condition }
 
 pub view Reader(thread: Thread) {
@@ -31,12 +31,7 @@ view Mail(message: Message) {
   <article class="mail" class.automatic={is_automatic}>
     <header>
       if not is_automatic { <Face person={message.from}/> }
-      <span class="route">
-        <b>
-          if is_automatic { "Your rules" } else { {message.from.label} }
-        </b>
-        " to {if message.to == :you { "you" } else { message.to.label }}"
-      </span>
+      <span class="route"><b>{sender_label(message)}</b>" to {recipient_label(message)}"</span>
       <time>{clock(message.sent)}</time>
     </header>
     if message.kind is :forward(note) {
