@@ -41,6 +41,9 @@ mark { border-radius: 2px; background: var(--yellow); color: var(--ink); padding
 
 .desktop > main { max-width: 82rem; margin: auto; padding: 1.75rem clamp(0.8rem, 3vw, 2.25rem) 3rem; }
 
+.desktop h1 { margin: 0; color: var(--paper); font-size: clamp(2.3rem, 4vw, 3.4rem); line-height: 1; }
+.desktop h1 em { color: var(--yellow); }
+
 .menu-bar {
   display: flex;
   flex-wrap: wrap;
@@ -53,6 +56,8 @@ mark { border-radius: 2px; background: var(--yellow); color: var(--ink); padding
 }
 
 .window {
+  display: flex;
+  flex-direction: column;
   overflow: clip;
   border: 2px solid var(--ink);
   border-radius: 8px;

@@ -1,6 +1,7 @@
 // Back on the Nineteenth: set five mail rules, go on vacation, and read what they did.
 import widgets/toasts { ToastList }
 import ./game
+import ./screens/back { Back }
 import ./screens/beach { Beach }
 import ./screens/desk { Desk }
 
@@ -8,7 +9,8 @@ view Page() {
   <div class="light">
     match game.trip.place() {
       :desk => <Desk/>
-      else => <Beach key={game.trip.today()} day={game.trip.today()}/>
+      :beach => <Beach key={game.trip.today()} day={game.trip.today()}/>
+      :back => <Back/>
     }
     if game.next_day.running { <div class="dawn"></div> }
     <ToastList/>

@@ -2,6 +2,7 @@
 import json { Json }
 import storage
 import ./mail/wording { tidy }
+import ./story/endings { Ending }
 import ./story/handover
 import ./story/office
 import ./story/plots
@@ -10,7 +11,12 @@ import ./vacation { Change, Vacation }
 
 pub const usual_name = "Sam"
 
-data Saved is Json { vacation: Vacation, name: Text = "" }
+data Saved is Json {
+  vacation: Vacation,
+  name: Text = "",
+  knows_ending: Bool = false,
+  endings_found: List<Ending> = [],
+}
 
 live store = storage.slot("nineteenth", Saved { vacation: Vacation(handover.first_draft) })
 
@@ -22,6 +28,11 @@ pub live name = if tidy(@typed_name).is_empty() { usual_name } else { tidy(@type
 live rulebooks = @trip.rulebooks()
 pub live post = office.run(plots.all, @name, @rulebooks)
 pub live threads = all_threads(@post)
+
+// The message to Payroll that ends the story, once there is one.
+pub live last_word = @post.messages.last_where(message => message.kind is :ending(_))
+pub live knows_ending = @store.value.knows_ending
+pub live endings_found = @store.value.endings_found
 
 pub fn set_name(typed: Str) { @store.change(it => it.name = typed) }
 
@@ -37,4 +48,20 @@ pub action next_day() {
 
   @store.change(it => it.vacation.next_day())
   await sleep(700ms)
+}
+
+pub fn learn_ending() {
+  some(:ending(ending)) = @last_word?.kind else return
+  @store.change(it => {
+    it.knows_ending = true
+    if not it.endings_found.has(ending) { it.endings_found.push(ending) }
+  })
+}
+
+// You go back to your desk with the rules as you last had them.
+pub fn start_over() {
+  @store.change(it => {
+    it.vacation = Vacation(it.vacation.rules())
+    it.knows_ending = false
+  })
 }

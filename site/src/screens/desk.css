@@ -7,8 +7,6 @@ main {
 
 .column { display: grid; grid-template-columns: minmax(0, 1fr); gap: 1.5rem; }
 
-h1 { margin: 0; color: var(--paper); font-size: clamp(2.3rem, 4vw, 3.4rem); line-height: 1; }
-h1 em { color: var(--yellow); }
 hgroup p { margin-top: 0.7rem; color: var(--paper); font-size: 1.1rem; }
 
 .leaving { display: flex; flex-wrap: wrap; align-items: end; gap: 1rem; }

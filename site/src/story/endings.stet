@@ -92,3 +92,19 @@ pub fn last_word(ending: Ending) -> Str {
       """
   }
 }
+
+// This is shown for an ending that you haven't found.
+pub table Ending.hint(self) -> Str {
+  :corner_office => "Have a nearly perfect week."
+  :promoted      => "Have a good week, and say yes."
+  :negotiated    => "Never take the first offer."
+  :turned_down   => "Be too strict to be rewarded."
+  :passed_on     => "Delegate one thing too many."
+  :unnoticed     => "Be adequate."
+  :outshone      => "Lean on the intern."
+  :resigned      => "Have a bad week, and be agreeable."
+  :refused       => "Have a bad week, and stand firm."
+  :pending       => "Have a bad week, and take your time."
+  :scapegoat     => "Have a bad week, and share it."
+  :coup          => "Have a bad week, and ask who's really to blame."
+}

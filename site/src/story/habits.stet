@@ -9,7 +9,7 @@ import ./review { Verdict }
 import ./script { Request, Step }
 
 // People chase a stalled request with each of these in turn, and then give up.
-const reminders = ["You said “<reply>”, so I gave it a day.", "This is now urgent."]
+const reminders = ["You said “<reply>” I've given it a day.", "This is now urgent."]
 
 const review_time = Time { day: days_away, minute: 8 * 60 + 10 }
 

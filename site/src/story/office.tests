@@ -42,7 +42,7 @@ test "a stalled request is chased on two more days, and then given up" {
   post = chair_plot([rule(:stall)])
   asked = post.received_by(:you)
   expect asked.map(message => message.sent.day) == [0, 1, 2]
-  expect asked[1].body.starts_with("You said “Noted.”, so I gave it a day. Your chair")
+  expect asked[1].body.starts_with("You said “Noted.” I've given it a day. Your chair")
   expect asked[2].body.starts_with("This is now urgent. Your chair")
   expect headlines(post) == ["Your chair is wired to a dynamo"]
 }

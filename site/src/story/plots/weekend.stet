@@ -230,8 +230,8 @@ pub const future = Plot {
   first: :tell(
     :odile,
     """
-      Tomorrow, before <you> gets in: write with either the word promotion or the word resign.
-      Whatever comes back is final.
+      Tomorrow, before <you> gets in: write with your decision. If it's a promotion, or
+      a request to resign, then whatever comes back is final.
       """,
     :review,
   ),

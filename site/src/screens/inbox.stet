@@ -1,0 +1,60 @@
+// Every message that reached you while you were away.
+import fields
+import extra/data_table { DataTable, column }
+import ../art/figures { Face }
+import ../game
+import ../mail/message { Message, MessageId }
+import ../mail/week { clock, date, weekday }
+import ../ui/parts { Stamp }
+
+data Row { id: MessageId, from: Text, subject: Text, body: Text, rule: Text }
+Row is fields.Fields
+
+fn row_for(id: MessageId, message: Message) -> Row {
+  rule = match message.fate {
+    :handled(at) => "Rule {at + 1}"
+    :circled => "Circle"
+    else => "No rule"
+  }
+
+  Row { id, from: message.from.label, subject: message.subject, body: message.body, rule }
+}
+
+fn rows_for(messages: [Message]) -> List<Row> {
+  var rows = List<Row>()
+  for id, message in messages {
+    if message.to == :you { rows.push(row_for(id, message)) }
+  }
+
+  rows
+}
+
+// `on.open` is given the number of a thread.
+pub view Inbox(on.open: Size) {
+  live rows = rows_for(game.post.messages)
+  live columns = [
+    column("subject", "Subject", also_shows: ["body"]),
+    column("from", "From", filter: true, width: 200),
+    column("rule", "Handled by", filter: true, width: 240),
+    column("id", "Arrived", width: 130, searchable: false),
+  ]
+
+  live table =
+    data_table.table(@rows, row => "{row.id}", @columns, default_sort: "id", is_paged: false)
+
+  <DataTable table={@table} label="Inbox">
+    view cell(row, field) {
+      message = game.post.messages[row.id]
+      match field {
+        "subject" => <button class="plain row-link opener" on.click={on.open(message.thread)}>
+          <b>{row.subject}</b><span class="snippet">{row.body}</span>
+        </button>
+        "from" => <span class="sender"><Face person={message.from}/>{row.from}</span>
+        "rule" => <Stamp post={game.post} message={message}/>
+        else => <time>
+          "{weekday(message.sent.day)[..3]} {date(message.sent.day)}, {clock(message.sent)}"
+        </time>
+      }
+    }
+  </DataTable>
+}
