@@ -61,7 +61,8 @@ pub fn learn_ending() {
 // You go back to your desk with the rules as you last had them.
 pub fn start_over() {
   @store.change(it => {
-    it.vacation = Vacation(it.vacation.rules())
+    last_rules = it.vacation.rules()
+    it.vacation = Vacation(last_rules)
     it.knows_ending = false
   })
 }

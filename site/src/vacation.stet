@@ -104,7 +104,7 @@ fn Vacation.rules_on(self, day: Size) -> Rulebook { @rulebooks()[day] }
 
 // The rules as they stand, which will handle the next day's mail.
 pub fn Vacation.rules(self) -> Rulebook {
-  if @place() == :desk { return copy @first_rules }
+  if @place() == :desk { return @first_rules }
   morning = @rules_on(@today())
   changed(morning, @tonight().change else return morning)
 }

@@ -8,10 +8,11 @@ import ../story/endings { Ending }
 import ../story/scene { scene_after }
 import ../ui/parts { DesktopWindow, MenuBar }
 import ../ui/reader { Reader }
+import ./gazette { Gazette }
 import ./inbox { Inbox }
 import ./verdict { EndingList, Verdict }
 
-type Tab = inbox | endings
+type Tab = inbox | story | endings
 
 pub view Back() {
   var tab = Tab.inbox
@@ -21,7 +22,11 @@ pub view Back() {
 
   // The verdict waits until you've put Odile's letter down, so that it doesn't spoil it.
   fn show(thread: Size?) {
-    if @open_thread is some(open) and open == game.last_word?.thread { game.learn_ending() }
+    if not game.knows_ending and @open_thread is some(open) and open == game.last_word?.thread {
+      game.learn_ending()
+      @tab = :story
+    }
+
     @open_thread = thread
   }
 
@@ -57,6 +62,7 @@ pub view Back() {
           view label(tab) {
             match tab {
               :inbox => "Inbox ({@scene.inbox})"
+              :story => "The story"
               :endings => "Endings ({game.endings_found.size} of {Ending.all.size})"
             }
           }
@@ -64,6 +70,7 @@ pub view Back() {
         <Panel id="records" class="panel">
           match @tab {
             :inbox => <Inbox on.open={show(value)}/>
+            :story => <Gazette on.open={show(value)}/>
             :endings => <EndingList/>
           }
         </Panel>

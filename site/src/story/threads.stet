@@ -31,3 +31,6 @@ pub fn Thread.writers(self) -> List<Person> {
 pub fn handler(post: Post, message: Message) -> Rule? {
   if message.fate is :handled(at) { post.rulebooks[message.sent.day][at] } else { none }
 }
+
+// Whether it has had its last message.
+pub fn Thread.is_settled(self) -> Bool { @messages.any(it => it.kind is :report(_) | :ending(_)) }
