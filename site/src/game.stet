@@ -1,6 +1,7 @@
 // The page's state. Only your choices are saved, and the mail is worked out from them.
 import json { Json }
 import storage
+import widgets/dialog
 import ./mail/wording { tidy }
 import ./story/endings { Ending }
 import ./story/handover
@@ -56,6 +57,16 @@ pub fn learn_ending() {
     it.knows_ending = true
     if not it.endings_found.has(ending) { it.endings_found.push(ending) }
   })
+}
+
+pub action ask_to_start_over() {
+  skip if running
+
+  detail =
+    "This week's mail will be thrown away. You keep your rules, and any endings you've found."
+  if await dialog.confirm("Start the week again?", detail: detail, accept: "Start again") {
+    start_over()
+  }
 }
 
 // You go back to your desk with the rules as you last had them.

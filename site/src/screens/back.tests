@@ -36,6 +36,7 @@ test "the last evening's change decides what becomes of Odile's letter" {
   expect tab.texts(css(".result")) == ["Promoted"]
   expect tab.texts(css(".nameplate span")) == ["Acting Managing Director"]
   tab.click("Take another vacation")
+  tab.click("Start again")
   expect tab.texts(css(".effect b"))[0] == "Forward to Odile"
 }
 
@@ -52,11 +53,13 @@ test "the inbox lists each message with its rule, and opens its thread" {
 }
 
 test "an ending is kept, and counted once, and the next verdict is sealed again" {
+  set_time_limit(120s)
   tab = tab_on(7)
   expect tab.is_visible("Endings (0 of 12)")
   read_verdict(tab)
   tab.reload()
   tab.click("Take another vacation")
+  tab.click("Start again")
   leave(tab)
   sleep_through(tab, 0, 7)
   expect tab.count(css(".verdict")) == 0

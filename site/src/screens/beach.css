@@ -12,7 +12,8 @@ header { display: flex; flex-wrap: wrap; grid-area: header; align-items: center;
 h1 { margin: 0; font-size: clamp(1.9rem, 3.2vw, 2.7rem); line-height: 1; }
 .camera { grid-area: camera; }
 .in-hand { grid-area: phone; }
-footer { grid-area: footer; text-align: end; }
+footer { display: flex; flex-wrap: wrap; grid-area: footer; align-content: start; align-items: center; justify-content: end; gap: 1rem; }
+.again { background: var(--paper); }
 
 .week { display: flex; gap: 0.25rem; margin: 0; padding: 0; list-style: none; }
 
@@ -33,5 +34,5 @@ footer { grid-area: footer; text-align: end; }
 
 @media (width < 56rem) {
   .beach { grid-template: "header" auto "camera" auto "phone" auto "footer" 1fr / minmax(0, 36rem); }
-  footer { text-align: center; }
+  footer { justify-content: center; }
 }

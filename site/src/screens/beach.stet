@@ -16,6 +16,7 @@ pub view Beach(day: Size) {
     <div class="camera"><Camera day={day}/></div>
     <div class="in-hand"><Phone day={day}/></div>
     <footer>
+      <button class="again" on.click={game.ask_to_start_over()}>"Start over"</button>
       <button class="big" on.click={game.next_day()}>
         if day + 1 < days_away {
           "Sleep until {weekday(day + 1)}" <Icon name={icons.moon}/>

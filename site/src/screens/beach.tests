@@ -106,3 +106,16 @@ test "an impatient second click doesn't skip a day" {
   wait(2s)
   expect tab.texts(css("h1")) == ["Tuesday the 13th"]
 }
+
+test "starting over asks first, and keeps the rules as they stand" {
+  tab = tab_on(1)
+  open_rules(tab)
+  decline_with(tab, 5)
+  tab.click("Start over")
+  tab.click("Cancel")
+  expect tab.texts(css("h1")) == ["Tuesday the 13th"]
+  tab.click("Start over")
+  tab.click("Start again")
+  expect tab.is_visible("Leave for the beach")
+  expect tab.texts(css(".effect b"))[4] == "Decline"
+}

@@ -32,7 +32,7 @@ pub view Verdict(ending: Ending, writer: Str, last_word: Str) {
         }
       </p>
       <footer>
-        <button class="big" on.click={game.start_over()}>"Take another vacation"</button>
+        <button class="big" on.click={game.ask_to_start_over()}>"Take another vacation"</button>
         <button on.click={copy_summary(ending)}>
           <Icon name={icons.clipboard}/>"Copy my week"
         </button>
