@@ -55,10 +55,10 @@ mark { border-radius: 2px; background: var(--yellow); color: var(--ink); padding
   font: 700 0.8rem/1.6 var(--font-mono);
 }
 
-.window {
-  display: flex;
-  flex-direction: column;
-  overflow: clip;
+.window { display: flex; flex-direction: column; overflow: clip; }
+
+.window,
+dialog.confirm {
   border: 2px solid var(--ink);
   border-radius: 8px;
   background: var(--paper);

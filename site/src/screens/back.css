@@ -10,7 +10,9 @@ main {
 .records { grid-column: 1 / -1; }
 .records :global([role="tablist"]) { margin: 0; padding-inline: 1rem; }
 .records :global([role="tab"]) { height: 2.8rem; font-weight: 700; }
-.panel { --background: var(--paper); margin: 0; padding: 1rem; }
+.panel { margin: 0; padding: 1rem; }
+.panel :global(tr) { --row-background: var(--paper); }
+.panel :global(tbody tr:hover) { --row-background: var(--manila); }
 
 .letter { width: min(36rem, 100vw - 1.5rem); padding: 0; }
 .letter > * { margin: 0; }

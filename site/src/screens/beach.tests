@@ -24,6 +24,8 @@ test "the phone lists the day's threads, and which rules ran in each" {
     "Circle · Stopped",
     "Rule 4 · Stall",
   ]
+  expect tab.texts(css(".progress"))
+    == ["More to come", "Settled", "Settled", "More to come", "More to come"]
   expect tab.count(css(".mail")) == 0
 }
 

@@ -55,6 +55,10 @@ hgroup p { margin-top: 0.7rem; color: var(--paper); font-size: 1.1rem; }
 .notes li:nth-child(3) { background: #c8ecd0; rotate: -0.5deg; }
 
 @media (width < 56rem) {
+  /* In one column, the rules have to come before the button that leaves. */
   main { grid-template-columns: minmax(0, 1fr); }
+  .column { display: contents; }
+  .early { order: -1; }
+  .late { order: 1; }
   .samples li { flex-direction: column; align-items: start; }
 }

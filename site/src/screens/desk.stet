@@ -19,7 +19,7 @@ pub view Desk() {
     <MenuBar time="Monday 12 July, 8:55"/>
     <main>
       <div class="column">
-        <hgroup>
+        <hgroup class="early">
           <h1 tabindex="-1" autofocus>"Back on the " <em>"Nineteenth"</em></h1>
           <p>
             "You're off for a week, and five mail rules will answer for you. "
@@ -40,7 +40,7 @@ pub view Desk() {
             "Leave for the beach" <Icon name={icons.tree_palm}/>
           </button>
         </div>
-        <DesktopWindow title="The office">
+        <DesktopWindow title="The office" class="early">
           <Building scene={Scene {}}></Building>
         </DesktopWindow>
         <Directory/>
@@ -71,7 +71,7 @@ view RuleWindow() {
     _ = game.change_rule(Change { from, to: position_of(move.id), rule: game.rules[from] })
   }
 
-  <DesktopWindow title="Mail rules">
+  <DesktopWindow title="Mail rules" class="early">
     <p class="hint">"The first rule that matches a message handles it. Drag them into order."</p>
     <Sortable
       class="rules"
@@ -110,7 +110,7 @@ view StickyNotes() {
 }
 
 view Directory() {
-  <DesktopWindow title="Who's who">
+  <DesktopWindow title="Who's who" class="late">
     <ul class="directory">
       for person in colleagues() key person {
         <li>

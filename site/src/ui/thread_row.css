@@ -16,7 +16,8 @@
 .thread-row:disabled { opacity: 0.6; }
 .about { display: grid; flex: 1; min-width: 0; }
 .top { display: flex; align-items: baseline; justify-content: space-between; gap: 0.5rem; }
-.count { flex: none; }
+.count, .progress { flex: none; }
+.progress.open { color: var(--teal); font-weight: 700; }
 small { color: var(--faded); font-weight: 400; }
 .stamps { display: flex; flex-wrap: wrap; gap: 0.3rem; margin-top: 0.3rem; }
 .stamps:empty { display: none; }

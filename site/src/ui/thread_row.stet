@@ -16,7 +16,12 @@ pub view ThreadRow(thread: Thread, mail: [Message], ...button) {
         <b class="subject">{thread.subject}</b>
         <small class="count">{mail.size.with_noun("message", "messages")}</small>
       </span>
-      <small class="writers">{writers.map(it => "{it.label}").join(", ")}</small>
+      <span class="top">
+        <small>{writers.map(it => "{it.label}").join(", ")}</small>
+        <small class="progress" class.open={not thread.is_settled()}>
+          if thread.is_settled() { "Settled" } else { "More to come" }
+        </small>
+      </span>
       <span class="stamps">
         for at, message in mail key at { <Stamp post={game.post} message={message}/> }
       </span>
