@@ -55,11 +55,15 @@ pub view RuleEditor(position: Position, samples: [Letter], samples_label: Str, o
     if tidy(@reply).is_empty() { @verb.stock_reply } else { tidy(@reply) }
   }
 
-  // A reply that was written for another action would say the wrong thing, unless it's just been
-  // typed for this one.
+  fn usual_reply(choice: Verb) -> Text {
+    saved = game.rules[position]
+    if choice == verb_of(saved.action) { saved.reply } else { choice.stock_reply }
+  }
+
+  // A reply that was meant for another action would say the wrong thing, so it's swapped. One that
+  // has just been typed is left alone.
   fn choose(chosen: Verb) {
-    is_untouched = @reply == game.rules[position].reply or @reply == @verb.stock_reply
-    if is_untouched and chosen != @verb { @reply = chosen.stock_reply }
+    if @reply == usual_reply(@verb) { @reply = usual_reply(chosen) }
     @verb = chosen
   }
 

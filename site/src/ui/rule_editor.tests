@@ -76,3 +76,10 @@ test "a rule that can never run says so" {
   tab.click("Save rule")
   expect tab.texts(css(".caution")) == ["This never runs, since rule 4 gets its mail first."]
 }
+
+test "trying another action and coming back keeps the rule's own reply" {
+  tab = editing(1)
+  tab.click("Decline")
+  tab.click("Approve")
+  expect tab.value("With the reply") == "Absolutely. I was thinking the same."
+}
