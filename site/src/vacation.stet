@@ -62,6 +62,7 @@ pub fn Vacation.can_change(self, position: Position) -> Bool {
 pub fn Vacation.change_rule(edit self, change: Change) -> Bool {
   claim result == old @can_change(change.from)
   claim if not result { identical(self, old self) }
+  tested claim if result { @rules()[change.to] == change.rule }
   claim if old @place() != :desk { keeps_the_past(old self, self) }
   claim @tonight().read == (old self).tonight().read
 

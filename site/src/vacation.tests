@@ -62,3 +62,19 @@ test "you're back after seven evenings, and stay back" {
   expect (vacation.place(), vacation.today()) == (:back, 7)
   expect not vacation.change_rule(put("X", 0, 0))
 }
+
+type Move = sleep | undo | change(from: Position, to: Position, name: u8)
+
+test "whatever you try, tomorrow's rules keep four of today's" (moves: List<Move>) {
+  var vacation = on_beach()
+  for move in moves {
+    match move {
+      :sleep => vacation.next_day()
+      :undo => vacation.undo_change()
+      :change(from, to, name) => _ = vacation.change_rule(put("{name}", from, to))
+    }
+
+    todays = vacation.rulebooks()[vacation.today()]
+    expect vacation.rules().count(rule => todays.has(rule)) >= 4
+  }
+}

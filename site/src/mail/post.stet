@@ -15,6 +15,10 @@ pub type Post { pub readonly rulebooks: List<Rulebook>, pub readonly messages: L
   claim every id in 0..@messages.size {
     promises.is_answered_by_its_rule(@rulebooks, @messages, id)
   }
+  // Mail that has been sent is never changed or taken back.
+  claim every method {
+    @rulebooks == old @rulebooks and @messages.starts_with(old @messages)
+  }
 
 pub fn Post.new(take rulebooks: List<Rulebook>) -> Post { Post { rulebooks, messages: [] } }
 
@@ -29,6 +33,7 @@ pub fn Post.write_in(
   now: Time,
 ) -> MessageId? {
   require from.is_outsider() and draft.kind is not :forward(_) and now.day < @rulebooks.size
+  claim @messages.size > old @messages.size and @messages[old @messages.size].to == draft.to
 
   message = Message {
     thread,
@@ -49,6 +54,7 @@ pub fn Post.write_in(
 pub fn Post.act_on(edit self, cause: MessageId, draft: Draft, now: Time) -> MessageId? {
   require cause < @messages.size and @messages[cause].fate == :delivered
   require @messages[cause].sent <= now and now.day < @rulebooks.size
+  claim @messages.size > old @messages.size and @messages[old @messages.size].to == draft.to
 
   @send(follow_up(@messages, cause, draft, now))
 }
@@ -56,6 +62,7 @@ pub fn Post.act_on(edit self, cause: MessageId, draft: Draft, now: Time) -> Mess
 fn Post.send(edit self, take message: Message) -> MessageId? {
   proved require message.from != :you
   proved require promises.can_be_sent(@messages, message) and message.sent.day < @rulebooks.size
+  claim @messages.size > old @messages.size and @messages[old @messages.size].to == message.to
   claim if result is some(id) { id < @messages.size and @messages[id].fate == :delivered }
 
   rules = @rulebooks[message.sent.day]
