@@ -21,5 +21,8 @@ pub table Prop | sighting: Str {
   committee    | "a committee"
 }
 
-// `merit` is how much it raises you in Odile's eyes. `clears` is a prop that it takes away.
-pub data News { headline: Text, merit: Int, prop: Prop? = none, clears: Prop? = none }
+// How much one report can raise you in Odile's eyes.
+pub type Merit = Int where -4 <= it <= 4
+
+// `clears` is a prop that the news takes away.
+pub data News { headline: Text, merit: Merit, prop: Prop? = none, clears: Prop? = none }

@@ -1,5 +1,6 @@
 // How Odile makes up her mind about you. She goes by her own inbox, and by nothing else.
 import ../mail/message { Message }
+import ./news { Merit }
 
 pub const promotion_merit = 10
 pub const top_merit = 22
@@ -9,8 +10,10 @@ pub const too_many_boasts = 5
 
 pub type Verdict = top | promoted | unchanged | replaced | dismissed
 
-pub fn merit(inbox: [Message]) -> Int {
-  inbox.sum(message => if message.kind is :report(news) { news.merit } else { 0 })
+pub fn merit(inbox: [Message]) -> Int { inbox.sum(message => Int(merit_of(message))) }
+
+fn merit_of(message: Message) -> Merit {
+  if message.kind is :report(news) { news.merit } else { 0 }
 }
 
 pub fn boasts(inbox: [Message]) -> Int { inbox.count(message => message.kind == :boast) }

@@ -2,7 +2,7 @@
 // the writer has just had. Line breaks are read as spaces.
 import ../mail/message { Time }
 import ../mail/people { Colleague, Person }
-import ./news { News, Prop }
+import ./news { Merit, News, Prop }
 
 // Each plot is one thread, and is begun by an outsider. `circle` is the headline if its mail is
 // forwarded in a circle.
@@ -21,6 +21,6 @@ pub type Step =
 // job it would be to decide, and `silence` is what happens if nobody does.
 pub data Request { body: Text, desk: Colleague? = none, yes: Step, no: Step, silence: Step }
 
-pub fn report(merit: Int, headline: Str, body: Str, prop: Prop? = none) -> Step {
+pub fn report(merit: Merit, headline: Str, body: Str, prop: Prop? = none) -> Step {
   :report(body, News { headline, merit, prop })
 }
