@@ -1,4 +1,4 @@
-import test_tabs { BrowserTab, css, open_tab }
+import test_tabs { BrowserTab, css, open_tab, wait }
 import ./helpers { leave, sleep_through, tab_on }
 
 with test_tabs
@@ -66,4 +66,51 @@ test "an ending is kept, and counted once, and the next verdict is sealed again"
   read_verdict(tab)
   tab.click("Endings (1 of 12)")
   expect tab.texts(css(".found b")) == ["Out of office"]
+}
+
+// Rewrites a rule at the desk, to take mail from anyone.
+fn rewrite(tab: BrowserTab, rule: Int, verb: Str, words: [Text]) {
+  tab.click("Edit rule {rule}")
+  tab.type("When mail is from", "Anyone")
+  for word in words {
+    tab.type("And mentions any of", word)
+    tab.press("enter")
+  }
+
+  tab.click(verb)
+  if verb == "Forward" { tab.type("Forward it to", "Kit · Intern") }
+  tab.click("Save rule")
+}
+
+test "good rules win a promotion, even if Kit helps once" {
+  set_time_limit(120s)
+  tab = open_tab("/")
+  tab.type("Your name", "Ada")
+  rewrite(tab, 1, "Decline", ["tell no one", "be honest", "entire"])
+  rewrite(tab, 2, "Approve", [])
+  rewrite(tab, 3, "Approve", [])
+  rewrite(tab, 4, "Forward", ["400"])
+  rewrite(tab, 5, "Approve", [])
+  leave(tab)
+  sleep_through(tab, 0, 7)
+  expect tab.texts(css("h1")) == ["Welcome back, Ada"]
+  read_verdict(tab)
+
+  // In the plots' order, they score 2, 2, 2, -1, 2, 2, 4, -2, 2, 2, 1, 3, 1, 2 and -2.
+  expect tab.texts(css(".score"))
+    == ["Odile scored your week at +20. An offer takes +10. Kit took the credit 1 time."]
+  expect tab.texts(css(".result")) == ["Promoted"]
+  expect tab.texts(css(".nameplate > *")) == ["Ada", "Head of Operations"]
+  expect tab.texts(css(".building text")).has("CLYP")
+  expect tab.count(css("[data-prop=alpaca], [data-prop=statue], [data-prop=hive]")) == 3
+}
+
+test "the counts and the pile on your desk agree with the inbox, which can be searched" {
+  tab = tab_on(7)
+  expect tab.is_visible("Inbox (27)") and tab.count(css(".sheet")) == 27
+  expect tab.texts(css("[data-prop=committee] text")) == ["2"]
+  expect tab.texts(css(".building text")).count(text => text == "zZ") == 7
+  tab.type(css("input[type=search]"), "extinguisher")
+  wait(1s)
+  expect tab.texts(css("tbody .opener b")) == ["Server is warm"]
 }
