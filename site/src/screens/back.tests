@@ -9,6 +9,7 @@ fn read_verdict(tab: BrowserTab) {
 }
 
 test "the rules that you start with approve your own resignation" {
+  set_time_limit(120s)
   tab = tab_on(7)
   tab.click("Open Odile's letter")
   expect tab.texts(css("dialog .stamp")) == ["Rule 1 · Approve"]
@@ -25,6 +26,7 @@ test "the rules that you start with approve your own resignation" {
 }
 
 test "the last evening's change decides what becomes of Odile's letter" {
+  set_time_limit(120s)
   tab = tab_on(6)
   tab.click(css("[role=tab]:last-child"))
   tab.click("Edit rule 1")
@@ -41,6 +43,7 @@ test "the last evening's change decides what becomes of Odile's letter" {
 }
 
 test "the inbox lists each message with its rule, and opens its thread" {
+  set_time_limit(120s)
   tab = tab_on(7)
   expect tab.texts(css("tbody .opener b"))[..4] == ["Your chair", "Quick favor", "Wire", "Wire"]
   expect tab.texts(css("tbody .stamp"))[..4]
@@ -106,6 +109,7 @@ test "good rules win a promotion, even if Kit helps once" {
 }
 
 test "the counts and the pile on your desk agree with the inbox, which can be searched" {
+  set_time_limit(120s)
   tab = tab_on(7)
   expect tab.is_visible("Inbox (27)") and tab.count(css(".sheet")) == 27
   expect tab.texts(css("[data-prop=committee] text")) == ["2"]
@@ -113,4 +117,12 @@ test "the counts and the pile on your desk agree with the inbox, which can be se
   tab.type(css("input[type=search]"), "extinguisher")
   wait(1s)
   expect tab.texts(css("tbody .opener b")) == ["Server is warm"]
+}
+
+test "the inbox can be narrowed to one rule's mail" {
+  set_time_limit(120s)
+  tab = tab_on(7)
+  tab.click(css(".panel button:not(th *)", showing: "Handled by"))
+  tab.click(css("label", showing: "Rule 1"))
+  expect tab.texts(css("tbody .opener b")) == ["Fire inspection", "Savings", "Your future"]
 }

@@ -121,3 +121,29 @@ test "starting over asks first, and keeps the rules as they stand" {
   expect tab.is_visible("Leave for the beach")
   expect tab.texts(css(".effect b"))[4] == "Decline"
 }
+
+test "a message is explained by the rule that had its place on that day" {
+  tab = tab_on(0)
+  open_rules(tab)
+  tab.click("Edit rule 5")
+  tab.type("Place in the list", "1")
+  tab.click("Save rule")
+  sleep_through(tab, 0, 1)
+  tab.click("Read “Your chair”")
+  expect tab.texts(css(".mail footer > *"))
+    == ["Rule 5 · Approve", "From Gus", "Rule 1 · Approve", "From Gus"]
+}
+
+test "a rule is tried only on the mail to you in the thread that you've read" {
+  tab = tab_on(1)
+  open_rules(tab)
+  tab.click("Edit rule 5")
+  expect tab.count(css(".preview")) == 0
+  tab.click("Cancel")
+  tab.click(css("[role=tab]:first-child"))
+  tab.click("Read “Your chair”")
+  tab.click("Look at your rules")
+  tab.click("Edit rule 5")
+  expect tab.texts(css(".preview"))[0]
+    .ends_with("would get 2: “Your chair is still…”, “I have “Make it…”.")
+}

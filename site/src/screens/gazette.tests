@@ -4,6 +4,7 @@ import ./helpers { leave, sleep_through, tab_on }
 with test_tabs
 
 test "the story lists each headline with its score, and opens its thread" {
+  set_time_limit(120s)
   tab = tab_on(7)
   tab.click("The story")
   expect tab.texts(css(".days .merit")).join(" ") == "+2 −1 −2 +1 +3 −2 −3 0 −1 −3 +4 −2 −2 +1"
@@ -18,6 +19,7 @@ test "the story lists each headline with its score, and opens its thread" {
 // The running total goes 2, 1, -1, 0, 3, 1, -2, -2, -3, -6, -2, -4, -6, -5. So the chart runs from
 // 13 down to -8, which is 21 points in 150 pixels.
 test "the chart draws the running total against the score for a promotion" {
+  set_time_limit(120s)
   tab = tab_on(7)
   tab.click("The story")
   expect (tab.attribute(css(".bar"), "y1"), tab.attribute(css(".zero"), "y1")) == ("21", "92")

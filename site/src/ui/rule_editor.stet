@@ -136,8 +136,14 @@ pub view RuleEditor(position: Position, samples: [Letter], samples_label: Str, o
 fn preview(change: Change, samples: [Letter]) -> Text {
   rules = changed(game.rules, change)
   caught = samples.filter(letter => first_match(rules, letter.incoming()) == change.to)
-  names = caught.map(letter => "“{letter.subject}”").join(", ")
+  names = caught.map(letter => "“{short_name(letter, samples)}”").join(", ")
   if caught.is_empty() { "this would get none." } else { "this would get {caught.size}: {names}." }
+}
+
+// The messages of one thread share a subject, so those go by their first words.
+fn short_name(letter: Letter, samples: [Letter]) -> Text {
+  if samples.count(other => other.subject == letter.subject) == 1 { return letter.subject }
+  "{letter.body.words().list().first_items(4).map(word => "{word}").join(" ")}…"
 }
 
 view WordField(edit words: List<Text>) {
