@@ -105,7 +105,7 @@ view StickyNotes() {
   <ul class="notes" aria-label="Notes to self">
     <li>"From the beach I can read one thread and change one rule a day."</li>
     <li>"Stall, and they ask again tomorrow, twice. No rule, and they use their own judgment."</li>
-    <li>"Odile scores each report she gets. It takes {promotion_merit} points to be promoted."</li>
+    <li>"Odile scores each report she gets. An offer takes {promotion_merit} points."</li>
   </ul>
 }
 
