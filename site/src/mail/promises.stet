@@ -1,6 +1,7 @@
 // What the post promises of every message. These are only used in proofs, and are written apart
 // from the code that they judge.
 import ./message { Message }
+import ./people { Person }
 import ./rules { Rule, Rulebook }
 
 // Colleagues act only on mail that they received, and nobody acts on mail that went in a circle.
@@ -33,15 +34,37 @@ pub spec fn stops_only_on_a_second_visit(messages: [Message], id: Int) -> Bool {
 pub spec fn shows_first_matching_rule(rulebooks: [Rulebook], message: Message) -> Bool {
   if message.sent.day >= rulebooks.size { return false }
   rules = rulebooks[message.sent.day]
-  mail = message.incoming()
+  (from, subject, body) = (message.from, message.subject, message.body)
   match message.fate {
     :handled(at) => message.to == :you
-      and rules[at].matches(mail)
-      and every earlier in 0..at { not rules[earlier].matches(mail) }
-    :unmatched => message.to == :you and every rule in rules { not rule.matches(mail) }
+      and fits(rules[at], from, subject, body)
+      and every earlier in 0..at { not fits(rules[earlier], from, subject, body) }
+    :unmatched => message.to == :you and every rule in rules { not fits(rule, from, subject, body) }
     :delivered => message.to != :you
     :circled => true
   }
+}
+
+// What "matches" means. Mail has to be from the rule's sender, if it names one, and to have one of
+// its words in the subject or in the text, if it lists any.
+pub spec fn fits(rule: Rule, from: Person, subject: Str, body: Str) -> Bool {
+  if rule.sender is some(sender) and sender != from { return false }
+  rule.words.size == 0 or any word in rule.words { has_word(subject, word) or has_word(body, word) }
+}
+
+// A word may begin anywhere, even inside a longer one.
+pub spec fn has_word(text: Str, word: Str) -> Bool {
+  any start in 0..text.size { has_word_at(text, start, word) }
+}
+
+pub spec fn has_word_at(text: Str, start: Size, word: Str) -> Bool {
+  start + word.size <= text.size
+    and every at in 0..word.size { small(text[start + at]) == small(word[at]) }
+}
+
+// Capitals don't matter for A to Z.
+spec fn small(byte: u8) -> Int {
+  if byte is 'A'..='Z' { byte + 32 } else { byte }
 }
 
 // The very next message does what that rule says, and nothing else is ever sent in your name.

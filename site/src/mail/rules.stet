@@ -1,6 +1,7 @@
 // Mail rules, and which of them gets a message.
 import json { Json }
 import ./people { Colleague, Person }
+import ./promises
 import ./wording { mentions }
 
 pub const rule_count = 5
@@ -27,6 +28,8 @@ pub type Rulebook = List<Rule> where it.size == rule_count
 pub data Incoming { from: Person, subject: Str, body: Str }
 
 pub fn Rule.matches(self, mail: Incoming) -> Bool {
+  claim result == promises.fits(self, mail.from, mail.subject, mail.body)
+
   is_from_sender = @sender is none or @sender == mail.from
   is_from_sender and (@words.is_empty() or @words.any(word => mail.mentions(word)))
 }

@@ -1,16 +1,19 @@
 // How a rule's words are found in a message. The mail is in English, so only A to Z have capitals.
 import unicode
+import ./promises
 
 // Cleans up what someone has typed. A phone types a curly apostrophe, which the mail doesn't use.
 pub fn tidy(typed: Str) -> Text { unicode.trim(typed).replace("’", "'") }
 
 fn is_at(text: Str, at: Size, word: Str) -> Bool {
+  claim result == promises.has_word_at(text, at, word)
+
   word.size <= text.size - at and text.bytes[at..at + word.size].equals_no_case_ascii(word)
 }
 
 // As in a real mail filter, a word is also found inside a longer one.
 pub fn mentions(text: Str, word: Str) -> Bool {
-  claim result == any at in 0..text.size { is_at(text, at, word) }
+  claim result == promises.has_word(text, word)
 
   for at in 0..text.size {
     if is_at(text, at, word) { return true }
@@ -24,6 +27,8 @@ expect mentions("Four hundred chairs", "four")
 expect mentions("Four hundred chairs", "Chair")
 expect mentions("Le café", "café")
 expect not mentions("One chair", "chairs")
+expect not mentions("Le CAFÉ", "café")
+expect not mentions("", "chair")
 
 pub data Piece { text: Text, is_match: Bool }
 
