@@ -118,7 +118,13 @@ fn follow_up(earlier: [Message], cause: MessageId, draft: Draft, now: Time) -> M
 
 // All that a person has to go on.
 pub fn Post.received_by(self, person: Person) -> List<Message> {
-  claim every message in result { message.to == person and @messages.has(message) }
+  claim result == promises.inbox_of(@messages, person)
+
+  // Nobody is shown another's mail, and going in a circle can't make a message count twice.
+  claim every message in result { message.to == person }
+  claim every later in 0..result.size {
+    every earlier in 0..later { result[earlier].original != result[later].original }
+  }
 
   @messages.filter(message => message.to == person and message.fate != :circled)
 }

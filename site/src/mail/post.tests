@@ -53,3 +53,14 @@ test "a new message with the same words isn't a circle" {
   _ = post.write_in(:city, 0, "Roof", letter_to(:gus), morning)
   expect post.write_in(:city, 0, "Roof", letter_to(:gus), morning) == 1
 }
+
+test "an inbox has all that got through to one person, in order" {
+  var post = Post([rulebook([rule(:forward(:wen), from: :city)])])
+  _ = post.write_in(:city, 0, "Roof", letter_to(:you), morning)
+  _ = post.act_on(1, forward_to(:you), morning)
+  _ = post.write_in(:press, 1, "Hives", letter_to(:you), morning)
+  expect post.received_by(:you).map(it => (it.from, it.fate))
+    == [(:city, :handled(0)), (:press, :unmatched)]
+  expect post.received_by(:wen) == [post.messages[1]]
+  expect post.received_by(:odile).is_empty()
+}

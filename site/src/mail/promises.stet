@@ -23,6 +23,15 @@ pub spec fn can_be_sent(earlier: [Message], message: Message) -> Bool {
     and if message.kind is :forward(_) { is_same } else { is_new }
 }
 
+// A person's inbox has all the mail that got through to them, in the order that it was sent.
+pub spec fn inbox_of(messages: [Message], person: Person) -> [Message] {
+  messages.filter(message => got_through(message, person))
+}
+
+pub spec fn got_through(message: Message, person: Person) -> Bool {
+  message.to == person and message.fate is :delivered | :handled(_) | :unmatched
+}
+
 // A message is stopped when it reaches the same person again, and at no other time.
 pub spec fn stops_only_on_a_second_visit(messages: [Message], id: Int) -> Bool {
   (messages[id].fate == :circled) == any earlier in 0..id {

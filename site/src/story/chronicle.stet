@@ -1,5 +1,5 @@
 // The story of the week, as Odile heard it.
-import ../mail/message { Message, Time }
+import ../mail/message { Kind, Message, Time }
 import ./news { News }
 import ./review { merit }
 
@@ -10,6 +10,13 @@ pub fn events(inbox: [Message]) -> List<Event> {
   // The story adds up to the score that she decides by.
   claim result.sum(event => event.news.merit) == merit(inbox)
   claim (result.last()?.total else 0) == merit(inbox)
+
+  // Each report is told once, in order, and nothing else is.
+  claim result.map(event => (event.sent, event.thread, Kind.report(event.news)))
+    == inbox.filter(it => it.kind is :report(_)).map(it => (it.sent, it.thread, it.kind))
+  claim every at in 0..result.size {
+    result[at].total == result[at].news.merit + if at == 0 { 0 } else { result[at - 1].total }
+  }
 
   var found = List<Event>(), total = 0
   for at, message in inbox {

@@ -10,7 +10,12 @@ pub const too_many_boasts = 5
 
 pub type Verdict = top | promoted | unchanged | replaced | dismissed
 
-pub fn merit(inbox: [Message]) -> Int { inbox.sum(message => Int(merit_of(message))) }
+pub fn merit(inbox: [Message]) -> Int {
+  claim result
+    == inbox.sum(message => if message.kind is :report(news) { Int(news.merit) } else { 0 })
+
+  inbox.sum(message => Int(merit_of(message)))
+}
 
 fn merit_of(message: Message) -> Merit {
   if message.kind is :report(news) { news.merit } else { 0 }
@@ -19,7 +24,10 @@ fn merit_of(message: Message) -> Merit {
 pub fn boasts(inbox: [Message]) -> Int { inbox.count(message => message.kind == :boast) }
 
 pub fn verdict(merit: Int, boasts: Int) -> Verdict {
-  claim (result is :top | :promoted) == (merit >= promotion_merit and boasts < too_many_boasts)
+  // The figures are the README's, so that changing a constant doesn't quietly change the rule.
+  claim (result is :top | :promoted) == (merit >= 10 and boasts < 5)
+  claim (result == :top) == (merit >= 22 and boasts < 5)
+  claim (result == :replaced) == (merit >= 0 and boasts >= 5)
   claim (result == :dismissed) == (merit < 0)
 
   if merit < 0 { return :dismissed }
