@@ -8,7 +8,7 @@ import ./rules { Incoming, Position }
 pub type MessageId = Size
 
 // Days are counted from the morning that you leave, and minutes from midnight.
-pub data Time { day: Size, minute: Int }
+pub data Time { day: Size, minute: Size }
 pub Time is Ordered
 
 // `away` is the out-of-office reply, which goes out when no rule matches.

@@ -30,4 +30,6 @@ pub type Colleague = Person where it.is_colleague
 // Only an outsider can write out of the blue. Everyone else has to be acting on some mail.
 pub fn Person.is_outsider(self) -> Bool { self != :you and not @is_colleague }
 
+pub type Outsider = Person where it.is_outsider()
+
 pub fn colleagues() -> List<Colleague> { Person.all.filter_map(person => Colleague.of(person)) }

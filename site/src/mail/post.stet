@@ -32,8 +32,8 @@ pub fn Post.write_in(
   draft: Draft,
   now: Time,
 ) -> MessageId? {
-  require from.is_outsider() and draft.kind is not :forward(_) and now.day < @rulebooks.size
-  claim @messages.size > old @messages.size and @messages[old @messages.size].to == draft.to
+  proved require from.is_outsider() and draft.kind is not :forward(_) and now.day < @rulebooks.size
+  claim promises.sends(old @messages, @messages, from, thread, draft, now)
 
   message = Message {
     thread,
@@ -52,9 +52,10 @@ pub fn Post.write_in(
 
 // Whoever received `cause` acts on it. There's no way to name another sender.
 pub fn Post.act_on(edit self, cause: MessageId, draft: Draft, now: Time) -> MessageId? {
-  require cause < @messages.size and @messages[cause].fate == :delivered
-  require @messages[cause].sent <= now and now.day < @rulebooks.size
-  claim @messages.size > old @messages.size and @messages[old @messages.size].to == draft.to
+  proved require cause < @messages.size and @messages[cause].fate == :delivered
+  proved require @messages[cause].sent <= now and now.day < @rulebooks.size
+  spec received = (old @messages)[cause]
+  claim promises.sends(old @messages, @messages, received.to, received.thread, draft, now)
 
   @send(follow_up(@messages, cause, draft, now))
 }
@@ -62,7 +63,16 @@ pub fn Post.act_on(edit self, cause: MessageId, draft: Draft, now: Time) -> Mess
 fn Post.send(edit self, take message: Message) -> MessageId? {
   proved require message.from != :you
   proved require promises.can_be_sent(@messages, message) and message.sent.day < @rulebooks.size
-  claim @messages.size > old @messages.size and @messages[old @messages.size].to == message.to
+  spec handed = old message
+  spec handed_draft = Draft { to: handed.to, kind: handed.kind, body: handed.body }
+  claim promises.sends(
+    old @messages,
+    @messages,
+    handed.from,
+    handed.thread,
+    handed_draft,
+    handed.sent,
+  )
   claim if result is some(id) { id < @messages.size and @messages[id].fate == :delivered }
 
   rules = @rulebooks[message.sent.day]

@@ -1,6 +1,6 @@
 // What the post promises of every message. These are only used in proofs, and are written apart
 // from the code that they judge.
-import ./message { Message }
+import ./message { Draft, Message, Time }
 import ./people { Person }
 import ./rules { Rule, Rulebook }
 
@@ -18,6 +18,7 @@ pub spec fn can_be_sent(earlier: [Message], message: Message) -> Bool {
     and message.subject == received.subject
     and message.body == received.body
   received.to == message.from
+    and received.thread == message.thread
     and received.fate != :circled
     and received.sent <= message.sent
     and if message.kind is :forward(_) { is_same } else { is_new }
@@ -102,4 +103,23 @@ spec fn does_as_it_says(rule: Rule, message: Message, reply: Message) -> Bool {
     :stall => is_reply and reply.kind == :answer(:later)
     :forward(colleague) => reply.to == colleague and reply.kind == :forward(rule.reply)
   }
+}
+
+// The post sends what it was handed, and adds nothing but what your rules make of that.
+pub spec fn sends(
+  before: [Message],
+  after: [Message],
+  from: Person,
+  thread: Size,
+  draft: Draft,
+  now: Time,
+) -> Bool {
+  if after.size <= before.size { return false }
+  message = after[before.size]
+  (message.from, message.to, message.kind) == (from, draft.to, draft.kind)
+    and (draft.kind is :forward(_) or message.body == draft.body)
+    and (every id in before.size..after.size {
+      after[id].thread == thread and after[id].sent == now
+    })
+    and after.size == before.size + if message.fate is :handled(_) | :unmatched { 2 } else { 1 }
 }

@@ -16,7 +16,7 @@ pub table Day | label: Str {
 // No more mail is sent once you're back in your chair.
 pub const back_at_desk = Time { day: days_away, minute: 9 * 60 }
 
-pub fn time_on(day: Day, hour: Int, minute: Int) -> Time {
+pub fn time_on(day: Day, hour: Size, minute: Size) -> Time {
   Time { day: Int(day), minute: hour * 60 + minute }
 }
 

@@ -25,8 +25,12 @@ pub type Decision = send(List<Outgoing>) | wait(until: Time, task: Task)
 
 // All that a person knows. `reading` is the message that they're acting on.
 pub data Mind { who: Person, inbox: List<Message>, reading: Message?, your_name: Text, now: Time }
+  where inbox.all(message => message.to == who and message.fate != :circled)
 
 pub fn Mind.decide(self, task: Task) -> Decision {
+  claim if task is :follow(_) { starts_afresh(result) }
+  claim if result is :wait(until, _) { @now < until }
+
   match task {
     :follow(step) => @follow(step)
     :respond(matter) => @respond(matter)
@@ -35,7 +39,18 @@ pub fn Mind.decide(self, task: Task) -> Decision {
   }
 }
 
+// Someone who is following a plot has nothing to forward.
+pub spec fn starts_afresh(decision: Decision) -> Bool {
+  match decision {
+    :send(outbox) => every outgoing in outbox { outgoing.draft.kind is not :forward(_) }
+    :wait(_, task) => task is :follow(_)
+  }
+}
+
 fn Mind.follow(self, step: Step) -> Decision {
+  claim starts_afresh(result)
+  claim if result is :wait(until, _) { @now < until }
+
   match step {
     :tell(to, body, then) => send(Draft { to, body: @fill(body) }, then: :follow(then))
     :ask(request) => {

@@ -1,8 +1,9 @@
 // Runs the office while you're away. Nothing here is random, so the same rules always give the
 // same week.
 import ../mail/message { Message, MessageId, Time }
-import ../mail/people { Person }
+import ../mail/people { Outsider, Person }
 import ../mail/post { Post }
+import ../mail/promises
 import ../mail/rules { Rulebook }
 import ../mail/week
 import ./habits { Mind, Outgoing, Task }
@@ -10,14 +11,34 @@ import ./news { News }
 import ./script { Plot }
 
 // What sets a task off.
-type Cue = outsider(Person) | mail(MessageId)
+type Cue = outsider(Outsider) | mail(MessageId)
 
 data Job { due: Time, thread: Size, cue: Cue, task: Task }
 
 type Office { plots: [Plot], your_name: Str, post: Post, agenda: List<Job> }
+  claim every job in @agenda { has_its_cue(job, @post.messages) }
+
+// Nobody has anything to do about a message until it has been delivered to them.
+spec fn has_its_cue(job: Job, messages: [Message]) -> Bool {
+  match job.cue {
+    :outsider(_) => job.task is :follow(_)
+    :mail(id) =>
+      id < messages.size and messages[id].fate == :delivered and messages[id].sent <= job.due
+  }
+}
+
+// The person whose job it is, and in whose name the post will send what they write.
+spec fn doer(job: Job, messages: [Message]) -> Person {
+  match job.cue {
+    :outsider(person) => person
+    :mail(id) => messages[id].to
+  }
+}
 
 // Plays one day for each rulebook. A plot's thread is its place in `plots`.
 pub fn run(plots: [Plot], your_name: Str, take rulebooks: List<Rulebook>) -> Post {
+  claim result.rulebooks == old rulebooks
+
   end = min(Time { day: rulebooks.size, minute: 0 }, week.back_at_desk)
   var office = Office { plots, your_name, post: Post(rulebooks), agenda: [] }
   for thread, plot in plots {
@@ -39,6 +60,13 @@ fn Office.next_job(edit self, end: Time) -> Job? {
 }
 
 fn Office.work_on(edit self, job: Job) {
+  proved require has_its_cue(job, @post.messages) and job.due.day < @post.rulebooks.size
+
+  // What's decided from one person's inbox goes out in that person's name.
+  claim every id in old @post.messages.size..@post.messages.size {
+    @post.messages[id].from == doer(job, old @post.messages) or @post.messages[id].from == :you
+  }
+
   match @mind_for(job).decide(job.task) {
     :wait(due, task) => @agenda.push(Job { ..job, due, task })
     :send(outbox) => for outgoing in outbox { @send(job, outgoing) }
@@ -46,6 +74,11 @@ fn Office.work_on(edit self, job: Job) {
 }
 
 fn Office.mind_for(self, job: Job) -> Mind {
+  proved require has_its_cue(job, @post.messages)
+  claim result.who == doer(job, @post.messages) and result.now == job.due
+  claim result.inbox == promises.inbox_of(@post.messages, result.who)
+  claim result.reading == if job.cue is :mail(id) { some(@post.messages[id]) } else { none }
+
   (who, reading): (Person, Message?) = match job.cue {
     :outsider(person) => (person, none)
     :mail(id) => (@post.messages[id].to, some(@post.messages[id]))
@@ -55,6 +88,9 @@ fn Office.mind_for(self, job: Job) -> Mind {
 }
 
 fn Office.send(edit self, job: Job, outgoing: Outgoing) {
+  proved require has_its_cue(job, @post.messages) and job.due.day < @post.rulebooks.size
+  proved require job.cue is :mail(_) or outgoing.draft.kind is not :forward(_)
+
   subject = @plots[job.thread].subject
   waiting = match job.cue {
     :outsider(person) => @post.write_in(person, job.thread, subject, outgoing.draft, job.due)
@@ -83,9 +119,9 @@ fn Office.announce_circle(edit self, job: Job) {
   })
 }
 
-fn after(time: Time, minutes: Int) -> Time { Time { ..time, minute: time.minute + minutes } }
+fn after(time: Time, minutes: Size) -> Time { Time { ..time, minute: time.minute + minutes } }
 
-table minutes_to_act(person: Person) -> Int {
+table minutes_to_act(person: Person) -> Size {
   :gus or :rex => 4
   :kit         => 2
   :odile       => 7

@@ -1,6 +1,7 @@
 import ../mail/helpers { rule, rulebook }
 import ../mail/rules { Rule }
 import ./plots/monday
+import ./script { Step, report }
 
 // Plays the plot about your chair, with the same rules every day.
 fn chair_plot(rules: [Rule], days: Size = 4) -> Post {
@@ -73,4 +74,13 @@ test "a circle stops, and becomes news" {
   expect route(post) == "building>gus gus>you you>{to.name} {to.name}>you postmaster>odile"
   expect post.messages[3].fate == :circled
   expect headlines(post) == [monday.chair.circle]
+}
+
+test "only the person who was sent some news can act on it" {
+  reader = each(Person.odile, Person.gus)
+  chairs = Plot { ..monday.chair, first: report(0, "Chairs", "They've come.", prop: :chairs) }
+  reaction = Step.if_told(:chairs, report(0, "Knew", "I knew."), report(0, "Didn't know", "Oh."))
+  question = Plot { ..monday.wire, first: :tell(reader, "Have you heard?", reaction) }
+  expect headlines(run([chairs, question], "Sam", [rulebook([])]))
+    == ["Chairs", if reader == :odile { "Knew" } else { "Didn't know" }]
 }

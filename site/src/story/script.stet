@@ -1,12 +1,12 @@
 // The shape of a plot. In its text, <you> stands for your name, and <reply> for the answer that
 // the writer has just had. Line breaks are read as spaces.
 import ../mail/message { Time }
-import ../mail/people { Colleague, Person }
+import ../mail/people { Colleague, Outsider }
 import ./news { Merit, News, Prop }
 
 // Each plot is one thread, and is begun by an outsider. `circle` is the headline if its mail is
 // forwarded in a circle.
-pub data Plot { subject: Text, opens: Time, from: Person, first: Step, circle: Text }
+pub data Plot { subject: Text, opens: Time, from: Outsider, first: Step, circle: Text }
 
 // What a person does next.
 pub type Step =
