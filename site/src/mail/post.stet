@@ -15,6 +15,7 @@ pub type Post { pub readonly rulebooks: List<Rulebook>, pub readonly messages: L
   claim every id in 0..@messages.size {
     promises.is_answered_by_its_rule(@rulebooks, @messages, id)
   }
+  claim every id in 0..@messages.size { promises.stops_only_a_forward(@messages, id) }
   // Mail that has been sent is never changed or taken back.
   claim every method {
     @rulebooks == old @rulebooks and @messages.starts_with(old @messages)
@@ -34,6 +35,7 @@ pub fn Post.write_in(
 ) -> MessageId? {
   proved require from.is_outsider() and draft.kind is not :forward(_) and now.day < @rulebooks.size
   claim promises.sends(old @messages, @messages, from, thread, draft, now)
+  claim result == promises.left_to_deal_with(@messages)
 
   message = Message {
     thread,
@@ -56,6 +58,7 @@ pub fn Post.act_on(edit self, cause: MessageId, draft: Draft, now: Time) -> Mess
   proved require @messages[cause].sent <= now and now.day < @rulebooks.size
   spec received = (old @messages)[cause]
   claim promises.sends(old @messages, @messages, received.to, received.thread, draft, now)
+  claim result == promises.left_to_deal_with(@messages)
 
   @send(follow_up(@messages, cause, draft, now))
 }
@@ -73,7 +76,7 @@ fn Post.send(edit self, take message: Message) -> MessageId? {
     handed_draft,
     handed.sent,
   )
-  claim if result is some(id) { id < @messages.size and @messages[id].fate == :delivered }
+  claim result == promises.left_to_deal_with(@messages)
 
   rules = @rulebooks[message.sent.day]
   (id, now) = (@messages.size, message.sent)

@@ -40,6 +40,12 @@ pub spec fn stops_only_on_a_second_visit(messages: [Message], id: Int) -> Bool {
   }
 }
 
+// Anything that's newly written gets through, whatever has been sent before.
+pub spec fn stops_only_a_forward(messages: [Message], id: Int) -> Bool {
+  message = messages[id]
+  message.original <= id and (message.fate != :circled or message.kind is :forward(_))
+}
+
 // The rule that a message shows is the first that matches it, of those in force on its day.
 pub spec fn shows_first_matching_rule(rulebooks: [Rulebook], message: Message) -> Bool {
   if message.sent.day >= rulebooks.size { return false }
@@ -122,4 +128,9 @@ pub spec fn sends(
       after[id].thread == thread and after[id].sent == now
     })
     and after.size == before.size + if message.fate is :handled(_) | :unmatched { 2 } else { 1 }
+}
+
+// The post hands back its last message, unless that went in a circle.
+pub spec fn left_to_deal_with(messages: [Message]) -> Int? {
+  if messages.last()?.fate == some(:circled) { none } else { messages.size - 1 }
 }

@@ -4,7 +4,7 @@ import ../mail/message { Answer, Draft, Message, Time }
 import ../mail/people { Person }
 import ../mail/week { days_away }
 import ./endings { Response }
-import ./news { Prop }
+import ./news { News, Prop }
 import ./review { Verdict }
 import ./script { Request, Step }
 
@@ -29,6 +29,7 @@ pub data Mind { who: Person, inbox: List<Message>, reading: Message?, your_name:
 
 pub fn Mind.decide(self, task: Task) -> Decision {
   claim if task is :follow(_) { starts_afresh(result) }
+  claim if task is :follow(:report(_, news)) { tells_odile(result, news) }
   claim if result is :wait(until, _) { @now < until }
 
   match task {
@@ -47,8 +48,13 @@ pub spec fn starts_afresh(decision: Decision) -> Bool {
   }
 }
 
+pub spec fn tells_odile(decision: Decision, news: News) -> Bool {
+  decision is :send([only]) and only.draft.to == :odile and only.draft.kind == :report(news)
+}
+
 fn Mind.follow(self, step: Step) -> Decision {
   claim starts_afresh(result)
+  claim if step is :report(_, news) { tells_odile(result, news) }
   claim if result is :wait(until, _) { @now < until }
 
   match step {

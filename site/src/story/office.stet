@@ -10,6 +10,8 @@ import ./habits { Mind, Outgoing, Task }
 import ./news { News }
 import ./script { Plot }
 
+part proofs/office
+
 // What sets a task off.
 type Cue = outsider(Outsider) | mail(MessageId)
 
@@ -22,8 +24,10 @@ type Office { plots: [Plot], your_name: Str, post: Post, agenda: List<Job> }
 spec fn has_its_cue(job: Job, messages: [Message]) -> Bool {
   match job.cue {
     :outsider(_) => job.task is :follow(_)
-    :mail(id) =>
-      id < messages.size and messages[id].fate == :delivered and messages[id].sent <= job.due
+    :mail(id) => id < messages.size
+      and messages[id].thread == job.thread
+      and messages[id].fate == :delivered
+      and messages[id].sent <= job.due
   }
 }
 
@@ -39,6 +43,13 @@ spec fn doer(job: Job, messages: [Message]) -> Person {
 pub fn run(plots: [Plot], your_name: Str, take rulebooks: List<Rulebook>) -> Post {
   claim result.rulebooks == old rulebooks
 
+  // Odile hears of each circle a minute after it's stopped, unless you're back by then.
+  claim every circle in result.messages {
+    if circle.fate == :circled and (circle.sent.day, circle.sent.minute + 1) < (7, 9 * 60) {
+      any message in result.messages { announces(message, circle, plots) }
+    }
+  }
+
   end = min(Time { day: rulebooks.size, minute: 0 }, week.back_at_desk)
   var office = Office { plots, your_name, post: Post(rulebooks), agenda: [] }
   for thread, plot in plots {
@@ -50,11 +61,20 @@ pub fn run(plots: [Plot], your_name: Str, take rulebooks: List<Rulebook>) -> Pos
     })
   }
 
-  while office.next_job(end) is some(job) { office.work_on(job) }
+  while office.next_job(end) is some(job) {
+    invariant no_circle_is_forgotten(office.post.messages, office.agenda, plots)
+
+    office.work_on(job)
+  }
+
   office.post
 }
 
 fn Office.next_job(edit self, end: Time) -> Job? {
+  claim if result is none {
+    every job in @agenda { end <= job.due }
+  }
+
   earliest = try @agenda.find_min_by(job => job.due)
   if @agenda[earliest].due < end { @agenda.remove(earliest) } else { none }
 }
@@ -67,9 +87,23 @@ fn Office.work_on(edit self, job: Job) {
     @post.messages[id].from == doer(job, old @post.messages) or @post.messages[id].from == :you
   }
 
+  claim if no_circle_is_forgotten(old @post.messages, old @agenda + [job], @plots) {
+    no_circle_is_forgotten(@post.messages, @agenda, @plots)
+  }
+
   match @mind_for(job).decide(job.task) {
     :wait(due, task) => @agenda.push(Job { ..job, due, task })
-    :send(outbox) => for outgoing in outbox { @send(job, outgoing) }
+    :send(outbox) => for at, outgoing in outbox {
+      invariant keeps_up(old self, self)
+      invariant if at == 0 { @post.messages == old @post.messages }
+      invariant every circle in old @post.messages {
+        if at > 0 and will_announce(job, circle, @plots) {
+          any message in @post.messages { announces(message, circle, @plots) }
+        }
+      }
+
+      @send(job, outgoing)
+    }
   }
 }
 
@@ -90,6 +124,7 @@ fn Office.mind_for(self, job: Job) -> Mind {
 fn Office.send(edit self, job: Job, outgoing: Outgoing) {
   proved require has_its_cue(job, @post.messages) and job.due.day < @post.rulebooks.size
   proved require job.cue is :mail(_) or outgoing.draft.kind is not :forward(_)
+  claim keeps_up(old self, self)
 
   subject = @plots[job.thread].subject
   waiting = match job.cue {
@@ -128,4 +163,17 @@ table minutes_to_act(person: Person) -> Size {
   :noor        => 41
   :bernard     => 26
   else         => 17
+}
+
+// The postmaster's report of a circle is in the same thread, under that plot's headline for one.
+spec fn announces(message: Message, circle: Message, plots: [Plot]) -> Bool {
+  (message.from, message.to, message.fate) == (:postmaster, :odile, :delivered)
+    and message.kind is :report(news)
+    and is_about(circle, message.thread, message.sent, news, plots)
+}
+
+spec fn is_about(circle: Message, thread: Size, time: Time, news: News, plots: [Plot]) -> Bool {
+  thread == circle.thread
+    and (time.day, time.minute) == (circle.sent.day, circle.sent.minute + 1)
+    and plots.get(thread)?.circle == some(news.headline)
 }
