@@ -12,6 +12,8 @@ pub data Evening is Json { read: Size? = none, change: Change? = none }
 // There's an evening for each day that has begun, and the last of them is today's.
 pub type Vacation { pub readonly first_rules: Rulebook, pub readonly evenings: List<Evening> }
   where evenings.size <= days_away + 1
+  // Whatever is added here later, nothing reaches back to an earlier day, or frees a thread.
+  claim every method { keeps_the_past(old self, self) }
 
 pub Vacation is Json
 
@@ -34,6 +36,10 @@ pub fn Vacation.next_day(edit self) {
   claim @evenings
     == if old @place() == :back { old @evenings } else { old @evenings + [Evening {}] }
 
+  // The rules that you see at night are the ones that handle the next day's mail.
+  claim if old @place() != :back { @rulebooks() == old @rulebooks() + [old @rules()] }
+  claim @rules() == old @rules()
+
   if @place() != :back { @evenings.push(Evening {}) }
 }
 
@@ -42,7 +48,7 @@ pub fn Vacation.read_thread(edit self, thread: Size) -> Bool {
   spec was_read = (old self).tonight().read
   claim result == (old @place() == :beach and (was_read is none or was_read == some(thread)))
   claim @tonight().read == if result { some(thread) } else { was_read }
-  claim @tonight().change == (old self).tonight().change and keeps_the_past(old self, self)
+  claim @tonight().change == (old self).tonight().change and keeps_the_day(old self, self)
 
   if @place() != :beach or (@tonight().read else thread) != thread { return false }
   @evenings[@today()].read = thread
@@ -51,6 +57,10 @@ pub fn Vacation.read_thread(edit self, thread: Size) -> Bool {
 
 // On the beach, the rule that you've changed today can be changed again, and the others can't.
 pub fn Vacation.can_change(self, position: Position) -> Bool {
+  claim result
+    == (@evenings.size == 0
+      or (@evenings.size <= 7 and if @tonight().change is some(made) { made.to == position }))
+
   match @place() {
     :desk => true
     :beach => (@tonight().change?.to else position) == position
@@ -62,8 +72,8 @@ pub fn Vacation.can_change(self, position: Position) -> Bool {
 pub fn Vacation.change_rule(edit self, change: Change) -> Bool {
   claim result == old @can_change(change.from)
   claim if not result { identical(self, old self) }
-  tested claim if result { @rules()[change.to] == change.rule }
-  claim if old @place() != :desk { keeps_the_past(old self, self) }
+  claim if result { @rules() == with_change(old @rules(), change) }
+  claim @place() == old @place() and if @place() != :desk { keeps_the_day(old self, self) }
   claim @tonight().read == (old self).tonight().read
 
   if not @can_change(change.from) { return false }
@@ -81,7 +91,10 @@ pub fn Vacation.change_rule(edit self, change: Change) -> Bool {
 }
 
 pub fn Vacation.undo_change(edit self) {
-  claim keeps_the_past(old self, self) and @tonight().read == (old self).tonight().read
+  claim keeps_the_day(old self, self) and @tonight().read == (old self).tonight().read
+  claim if @place() == :beach {
+    @tonight().change is none and @rules() == @rulebooks()[@today()]
+  }
 
   if @place() == :beach { @evenings[@today()].change = none }
 }
@@ -89,6 +102,7 @@ pub fn Vacation.undo_change(edit self) {
 // The rules that handled the mail on each day so far.
 pub fn Vacation.rulebooks(self) -> List<Rulebook> {
   claim result.size == @evenings.size
+  claim every day in 0..result.size { result[day] == rules_after(@first_rules, @evenings[..day]) }
   claim if result.size > 0 { result[0] == @first_rules }
   claim every day in 1..result.size { differ_by_one_rule(result[day - 1], result[day]) }
 
@@ -105,12 +119,16 @@ fn Vacation.rules_on(self, day: Size) -> Rulebook { @rulebooks()[day] }
 
 // The rules as they stand, which will handle the next day's mail.
 pub fn Vacation.rules(self) -> Rulebook {
+  claim result == rules_after(@first_rules, @evenings)
+  claim if @place() != :desk { differ_by_one_rule(@rulebooks()[@today()], result) }
+
   if @place() == :desk { return @first_rules }
   morning = @rules_on(@today())
   changed(morning, @tonight().change else return morning)
 }
 
 pub fn changed(take rules: Rulebook, change: Change) -> Rulebook {
+  claim result == with_change(old rules, change)
   claim result[change.to] == change.rule
   claim are_equal_without(rules, change.from, result, change.to)
 
@@ -118,6 +136,23 @@ pub fn changed(take rules: Rulebook, change: Change) -> Rulebook {
   _ = list.remove(change.from)
   list.insert(change.to, change.rule)
   list
+}
+
+// Each evening's change is made to the rules that the evening before left.
+spec fn rules_after(first: [Rule], evenings: [Evening]) -> [Rule] {
+  require first.size == rule_count
+  claim result.size == rule_count
+
+  last = evenings.last() else return first
+  morning = rules_after(first, evenings[..evenings.size - 1])
+  if last.change is some(change) { with_change(morning, change) } else { morning }
+}
+
+spec fn with_change(rules: [Rule], change: Change) -> [Rule] {
+  require rules.size == rule_count
+
+  others = rules.without(change.from)
+  others[..change.to] + [change.rule] + others[change.to..]
 }
 
 // Leaving one rule out of each list, the other four are the same and in the same order.
@@ -133,9 +168,24 @@ spec fn are_equal_without(before: Rulebook, from: Int, after: Rulebook, to: Int)
   }
 }
 
-// Nothing that you do on the beach reaches back to the mail that has already been handled.
+// Once you've left, nothing reaches back to the mail that has already been handled, or lets you
+// choose an evening's thread again.
 spec fn keeps_the_past(before: Vacation, after: Vacation) -> Bool {
+  today = before.evenings.size - 1
+  if today < 0 { return true }
   after.first_rules == before.first_rules
-    and after.evenings.size == before.evenings.size
-    and every day in 0..before.evenings.size - 1 { after.evenings[day] == before.evenings[day] }
+    and after.evenings.size > today
+    and after.evenings[..today] == before.evenings[..today]
+    and (before.evenings[today].read is none
+      or after.evenings[today].read == before.evenings[today].read)
+}
+
+spec fn keeps_the_day(before: Vacation, after: Vacation) -> Bool {
+  after.first_rules == before.first_rules and after.evenings.size == before.evenings.size
+}
+
+// The mail is worked out afresh from the days' rules, so those that have run must never change.
+pub proof fn past_days_keep_their_rules(before: Vacation, after: Vacation) {
+  require keeps_the_past(before, after)
+  claim after.rulebooks().starts_with(before.rulebooks())
 }
