@@ -2,9 +2,13 @@ import ../mail/helpers { rule, rulebook }
 import ../mail/message { Message }
 import ../mail/people { Person, colleagues }
 import ../mail/rules { Action, Position, Rule, Rulebook }
+import ../mail/week { time_on }
 import ../vacation { Change, Vacation }
+import ./endings { Ending }
+import ./news { Merit, Prop }
 import ./office
 import ./review
+import ./script { Request, Step, report }
 
 // The words that the plots really use, since a rule with any others would match nothing.
 type Word = urgent | please | invoice | repair | bulk | exciting | entire | noted
@@ -19,6 +23,8 @@ fn rule_from(choice: Choice) -> Rule {
 }
 
 fn rules_from(choices: [Choice]) -> Rulebook { rulebook(choices.first_items(5).map(rule_from)) }
+
+const forwards: List<Action> = colleagues().map(it => Action.forward(it))
 
 fn week_with(rules: Rulebook) -> List<Message> {
   office.run(all, "Sam", List.filled(8, rules)).messages
@@ -61,7 +67,7 @@ fn check_thread(plot: Plot, mail: [Message]) {
 }
 
 test "whatever one answer is given to everything, each plot comes to an end" {
-  for action in [Action.approve, :decline] + colleagues().map(it => Action.forward(it)) {
+  for action in [Action.approve, :decline] + forwards {
     messages = week_with(rulebook([rule(action)]))
     check_week(messages)
     expect messages.count(message => message.kind is :report(_) | :ending(_)) == all.size
@@ -107,4 +113,82 @@ fn asks_about_chairs(rules: Rulebook) -> Bool {
 test "Odile asks about the chairs only if she was told of them" {
   expect asks_about_chairs(rulebook([rule(:approve)]))
   expect not asks_about_chairs(rulebook([rule(:decline, words: ["400"]), rule(:approve)]))
+}
+
+// Plays the last of `plots` in every way that rules could treat its mail, and returns the last
+// message of each. `days` has each day's rules, which settle the first `settled` messages to you.
+fn every_outcome(plots: [Plot], days: [List<Rule>], settled: Size = 0) -> List<Message> {
+  thread = plots.size - 1
+  post = office.run(plots, "Sam", days.map(rules => rulebook(rules)))
+  mail = post.messages.filter(it => it.thread == thread)
+  next = post.received_by(:you).filter(it => it.thread == thread).get(settled) else {
+    check_thread(plots[thread], mail)
+    return [mail[mail.size - 1]]
+  }
+
+  expect next.fate == :unmatched
+  var outcomes = every_outcome(plots, days, settled + 1)
+  for action in [Action.approve, :decline, :stall] + forwards {
+    var with_rule = days.list()
+    with_rule[next.sent.day].push(rule(action, words: [next.body]))
+    outcomes.append(every_outcome(plots, with_rule, settled + 1))
+  }
+
+  outcomes
+}
+
+// These stand in for the rest of the week, which only reaches a plot through Odile's inbox.
+fn on_monday(first: Step) -> Plot {
+  Plot { subject: "Earlier", opens: time_on(:monday, 8, 0), from: :city, first, circle: "Circle" }
+}
+
+fn news_of(merit: Merit, prop: Prop? = none) -> Plot {
+  on_monday(report(merit, "News", "", prop: prop))
+}
+
+fn steps_in(step: Step) -> List<Step> {
+  next: List<Step> = match step {
+    :tell(_, _, then) | :tomorrow(then) => [then]
+    :ask(request) => [request.yes, request.no, request.silence]
+    :if_told(_, then, otherwise) => [then, otherwise]
+    :report(_, _) | :review => []
+  }
+
+  [step] + next.flat_map(steps_in)
+}
+
+test "however its mail is treated, each plot ends, and each of its headlines can be had" {
+  set_time_limit(120s)
+  plot = all[each(0..all.size - 1)]
+  steps = steps_in(plot.first)
+  no_rules = List.filled(8, List<Rule>())
+  var outcomes = every_outcome([plot], no_rules)
+  for step in steps {
+    if step is :if_told(prop, _, _) {
+      outcomes.append(every_outcome([news_of(0, prop: prop), plot], no_rules))
+    }
+  }
+
+  had = outcomes.filter_map(it => if it.kind is :report(news) { news.headline } else { none })
+  written = steps.filter_map(it => if it is :report(_, news) { news.headline } else { none })
+  expect Set.of(had) == Set.of(written + [plot.circle])
+}
+
+test "whatever Odile decides, and however her letter is treated, there's an ending" {
+  done = report(0, "Done", "")
+  errand = on_monday(:ask(Request { body: "An errand.", yes: done, no: done, silence: done }))
+  days = [[rule(:forward(:kit))]] + List.filled(7, List<Rule>())
+  weeks: List<List<Plot>> = [
+    [news_of(-1)],
+    [],
+    List.filled(5, news_of(2)),
+    List.filled(11, news_of(2)),
+    List.filled(5, errand),
+  ]
+
+  outcomes = weeks.flat_map(earlier => every_outcome(earlier + [weekend.future], days))
+  endings = outcomes.filter_map(it => if it.kind is :ending(ending) { ending } else { none })
+
+  // There are five verdicts, and a letter gets one of four answers or goes to one of seven people.
+  expect endings.size == 5 * 11 and Set.of(endings) == Set.of(Ending.all)
 }
