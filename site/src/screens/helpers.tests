@@ -1,5 +1,7 @@
-import test_tabs { BrowserTab, open_tab, wait }
+import json
+import test_tabs { BrowserTab, open_blank_tab, open_tab, wait }
 import ../mail/week { weekday }
+import ../vacation { Vacation }
 
 pub fn leave(tab: BrowserTab) {
   tab.click("Leave for the beach")
@@ -19,5 +21,13 @@ pub fn tab_on(day: Size) -> BrowserTab {
   tab = open_tab("/")
   leave(tab)
   sleep_through(tab, 0, day)
+  tab
+}
+
+// Opens the page on a week that's been saved.
+pub fn tab_with(trip: Vacation) -> BrowserTab {
+  tab = open_blank_tab()
+  tab.store(:local, "nineteenth", "\{\"vacation\":{json.encode(trip)}}")
+  tab.visit("/")
   tab
 }

@@ -8,6 +8,15 @@ pub data Thread { key number: Size, subject: Text, messages: List<Message> }
 
 // The threads are in the order that they began.
 pub fn all_threads(post: Post) -> List<Thread> {
+  // Opening a thread shows all of its mail, and none of another's.
+  claim every thread in result {
+    thread.messages == post.messages.filter(message => message.thread == thread.number)
+  }
+
+  claim every message in post.messages {
+    any thread in result { thread.number == message.thread }
+  }
+
   post.messages
     .group_by(message => message.thread)
     .map((number, messages) => Thread { number, subject: messages[0].subject, messages })

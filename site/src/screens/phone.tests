@@ -1,0 +1,95 @@
+import test_tabs { BrowserTab, css, wait }
+import ../mail/helpers as mail_helpers { rule, rulebook }
+import ../mail/message { Message }
+import ../mail/rules { Rulebook }
+import ../story/handover
+import ../story/office
+import ../story/plots
+import ../vacation { Vacation }
+import ./helpers { tab_with }
+
+with test_tabs
+
+// Between them, these get every kind of answer, forwards, boasts and circles.
+const rule_sets: List<Rulebook> = [
+  handover.first_draft,
+  rulebook([
+    rule(:forward(:kit), words: ["please"]),
+    rule(:forward(:gus), from: :rex),
+    rule(:decline),
+  ]),
+]
+
+fn trip_on(day: Size, rules: Rulebook) -> Vacation {
+  var trip = Vacation(rules)
+  for _ in 0..=day { trip.next_day() }
+  trip
+}
+
+// All that a message says, which is more than its body.
+fn texts_of(message: Message) -> List<Text> {
+  match message.kind {
+    :forward(note) => [message.body, note]
+    :report(news) => [message.body, news.headline]
+    else => [message.body]
+  }
+}
+
+// Each run of three words, so that a snippet is noticed as well as a whole message.
+fn phrases(text: Str) -> List<Text> {
+  words = text.words().list().map(word => "{word}")
+  var found = List<Text>()
+  for start in 0..words.size - 2 { found.push(words[start..start + 3].join(" ")) }
+  found
+}
+
+// What's said anywhere in the whole week, apart from in the thread that's been read and in the
+// words that you may always see: the subjects and your own replies.
+fn secrets(rules: Rulebook, read: Size?) -> List<Text> {
+  mail = office.run(plots.all, "Sam", List.filled(8, rules)).messages
+  known = mail.filter(it => it.thread == read).flat_map(texts_of)
+    + plots.all.map(plot => plot.subject)
+    + rules.map(rule => rule.reply)
+  open = known.join("\n")
+  Set.of(mail.flat_map(texts_of).flat_map(text => phrases(text)))
+    .keys()
+    .filter(it => not open.contains(it))
+}
+
+// A control is listed on the screen by its label, which would hide the text that's inside it.
+fn shown(tab: BrowserTab, secrets: [Text]) -> List<Text> {
+  everything = "{tab.screen()} {tab.texts(css("body")).join(" ")}"
+  has_tooltips = tab.count(css("[title]")) > 0
+  secrets.filter(
+    it => everything.contains(it) or (has_tooltips and tab.count(css("[title*=\"{it}\"]")) > 0)
+  )
+}
+
+test "the beach shows no text of any thread but the one that you chose" {
+  set_time_limit(120s)
+  (rules, day) = (rule_sets[each(0, 1)], each(0..7))
+  tab = tab_with(trip_on(day, rules))
+  unread = secrets(rules, none)
+  while tab.is_visible("Skip") {
+    expect shown(tab, unread) == []
+    wait(1s)
+  }
+
+  expect shown(tab, unread) == []
+  tab.click(css("[role=tab]:last-child"))
+  tab.click("Edit rule 1")
+  expect shown(tab, unread) == []
+  tab.click("Cancel")
+  tab.click(css("[role=tab]:first-child"))
+
+  subject = tab.texts(css(".subject"))[0]
+  others = secrets(rules, plots.all.find_where(plot => plot.subject == subject))
+  tab.click("Read “{subject}”")
+  expect not shown(tab, unread).is_empty()
+  expect shown(tab, others) == []
+  tab.click("All threads")
+  expect shown(tab, others) == []
+  tab.click(css("[role=tab]:last-child"))
+  tab.click("Edit rule 1")
+  expect shown(tab, others) == []
+}
