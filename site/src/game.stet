@@ -35,7 +35,10 @@ pub live last_word = @post.messages.last_where(message => message.kind is :endin
 pub live knows_ending = @store.value.knows_ending
 pub live endings_found = @store.value.endings_found
 
-pub fn set_name(typed: Str) { @store.change(it => it.name = typed) }
+// Your name is in the mail, so it's fixed once you've left, even for a tab that still shows the desk.
+pub fn set_name(typed: Str) {
+  @store.change(it => if it.vacation.place() == :desk { it.name = typed })
+}
 
 pub fn change_rule(change: Change) -> Bool { @store.change(it => it.vacation.change_rule(change)) }
 

@@ -147,3 +147,46 @@ test "a rule is tried only on the mail to you in the thread that you've read" {
   expect tab.texts(css(".preview"))[0]
     .ends_with("would get 2: “Your chair is still…”, “I have “Make it…”.")
 }
+
+// A tab that's frozen in the background doesn't hear what the others save.
+fn fall_behind(tab: BrowserTab, ahead: BrowserTab) {
+  tab.store(:local, "nineteenth", ahead.stored(:local, "nineteenth"), is_heard: false)
+}
+
+test "a tab that has fallen behind can't read a second thread" {
+  (tab, ahead) = (tab_on(0), open_tab("/", browser: "ahead"))
+  leave(ahead)
+  ahead.click("Read “Bees”")
+  fall_behind(tab, ahead)
+  tab.click("Read “Wire”")
+  expect tab.count(css(".mail")) == 0 and tab.is_disabled("Read “Wire”")
+}
+
+test "a tab that's been left at the desk can't change the name in mail that has been sent" {
+  (tab, ahead) = (open_tab("/"), open_tab("/", browser: "ahead"))
+  leave(ahead)
+  ahead.click("Read “Quick favor”")
+  fall_behind(tab, ahead)
+  tab.paste("Your name", "Ada")
+  tab.reload()
+  expect tab.texts(css(".body"))[2].ends_with("Thank Sam for me.")
+}
+
+test "each day's mail is stamped by the rules that the phone showed the night before" {
+  tab = tab_on(0)
+  open_rules(tab)
+  tab.click("Edit rule 5")
+  tab.type("When mail is from", "Anyone")
+  tab.type("Place in the list", "1")
+  tab.click("Save rule")
+  tab.click("Edit rule 1")
+  tab.click("Stall")
+  tab.click("Save rule")
+  shown = tab.texts(css(".wording"))
+  expect tab.texts(css(".effect b")) == ["Stall", "Approve", "Forward to Noor", "Decline", "Stall"]
+  tab.reload()
+  sleep_through(tab, 0, 1)
+  expect tab.texts(css(".thread-row .stamp")) == List.filled(4, "Rule 1 · Stall")
+  open_rules(tab)
+  expect tab.texts(css(".wording")) == shown
+}
