@@ -161,8 +161,11 @@ fn Mind.tomorrow(self) -> Time {
   Time { day: @now.day + 1, minute: 9 * 60 + 5 + @now.minute % 200 }
 }
 
+// Your reply and your name may look like blanks themselves, so neither is searched for the other.
 fn Mind.fill(self, text: Str) -> Text {
-  text.replace("\n", " ").replace("<reply>", @reading?.body else "").replace("<you>", @your_name)
+  one_line = text.replace("\n", " ")
+  parts = one_line.split_text("<reply>").list().map(part => part.replace("<you>", @your_name))
+  parts.join(@reading?.body else "")
 }
 
 fn pass_on(matter: Matter, to: Person, note: Str) -> Decision {

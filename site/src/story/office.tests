@@ -84,3 +84,10 @@ test "only the person who was sent some news can act on it" {
   expect headlines(run([chairs, question], "Sam", [rulebook([])]))
     == ["Chairs", if reader == :odile { "Knew" } else { "Didn't know" }]
 }
+
+test "your reply and your name are quoted as you wrote them, even if they look like blanks" {
+  rules = rulebook([Rule { action: :approve, reply: "Ask <you>." }])
+  post = run([monday.chair], "<reply>", [rules, rules])
+  expect post.messages[3].body.starts_with("I have “Ask <you>.” pinned above my desk.")
+  expect post.messages[5].body.starts_with("The 400 chairs that <reply> signed off")
+}
