@@ -35,7 +35,8 @@ pub live last_word = @post.messages.last_where(message => message.kind is :endin
 pub live knows_ending = @store.value.knows_ending
 pub live endings_found = @store.value.endings_found
 
-// Your name is in the mail, so it's fixed once you've left, even for a tab that still shows the desk.
+// Your name is in the mail, so it's fixed once you've left, even for a tab that still shows the
+// desk.
 pub fn set_name(typed: Str) {
   @store.change(it => if it.vacation.place() == :desk { it.name = typed })
 }

@@ -109,6 +109,7 @@ fn Office.work_on(edit self, job: Job) {
 
 fn Office.mind_for(self, job: Job) -> Mind {
   proved require has_its_cue(job, @post.messages)
+  claim never panics
   claim result.who == doer(job, @post.messages) and result.now == job.due
   claim result.inbox == promises.inbox_of(@post.messages, result.who)
   claim result.reading == if job.cue is :mail(id) { some(@post.messages[id]) } else { none }

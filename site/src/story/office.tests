@@ -68,6 +68,11 @@ test "the wrong desk passes a request on, and it may find the right one" {
   expect route(post) == "building>gus gus>you you>noor noor>bernard bernard>gus"
 }
 
+test "Gus passes what isn't his to Wen, who sends it back" {
+  post = run([monday.rebrand], "Sam", [rulebook([rule(:forward(:gus))])])
+  expect route(post) == "consultant>rex rex>you you>gus gus>wen wen>you postmaster>odile"
+}
+
 test "a circle stops, and becomes news" {
   to = each(Person.wen, Person.odile, Person.gus)
   post = chair_plot([rule(:forward(to))])

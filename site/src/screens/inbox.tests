@@ -1,0 +1,74 @@
+import test_tabs { css }
+import ../mail/helpers as mail_helpers { rule, rulebook }
+import ../story/office
+import ../story/plots
+import ../vacation { Change, Vacation }
+import ./helpers { tab_with }
+
+with test_tabs
+
+// The last rule is moved to the top on Wednesday evening, so that every rule has two numbers.
+fn varied_week() -> Vacation {
+  rules = rulebook([
+    rule(:approve, from: :gus),
+    rule(:decline, words: ["urgent"]),
+    rule(:stall, from: :rex),
+    rule(:forward(:wen), from: :bernard),
+    rule(:forward(:kit), from: :odile),
+  ])
+
+  var trip = Vacation(rules)
+  for day in 0..8 {
+    trip.next_day()
+    if day == 2 {
+      expect trip.change_rule(Change { from: 4, to: 0, rule: rules[4] })
+    }
+  }
+
+  trip
+}
+
+// This goes by the rules above, and not by what the post has recorded of them.
+fn stamp_for(message: Message) -> Text {
+  if message.fate == :circled { return "Circle · Stopped" }
+  is_urgent = message.body.lower_ascii().contains("urgent")
+  (early, late, action) = match message.from {
+    :gus => (1, 2, "Approve")
+    :odile if message.sent.day > 2 or not is_urgent => (5, 1, "Forward to Kit")
+    _ if is_urgent => (2, 3, "Decline")
+    :rex => (3, 4, "Stall")
+    :bernard => (4, 5, "Forward to Wen")
+    else => return "No rule · Out of office"
+  }
+
+  "Rule {if message.sent.day > 2 { late } else { early }} · {action}"
+}
+
+fn mail_to_you(trip: Vacation) -> List<Message> {
+  office.run(plots.all, "Sam", trip.rulebooks()).messages.filter(it => it.to == :you)
+}
+
+test "every message to you shows its rule, in the inbox and in its thread" {
+  set_time_limit(120s)
+  trip = varied_week()
+  (tab, mail) = (tab_with(trip), mail_to_you(trip))
+  expect tab.texts(css("tbody .stamp")) == mail.map(stamp_for)
+  tab.click(css("tbody .opener", showing: "May I please order one replacement?"))
+  for thread, plot in plots.all {
+    expect tab.texts(css("dialog h2")) == [plot.subject]
+    expect tab.texts(css("dialog .stamp")) == mail.filter(it => it.thread == thread).map(stamp_for)
+    if thread + 1 < plots.all.size { tab.click("Next") }
+  }
+}
+
+test "the inbox's filter finds just the mail that shows each stamp" {
+  set_time_limit(120s)
+  trip = varied_week()
+  (tab, stamps) = (tab_with(trip), mail_to_you(trip).map(stamp_for))
+  tab.click(css(".panel button:not(th *)", showing: "Handled by"))
+  for label in ["Rule 1", "Rule 2", "Rule 3", "Rule 4", "Rule 5", "No rule", "Circle"] {
+    tab.click(css("label", showing: label))
+    expect tab.texts(css("tbody .stamp")) == stamps.filter(it => it.starts_with(label))
+    tab.click(css("label", showing: label))
+  }
+}
