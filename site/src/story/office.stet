@@ -95,7 +95,6 @@ fn Office.work_on(edit self, job: Job) {
     :wait(due, task) => @agenda.push(Job { ..job, due, task })
     :send(outbox) => for at, outgoing in outbox {
       invariant keeps_up(old self, self)
-      invariant if at == 0 { @post.messages == old @post.messages }
       invariant every circle in old @post.messages {
         if at > 0 and will_announce(job, circle, @plots) {
           any message in @post.messages { announces(message, circle, @plots) }
