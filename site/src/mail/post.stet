@@ -35,6 +35,7 @@ pub fn Post.write_in(
 ) -> MessageId? {
   proved require from.is_outsider() and draft.kind is not :forward(_) and now.day < @rulebooks.size
   claim promises.sends(old @messages, @messages, from, thread, draft, now)
+  claim @messages[old @messages.size].subject == subject
   claim result == promises.left_to_deal_with(@messages)
 
   message = Message {
@@ -58,6 +59,7 @@ pub fn Post.act_on(edit self, cause: MessageId, draft: Draft, now: Time) -> Mess
   proved require @messages[cause].sent <= now and now.day < @rulebooks.size
   spec received = (old @messages)[cause]
   claim promises.sends(old @messages, @messages, received.to, received.thread, draft, now)
+  claim @messages[old @messages.size].cause == some(cause)
   claim result == promises.left_to_deal_with(@messages)
 
   @send(follow_up(@messages, cause, draft, now))

@@ -14,11 +14,10 @@ pub spec fn can_be_sent(earlier: [Message], message: Message) -> Bool {
   cause = message.cause else return message.from.is_outsider() and is_new
   if cause >= earlier.size { return false }
   received = earlier[cause]
-  is_same = message.original == received.original
-    and message.subject == received.subject
-    and message.body == received.body
+  is_same = message.original == received.original and message.body == received.body
   received.to == message.from
     and received.thread == message.thread
+    and received.subject == message.subject
     and received.fate != :circled
     and received.sent <= message.sent
     and if message.kind is :forward(_) { is_same } else { is_new }
