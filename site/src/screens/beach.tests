@@ -1,5 +1,5 @@
 import test_tabs { BrowserTab, css, open_tab, wait }
-import ./helpers { leave, sleep_through, tab_on }
+import ./helpers { fall_behind, leave, sleep_through, tab_on }
 
 with test_tabs
 
@@ -146,11 +146,6 @@ test "a rule is tried only on the mail to you in the thread that you've read" {
   tab.click("Edit rule 5")
   expect tab.texts(css(".preview"))[0]
     .ends_with("would get 2: “Your chair is still…”, “I have “Make it…”.")
-}
-
-// A tab that's frozen in the background doesn't hear what the others save.
-fn fall_behind(tab: BrowserTab, ahead: BrowserTab) {
-  tab.store(:local, "nineteenth", ahead.stored(:local, "nineteenth"), is_heard: false)
 }
 
 test "a tab that has fallen behind can't read a second thread" {

@@ -31,3 +31,8 @@ pub fn tab_with(trip: Vacation) -> BrowserTab {
   tab.visit("/")
   tab
 }
+
+// A tab that's frozen in the background doesn't hear what the others save.
+pub fn fall_behind(tab: BrowserTab, ahead: BrowserTab) {
+  tab.store(:local, "nineteenth", ahead.stored(:local, "nineteenth"), is_heard: false)
+}

@@ -1,0 +1,65 @@
+import test_tabs { BrowserTab, css, open_tab }
+import ./screens/helpers { fall_behind, leave, sleep_through, tab_on }
+
+with test_tabs
+
+// A tab in another browser, which has been played up to the evening of this day.
+fn ahead_on(day: Size) -> BrowserTab {
+  ahead = open_tab("/", browser: "ahead")
+  leave(ahead)
+  sleep_through(ahead, 0, day)
+  ahead
+}
+
+fn move_last_rule_first(tab: BrowserTab) {
+  tab.click("Edit rule 5")
+  tab.type("Place in the list", "1")
+  tab.click("Save rule")
+}
+
+fn start_again(tab: BrowserTab) {
+  tab.click("Start over")
+  tab.click("Start again")
+}
+
+test "leaving from a tab that's still at the desk doesn't cost you Monday evening" {
+  tab = open_tab("/")
+  fall_behind(tab, ahead_on(0))
+  leave(tab)
+  expect tab.texts(css("h1")) == ["Monday the 12th"]
+}
+
+test "a tab that has fallen behind doesn't spend today's reading on another day's thread" {
+  tab = tab_on(0)
+  fall_behind(tab, ahead_on(1))
+  tab.click("Read “Wire”")
+  expect tab.texts(css(".allowance")) == ["1 to read", "1 to change"]
+}
+
+test "a tab that has fallen behind doesn't write over a rule that has moved" {
+  (tab, ahead) = (open_tab("/"), open_tab("/", browser: "ahead"))
+  move_last_rule_first(ahead)
+  fall_behind(tab, ahead)
+  move_last_rule_first(tab)
+  expect tab.texts(css(".effect b"))
+    == ["Approve", "Approve", "Forward to Noor", "Decline", "Stall"]
+}
+
+test "closing last week's letter doesn't give away this week's verdict" {
+  set_time_limit(120s)
+  tab = tab_on(7)
+  tab.click("Open Odile's letter")
+  fall_behind(tab, ahead_on(0))
+  tab.click("Close")
+  sleep_through(tab, 0, 7)
+  expect tab.is_visible("Open Odile's letter")
+}
+
+test "agreeing to throw away one week doesn't throw away the next" {
+  (tab, other) = (tab_on(2), open_tab("/"))
+  tab.click("Start over")
+  start_again(other)
+  leave(other)
+  tab.click("Start again")
+  expect other.texts(css("h1")) == ["Monday the 12th"]
+}
