@@ -6,8 +6,12 @@ import ./screens/back { Back }
 import ./screens/beach { Beach }
 import ./screens/desk { Desk }
 
-// A week is never thrown away without asking.
-claim before game.start_over() { dialog.confirm returned true }
+// A week is never thrown away without asking, and there's no other way to save.
+claim before game.save(choice, _) {
+  if choice == :start_over { dialog.confirm returned true }
+}
+
+claim never uses Storage.set except [game.save]
 
 view Page() {
   <div class="light">

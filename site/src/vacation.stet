@@ -170,7 +170,7 @@ spec fn are_equal_without(before: Rulebook, from: Int, after: Rulebook, to: Int)
 
 // Once you've left, nothing reaches back to the mail that has already been handled, or lets you
 // choose an evening's thread again.
-spec fn keeps_the_past(before: Vacation, after: Vacation) -> Bool {
+pub spec fn keeps_the_past(before: Vacation, after: Vacation) -> Bool {
   today = before.evenings.size - 1
   if today < 0 { return true }
   after.first_rules == before.first_rules

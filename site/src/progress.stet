@@ -1,0 +1,71 @@
+// All that's saved, and the one way to change it.
+import json { Json }
+import ./story/endings { Ending }
+import ./story/handover
+import ./vacation { Change, Vacation, keeps_the_past }
+
+pub type Progress {
+  pub readonly vacation: Vacation,
+  pub readonly name: Text = "",
+  pub readonly knows_ending: Bool = false,
+  pub readonly endings_found: List<Ending> = [],
+}
+
+pub Progress is Json
+
+pub type Choice =
+  | set_name(Text)
+  | change_rule(Change)
+  | undo_change
+  | read_thread(Size)
+  | next_day
+  | learn_ending(Ending)
+  | start_over
+
+// A choice is `outdated` if another tab has saved something since what it was made on.
+pub type Outcome = done | refused | outdated
+
+pub fn Progress.new() -> Progress { Progress { vacation: Vacation(handover.first_draft) } }
+
+// `seen` is what the tab was showing when you chose.
+pub fn Progress.choose(edit self, choice: Choice, seen: Progress) -> Outcome {
+  // A choice only ever takes effect on the week that you were looking at.
+  claim (result == :outdated) == (seen != old self)
+  claim if result != :done { self == old self }
+
+  // Only starting over throws a week away, and even that keeps your rules.
+  claim if choice == :start_over {
+    @vacation.rules() == old @vacation.rules()
+  } else {
+    keeps_the_past(old @vacation, @vacation)
+  }
+
+  claim if old @vacation.place() != :desk { @name == old @name }
+  claim @endings_found.starts_with(old @endings_found)
+
+  if @apply(choice) { :done } else { :refused }
+}
+
+fn Progress.apply(edit self, choice: Choice) -> Bool {
+  match choice {
+    // Your name is in the mail, so it's fixed once you've left.
+    :set_name(name) if @vacation.place() == :desk => @name = name
+    :set_name(_) => return false
+    :change_rule(change) => return @vacation.change_rule(change)
+    :undo_change => @vacation.undo_change()
+    :read_thread(number) => return @vacation.read_thread(number)
+    :next_day => @vacation.next_day()
+    :learn_ending(ending) => {
+      @knows_ending = true
+      if not @endings_found.has(ending) { @endings_found.push(ending) }
+    }
+    // You go back to your desk with the rules as you last had them.
+    :start_over => {
+      last_rules = @vacation.rules()
+      @vacation = Vacation(last_rules)
+      @knows_ending = false
+    }
+  }
+
+  true
+}
