@@ -3,7 +3,7 @@ import storage
 import widgets/dialog
 import widgets/toasts
 import ./mail/wording { tidy }
-import ./progress { Choice, Progress }
+import ./progress { Choice, Outcome, Progress }
 import ./story/office
 import ./story/plots
 import ./story/threads { all_threads }
@@ -27,25 +27,25 @@ pub live last_word = @post.messages.last_where(message => message.kind is :endin
 pub live knows_ending = @store.value.knows_ending
 pub live endings_found = @store.value.endings_found
 
-// Every save goes through here. Returns false if nothing came of the choice.
-pub fn save(choice: Choice, seen: Progress) -> Bool {
+// Every save goes through here. A tab that has fallen behind changes nothing, and catches up.
+pub fn save(choice: Choice, seen: Progress) -> Outcome {
   outcome = @store.change(it => it.choose(choice, seen))
   if outcome == :outdated {
     toasts.show("That wasn't done, since you've played on in another tab.", kind: :warning)
   }
 
-  outcome == :done
+  outcome
 }
 
-fn choose(choice: Choice) -> Bool { save(choice, @store.value) }
+fn choose(choice: Choice) -> Outcome { save(choice, @store.value) }
 
 pub fn set_name(typed: Str) { _ = choose(:set_name(typed)) }
 
-pub fn change_rule(change: Change) -> Bool { choose(:change_rule(change)) }
+pub fn change_rule(change: Change) -> Outcome { choose(:change_rule(change)) }
 
 pub fn undo_change() { _ = choose(:undo_change) }
 
-pub fn read_thread(number: Size) -> Bool { choose(:read_thread(number)) }
+pub fn read_thread(number: Size) -> Bool { choose(:read_thread(number)) == :done }
 
 // The new day takes a moment to dawn, so a double click can't lose you one.
 pub action next_day() {

@@ -27,6 +27,7 @@ test "leaving from a tab that's still at the desk doesn't cost you Monday evenin
   fall_behind(tab, ahead_on(0))
   leave(tab)
   expect tab.texts(css("h1")) == ["Monday the 12th"]
+  expect tab.is_visible("That wasn't done, since you've played on in another tab.")
 }
 
 test "a tab that has fallen behind doesn't spend today's reading on another day's thread" {
@@ -43,6 +44,18 @@ test "a tab that has fallen behind doesn't write over a rule that has moved" {
   move_last_rule_first(tab)
   expect tab.texts(css(".effect b"))
     == ["Approve", "Approve", "Forward to Noor", "Decline", "Stall"]
+}
+
+test "a rule that's written in a tab that had fallen behind can be saved at the second try" {
+  (tab, ahead) = (open_tab("/"), open_tab("/", browser: "ahead"))
+  ahead.type("Your name", "Ada")
+  fall_behind(tab, ahead)
+  tab.click("Edit rule 1")
+  tab.type("With the reply", "By all means.")
+  tab.click("Save rule")
+  tab.click("Save rule")
+  expect tab.texts(css(".effect"))[0] == "Approve By all means."
+  expect tab.value("Your name") == "Ada"
 }
 
 test "closing last week's letter doesn't give away this week's verdict" {

@@ -43,6 +43,7 @@ pub fn Progress.choose(edit self, choice: Choice, seen: Progress) -> Outcome {
   claim if old @vacation.place() != :desk { @name == old @name }
   claim @endings_found.starts_with(old @endings_found)
 
+  if seen != self { return :outdated }
   if @apply(choice) { :done } else { :refused }
 }
 

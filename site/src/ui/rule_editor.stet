@@ -68,11 +68,15 @@ pub view RuleEditor(position: Position, samples: [Letter], samples_label: Str, o
   }
 
   fn save() {
-    if not game.change_rule(@change else return) {
-      toasts.show("That rule can't be changed today.", kind: :error)
+    match game.change_rule(@change else return) {
+      :done => on.close()
+      :refused => {
+        toasts.show("That rule can't be changed today.", kind: :error)
+        on.close()
+      }
+      // The tab has now caught up, so what you've written is kept for another try.
+      :outdated => {}
     }
-
-    on.close()
   }
 
   <Dialog aria-label="Rule {position + 1}" class="window" on.close={on.close()}>
