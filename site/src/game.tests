@@ -76,3 +76,32 @@ test "agreeing to throw away one week doesn't throw away the next" {
   tab.click("Start again")
   expect other.texts(css("h1")) == ["Monday the 12th"]
 }
+
+test "a rule that's open while another tab moves it doesn't write over a different one" {
+  (tab, other) = (open_tab("/"), open_tab("/"))
+  tab.click("Edit rule 1")
+  move_last_rule_first(other)
+  tab.click("Save rule")
+  expect other.texts(css(".condition"))[..2] == ["From Gus", "From Odile"]
+}
+
+test "two tabs at the desk can each rewrite a different rule at once" {
+  (tab, other) = (open_tab("/"), open_tab("/"))
+  tab.click("Edit rule 1")
+  other.click("Edit rule 5")
+  tab.click("Stall")
+  other.click("Decline")
+  other.click("Save rule")
+  tab.click("Save rule")
+  expect other.texts(css(".effect b"))
+    == ["Stall", "Forward to Noor", "Decline", "Stall", "Decline"]
+}
+
+test "a week can still be played when nothing can be saved" {
+  tab = open_tab("/")
+  tab.set_storage_full(true)
+  leave(tab)
+  sleep_through(tab, 0, 1)
+  expect tab.texts(css("h1")) == ["Tuesday the 13th"]
+  expect tab.is_visible("Your changes couldn't be saved on this device.")
+}
