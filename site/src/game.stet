@@ -2,6 +2,7 @@
 import storage
 import widgets/dialog
 import widgets/toasts
+import ./mail/rules { Rule }
 import ./mail/wording { tidy }
 import ./progress { Choice, Outcome, Progress }
 import ./story/office
@@ -41,7 +42,7 @@ fn choose(choice: Choice) -> Outcome { save(choice, @store.value) }
 
 pub fn set_name(typed: Str) { _ = choose(:set_name(typed)) }
 
-pub fn change_rule(change: Change) -> Outcome { choose(:change_rule(change)) }
+pub fn change_rule(opened: Rule, change: Change) -> Outcome { choose(:change_rule(opened, change)) }
 
 pub fn undo_change() { _ = choose(:undo_change) }
 

@@ -1,5 +1,6 @@
 // All that's saved, and the one way to change it.
 import json { Json }
+import ./mail/rules { Rule }
 import ./story/endings { Ending }
 import ./story/handover
 import ./vacation { Change, Vacation, keeps_the_past }
@@ -15,7 +16,7 @@ pub Progress is Json
 
 pub type Choice =
   | set_name(Text)
-  | change_rule(Change)
+  | change_rule(opened: Rule, change: Change)
   | undo_change
   | read_thread(Size)
   | next_day
@@ -32,6 +33,11 @@ pub fn Progress.choose(edit self, choice: Choice, seen: Progress) -> Outcome {
   // A choice only ever takes effect on the week that you were looking at.
   claim (result == :outdated) == (seen != old self)
   claim if result != :done { self == old self }
+
+  // A change can't cost you any rule but the one that you opened.
+  claim if choice is :change_rule(opened, _) {
+    every rule in old @vacation.rules() { rule == opened or @vacation.rules().has(rule) }
+  }
 
   // Only starting over throws a week away, and even that keeps your rules.
   claim if choice == :start_over {
@@ -52,7 +58,7 @@ fn Progress.apply(edit self, choice: Choice) -> Bool {
     // Your name is in the mail, so it's fixed once you've left.
     :set_name(name) if @vacation.place() == :desk => @name = name
     :set_name(_) => return false
-    :change_rule(change) => return @vacation.change_rule(change)
+    :change_rule(_, change) => return @vacation.change_rule(change)
     :undo_change => @vacation.undo_change()
     :read_thread(number) => return @vacation.read_thread(number)
     :next_day => @vacation.next_day()

@@ -67,8 +67,9 @@ view RuleWindow() {
 
   fn reorder(move: sortable.Move<Position>) {
     from = position_of(move.id)
+    rule = game.rules[from]
     move.apply(edit @row_ids, id => id)
-    _ = game.change_rule(Change { from, to: position_of(move.id), rule: game.rules[from] })
+    _ = game.change_rule(rule, Change { from, to: position_of(move.id), rule })
   }
 
   <DesktopWindow title="Mail rules" class="early">

@@ -30,6 +30,9 @@ const common_words: List<Text> = ["urgent", "please", "invoice", "repair", "bulk
 
 // `samples` is some mail that you've seen, to try the rule on.
 pub view RuleEditor(position: Position, samples: [Letter], samples_label: Str, on.close) {
+  // Another tab may put a different rule at `position` while this is open.
+  var opened = game.rules[position]
+
   var sender = game.rules[position].sender
   var words: List<Text> = game.rules[position].words
   var verb = verb_of(game.rules[position].action)
@@ -68,7 +71,7 @@ pub view RuleEditor(position: Position, samples: [Letter], samples_label: Str, o
   }
 
   fn save() {
-    match game.change_rule(@change else return) {
+    match game.change_rule(@opened, @change else return) {
       :done => on.close()
       :refused => {
         toasts.show("That rule can't be changed today.", kind: :error)
