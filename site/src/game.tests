@@ -83,6 +83,8 @@ test "a rule that's open while another tab moves it doesn't write over a differe
   move_last_rule_first(other)
   tab.click("Save rule")
   expect other.texts(css(".condition"))[..2] == ["From Gus", "From Odile"]
+  expect tab.is_visible("That rule has been moved or changed in another tab.")
+  expect tab.value("With the reply") == "Absolutely. I was thinking the same."
 }
 
 test "two tabs at the desk can each rewrite a different rule at once" {

@@ -58,7 +58,8 @@ fn Progress.apply(edit self, choice: Choice) -> Bool {
     // Your name is in the mail, so it's fixed once you've left.
     :set_name(name) if @vacation.place() == :desk => @name = name
     :set_name(_) => return false
-    :change_rule(_, change) => return @vacation.change_rule(change)
+    :change_rule(opened, change) =>
+      return @vacation.rules()[change.from] == opened and @vacation.change_rule(change)
     :undo_change => @vacation.undo_change()
     :read_thread(number) => return @vacation.read_thread(number)
     :next_day => @vacation.next_day()

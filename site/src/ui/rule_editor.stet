@@ -59,8 +59,7 @@ pub view RuleEditor(position: Position, samples: [Letter], samples_label: Str, o
   }
 
   fn usual_reply(choice: Verb) -> Text {
-    saved = game.rules[position]
-    if choice == verb_of(saved.action) { saved.reply } else { choice.stock_reply }
+    if choice == verb_of(@opened.action) { @opened.reply } else { choice.stock_reply }
   }
 
   // A reply that was meant for another action would say the wrong thing, so it's swapped. One that
@@ -70,15 +69,14 @@ pub view RuleEditor(position: Position, samples: [Letter], samples_label: Str, o
     @verb = chosen
   }
 
+  // If it can't be saved, the dialog stays open, so that what you've written isn't lost.
   fn save() {
     match game.change_rule(@opened, @change else return) {
       :done => on.close()
-      :refused => {
-        toasts.show("That rule can't be changed today.", kind: :error)
-        on.close()
-      }
-      // The tab has now caught up, so what you've written is kept for another try.
-      :outdated => {}
+      :refused if game.rules[position] != @opened =>
+        toasts.show("That rule has been moved or changed in another tab.", kind: :error)
+      :refused => toasts.show("That rule can't be changed today.", kind: :error)
+      :outdated => {}  // `game.save` has said so.
     }
   }
 
