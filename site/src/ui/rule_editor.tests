@@ -83,3 +83,14 @@ test "trying another action and coming back keeps the rule's own reply" {
   tab.click("Approve")
   expect tab.value("With the reply") == "Absolutely. I was thinking the same."
 }
+
+test "a click beside the dialog doesn't throw away what you've written, but Escape cancels" {
+  tab = editing(1)
+  tab.type("With the reply", "By all means.")
+  tab.point_at(css("dialog[open]"), -30.0, 100.0)
+  tab.pointer_down()
+  tab.pointer_up()
+  expect tab.count(css("dialog form")) == 1 and tab.value("With the reply") == "By all means."
+  tab.press("escape")
+  expect tab.count(css("dialog form")) == 0
+}
