@@ -1,6 +1,6 @@
 // The dialog for changing one rule. Nothing is changed until it's saved.
 import widgets/combobox { MultiSelect, Option }
-import widgets/dialog { Dialog }
+import widgets/dialog { AlertDialog }
 import widgets/toasts
 import ../game
 import ../mail/people { Colleague, Person, colleagues }
@@ -80,7 +80,7 @@ pub view RuleEditor(position: Position, samples: [Letter], samples_label: Str, o
     }
   }
 
-  <Dialog aria-label="Rule {position + 1}" class="window" on.close={on.close()}>
+  <AlertDialog aria-label="Rule {position + 1}" class="window" on.close={on.close()}>
     <header class="title-bar"><h2>"Rule {position + 1}"</h2></header>
     <form on.submit={save()}>
       <div class="pair">
@@ -135,7 +135,7 @@ pub view RuleEditor(position: Position, samples: [Letter], samples_label: Str, o
         <button class="primary" disabled={@change is none}>"Save rule"</button>
       </footer>
     </form>
-  </Dialog>
+  </AlertDialog>
 }
 
 fn preview(change: Change, samples: [Letter]) -> Text {
