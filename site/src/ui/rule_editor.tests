@@ -94,3 +94,21 @@ test "a click beside the dialog doesn't throw away what you've written, but Esca
   tab.press("escape")
   expect tab.count(css("dialog form")) == 0
 }
+
+test "a phrase matches the mail that it looks like, even with a doubled space" {
+  tab = editing(1)
+  tab.type("When mail is from", "Anyone")
+  add_word(tab, "tell  no one")
+  expect tab.texts(css(".preview")) == ["Of last week's mail, this would get 1: “Hello employee”."]
+}
+
+test "a phrase in quotes matches without them, and keeps its comma when it's corrected" {
+  tab = editing(1)
+  tab.type("When mail is from", "Anyone")
+  add_word(tab, `"9,000 bulbs"`)
+  expect tab.texts(css(".preview")) == ["Of last week's mail, this would get 1: “Hall lights”."]
+  tab.press("backspace")
+  tab.press("enter")
+  tab.click("Save rule")
+  expect tab.texts(css(".condition"))[0] == "From anyone, mentioning “9,000 bulbs”"
+}
