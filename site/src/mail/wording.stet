@@ -5,6 +5,9 @@ import ./promises
 // Cleans up what someone has typed. A phone types a curly apostrophe, which the mail doesn't use.
 pub fn tidy(typed: Str) -> Text { unicode.trim(typed).replace("’", "'") }
 
+// What a rule should look for, given what was typed as one of its words.
+pub fn phrase(typed: Str) -> Text { tidy(typed).lower_ascii() }
+
 fn is_at(text: Str, at: Size, word: Str) -> Bool {
   claim result == promises.has_word_at(text, at, word)
 

@@ -5,7 +5,7 @@ import widgets/toasts
 import ../game
 import ../mail/people { Colleague, Person, colleagues }
 import ../mail/rules { Action, Position, Rule, Words, first_match, max_words, rule_count }
-import ../mail/wording { tidy }
+import ../mail/wording { phrase, tidy }
 import ../story/handover { Letter }
 import ../vacation { Change, changed }
 
@@ -157,7 +157,7 @@ view WordField(edit words: List<Text>) {
   fn set(chosen: [Option]) {
     @words.clear()
     for option in chosen {
-      word = tidy(option.value).lower_ascii()
+      word = phrase(option.value)
       if not word.is_empty() and not @words.has(word) { @words.push(word) }
     }
   }
@@ -171,7 +171,7 @@ view WordField(edit words: List<Text>) {
       allows_custom={true}
       chosen={as_options(@words)}
       options={as_options(common_words.filter(word => word.starts_with(@search)))}
-      on.search={@search = tidy(value).lower_ascii()}
+      on.search={@search = phrase(value)}
       on.change={set(value)}
     />
     if @words.size > max_words {
