@@ -2,11 +2,25 @@
 import unicode
 import ./promises
 
-// Cleans up what someone has typed. A phone types a curly apostrophe, which the mail doesn't use.
-pub fn tidy(typed: Str) -> Text { unicode.trim(typed).replace("’", "'") }
+const quotes_and_spaces = ascii_set(`" `)
 
-// What a rule should look for, given what was typed as one of its words.
-pub fn phrase(typed: Str) -> Text { tidy(typed).lower_ascii() }
+// Cleans up what someone has typed, so that text which looks the same is the same. A page shows any
+// gap as one space, and a phone types a curly apostrophe, which the mail doesn't use.
+pub fn tidy(typed: Str) -> Text {
+  var plain = ""
+  for char in unicode.trim(typed).chars {
+    plain.push_char(if char.is_space() { ' ' } else { char })
+  }
+
+  plain.words().list().join(" ").replace("’", "'")
+}
+
+// What a rule should look for, given what was typed as one of its words. Quotation marks around it
+// aren't part of it.
+pub fn phrase(typed: Str) -> Text {
+  tidied = tidy(typed)
+  tidied.trim_prefix("“").trim_suffix("”").trim_chars(quotes_and_spaces).lower_ascii()
+}
 
 fn is_at(text: Str, at: Size, word: Str) -> Bool {
   claim result == promises.has_word_at(text, at, word)

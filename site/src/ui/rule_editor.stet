@@ -180,12 +180,18 @@ view WordField(edit words: List<Text>) {
       </small>
     } else {
       <small>
-        "Up to {max_words} words or phrases, in the subject or the text. Press Enter after each."
+        "Up to {max_words} words or phrases, in the subject or the text. Press Enter after each. "
+        "Put one in quotes if it has a comma."
       </small>
     }
   </div>
 }
 
+// The field splits text at a comma or a semicolon, unless it's in quotes. So a phrase that has one
+// gets its quotes back, in case it's reopened to be corrected.
 fn as_options(words: [Text]) -> List<Option> {
-  words.map(word => Option { value: word, label: word })
+  words.map(word => {
+    text: Text = if word.has(',') or word.has(';') { "\"{word}\"" } else { word }
+    Option { value: text, label: text }
+  })
 }
