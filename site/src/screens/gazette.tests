@@ -30,3 +30,11 @@ test "the chart draws the running total against the score for a promotion" {
   // The first report came at 10:37 on Monday, which is 157 of that day's 720 minutes.
   expect tab.attribute(css(".gazette circle:first-of-type"), "cx") == "3.12%"
 }
+
+test "each headline has the running total beside it" {
+  set_time_limit(120s)
+  tab = tab_on(7)
+  tab.click("The story")
+  expect tab.texts(css(".days .total")).map(it => it.replace("making ", "")).join(" ")
+    == "+2 +1 −1 0 +3 +1 −2 −2 −3 −6 −2 −4 −6 −5"
+}
