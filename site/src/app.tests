@@ -1,4 +1,4 @@
-import test_tabs { css, open_tab }
+import test_tabs { BrowserTab, css, open_tab }
 import ./screens/helpers { leave, sleep_through, tab_on }
 
 with test_tabs
@@ -17,6 +17,35 @@ test "every screen fits a phone" {
   tab.click("Open Odile's letter")
   tab.click("Close")
   expect not tab.overflows_horizontally(css("html"))
+}
+
+fn without_punctuation(text: Str) -> Text {
+  text.replace(" ", "").replace(",", "").replace("(", "").replace(")", "")
+}
+
+// The tooltips that say something which isn't also written on the page.
+fn only_for_a_mouse(tab: BrowserTab) -> List<Text> {
+  written = tab.texts(css("main :is(button, p, li)")).map(it => without_punctuation(it))
+  tipped = ":is([title], :has(> title)):not(head)"
+  var missing = List<Text>()
+  for number in 1..=tab.count(css(tipped)) {
+    tip = tab.name_of(css(":nth-child({number} of {tipped})"))
+    if not written.any(it => it.contains(without_punctuation(tip))) { missing.push(tip) }
+  }
+
+  missing
+}
+
+test "no screen says anything that takes a mouse to find out" {
+  set_time_limit(120s)
+  expect only_for_a_mouse(open_tab("/", browser: "desk")) == []
+  tab = tab_on(6)
+  expect only_for_a_mouse(tab) == []
+  sleep_through(tab, 6, 7)
+  for panel in 1..=3 {
+    tab.click(css("[role=tab]:nth-child({panel})"))
+    expect only_for_a_mouse(tab) == []
+  }
 }
 
 test "a saved week that's been damaged starts you at your desk" {
