@@ -8,10 +8,10 @@ h4 { margin: 0; padding-bottom: 0.3rem; border-bottom: 2px solid var(--ink); fon
 .days section { margin-bottom: 1.4rem; break-inside: avoid; }
 
 .headline {
-  display: flex;
+  display: grid;
+  grid-template: auto 1fr / minmax(0, 1fr) auto;
   align-items: baseline;
-  justify-content: space-between;
-  gap: 1rem;
+  gap: 0 1rem;
   width: 100%;
   height: auto;
   padding: 0.55rem 0.3rem;
@@ -22,6 +22,9 @@ h4 { margin: 0; padding-bottom: 0.3rem; border-bottom: 2px solid var(--ink); fon
   white-space: normal;
 }
 
+.headline span { grid-row: span 2; }
+.headline :global(.merit) { justify-self: end; }
+.total { color: var(--faded); font: 0.7rem var(--font-mono); white-space: nowrap; }
 .headline:hover { background: var(--manila); }
 
 svg { overflow: visible; }

@@ -25,7 +25,9 @@ pub view Gazette(on.open: Size) {
           <h4>"{weekday(day)} the {date(day)}th"</h4>
           for event in todays key event.thread {
             <button class="plain headline" on.click={on.open(event.thread)}>
-              <span>{event.news.headline}</span><Merit merit={event.news.merit}/>
+              <span>{event.news.headline}</span>
+              <Merit merit={event.news.merit}/>
+              <small class="total">"making {signed(event.total)}"</small>
             </button>
           }
         </section>
