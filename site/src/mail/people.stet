@@ -30,6 +30,12 @@ pub type Colleague = Person where it.is_colleague
 // Only an outsider can write out of the blue. Everyone else has to be acting on some mail.
 pub fn Person.is_outsider(self) -> Bool { self != :you and not @is_colleague }
 
+// The post's claims go by this, so a slip in the table mustn't let a colleague off them.
+claim every person: Person {
+  person.is_outsider()
+    == (person is not :you | :odile | :bernard | :noor | :gus | :wen | :rex | :kit)
+}
+
 pub type Outsider = Person where it.is_outsider()
 
 pub fn colleagues() -> List<Colleague> { Person.all.filter_map(person => Colleague.of(person)) }

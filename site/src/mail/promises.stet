@@ -2,6 +2,7 @@
 // from the code that they judge.
 import ./message { Draft, Message, Time }
 import ./people { Person }
+import ./post { out_of_office }
 import ./rules { Rule, Rulebook }
 
 // Colleagues act only on mail that they received, and nobody acts on mail that went in a circle.
@@ -96,7 +97,7 @@ pub spec fn is_answered_by_its_rule(rulebooks: [Rulebook], messages: [Message], 
     and if message.fate is :handled(at) {
       does_as_it_says(rulebooks[message.sent.day][at], message, reply)
     } else {
-      reply.to == message.from and reply.kind == :answer(:away)
+      reply.to == message.from and reply.kind == :answer(:away) and reply.body == out_of_office
     }
 }
 
