@@ -23,7 +23,7 @@ pub type Choice =
   | learn_ending(Ending)
   | start_over
 
-// A choice is `outdated` if another tab has saved something since what it was made on.
+// A choice is `outdated` if another tab has saved something that this one wasn't showing.
 pub type Outcome = done | refused | outdated
 
 pub fn Progress.new() -> Progress { Progress { vacation: Vacation(handover.first_draft) } }
