@@ -1,4 +1,4 @@
-import test_tabs { BrowserTab, css, open_tab }
+import test_tabs { BrowserTab, css, open_blank_tab, open_tab }
 import ./screens/helpers { leave, sleep_through, tab_on }
 
 with test_tabs
@@ -46,6 +46,32 @@ test "no screen says anything that takes a mouse to find out" {
     tab.click(css("[role=tab]:nth-child({panel})"))
     expect only_for_a_mouse(tab) == []
   }
+}
+
+// An earlier build saved this on a Tuesday evening, and went on to the score and ending below.
+const old_save = [
+  `{"vacation":{"first_rules":[`,
+  `{"sender":"odile","words":[],"action":"approve","reply":"Absolutely. I was thinking the same."},`,
+  `{"words":["invoice","contract"],"action":{"forward":"noor"},"reply":"One for you, I think."},`,
+  `{"words":["urgent"],"action":"decline","reply":"Nothing is as urgent as it seems."},`,
+  `{"sender":"rex","words":[],"action":"stall","reply":"Let me sit with this."},`,
+  `{"sender":"gus","words":[],"action":"approve","reply":"Make it so."}],`,
+  `"evenings":[{"read":2,"change":{"from":4,"to":0,"rule":`,
+  `{"sender":"gus","words":[],"action":"stall","reply":"Let me sit with this."}}},{"read":4}]},`,
+  `"name":"Ada","knows_ending":false,"endings_found":[]}`,
+].join("")
+
+test "a week that an earlier build saved still opens, and ends as it did" {
+  set_time_limit(120s)
+  tab = open_blank_tab()
+  tab.store(:local, "nineteenth", old_save)
+  tab.visit("/")
+  expect tab.texts(css("h1, .toolbar h2")) == ["Tuesday the 13th", "Bees"]
+  sleep_through(tab, 1, 7)
+  tab.click("Open Odile's letter")
+  tab.click("Close")
+  expect tab.texts(css(".verdict h3, .score"))
+    == ["Out of office", "Odile scored your week at −4. An offer takes +10."]
 }
 
 test "a saved week that's been damaged starts you at your desk" {

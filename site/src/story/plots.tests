@@ -1,3 +1,5 @@
+import codec
+import sha256
 import ../mail/helpers { rule, rulebook }
 import ../mail/message { Message }
 import ../mail/people { Person, colleagues }
@@ -115,15 +117,15 @@ test "Odile asks about the chairs only if she was told of them" {
   expect not asks_about_chairs(rulebook([rule(:decline, words: ["400"]), rule(:approve)]))
 }
 
-// Plays the last of `plots` in every way that rules could treat its mail, and returns the last
-// message of each. `days` has each day's rules, which settle the first `settled` messages to you.
-fn every_outcome(plots: [Plot], days: [List<Rule>], settled: Size = 0) -> List<Message> {
+// Plays the last of `plots` in every way that rules could treat its mail, and returns the thread
+// of each. `days` has each day's rules, which settle the first `settled` messages to you.
+fn every_outcome(plots: [Plot], days: [List<Rule>], settled: Size = 0) -> List<List<Message>> {
   thread = plots.size - 1
   post = office.run(plots, "Sam", days.map(rules => rulebook(rules)))
   mail = post.messages.filter(it => it.thread == thread)
   next = post.received_by(:you).filter(it => it.thread == thread).get(settled) else {
     check_thread(plots[thread], mail)
-    return [mail[mail.size - 1]]
+    return [mail]
   }
 
   expect next.fate == :unmatched
@@ -157,24 +159,28 @@ fn steps_in(step: Step) -> List<Step> {
   [step] + next.flat_map(steps_in)
 }
 
-test "however its mail is treated, each plot ends, and each of its headlines can be had" {
-  set_time_limit(120s)
-  plot = all[each(0..all.size - 1)]
-  steps = steps_in(plot.first)
+fn every_telling(plot: Plot) -> List<List<Message>> {
   no_rules = List.filled(8, List<Rule>())
   var outcomes = every_outcome([plot], no_rules)
-  for step in steps {
+  for step in steps_in(plot.first) {
     if step is :if_told(prop, _, _) {
       outcomes.append(every_outcome([news_of(0, prop: prop), plot], no_rules))
     }
   }
 
+  outcomes
+}
+
+test "however its mail is treated, each plot ends, and each of its headlines can be had" {
+  set_time_limit(120s)
+  plot = all[each(0..all.size - 1)]
+  (steps, outcomes) = (steps_in(plot.first), every_telling(plot).filter_map(mail => mail.last()))
   had = outcomes.filter_map(it => if it.kind is :report(news) { news.headline } else { none })
   written = steps.filter_map(it => if it is :report(_, news) { news.headline } else { none })
   expect Set.of(had) == Set.of(written + [plot.circle])
 }
 
-test "whatever Odile decides, and however her letter is treated, there's an ending" {
+fn every_review() -> List<List<Message>> {
   done = report(0, "Done", "")
   errand = on_monday(:ask(Request { body: "An errand.", yes: done, no: done, silence: done }))
   days = [[rule(:forward(:kit))]] + List.filled(7, List<Rule>())
@@ -186,9 +192,41 @@ test "whatever Odile decides, and however her letter is treated, there's an endi
     List.filled(5, errand),
   ]
 
-  outcomes = weeks.flat_map(earlier => every_outcome(earlier + [weekend.future], days))
+  weeks.flat_map(earlier => every_outcome(earlier + [weekend.future], days))
+}
+
+test "whatever Odile decides, and however her letter is treated, there's an ending" {
+  outcomes = every_review().filter_map(mail => mail.last())
   endings = outcomes.filter_map(it => if it.kind is :ending(ending) { ending } else { none })
 
   // There are five verdicts, and a letter gets one of four answers or goes to one of seven people.
   expect endings.size == 5 * 11 and Set.of(endings) == Set.of(Ending.all)
+}
+
+// All that a score or an ending can depend on. No rule sees the words of mail to anyone else.
+fn consequences(message: Message) -> Text {
+  effect: Text = match message.kind {
+    :report(news) => "{news.merit} {news.prop?.name else ""} {news.clears?.name else ""}"
+    :ending(ending) => ending.name
+    :boast => "boast"
+    _ if message.to == :you => "{message.subject} {message.body}"
+    else => ""
+  }
+
+  "{message.sent.day} {message.sent.minute} {message.from.name} {message.to.name} {effect}"
+}
+
+fn fingerprint(plot: Plot) -> Text {
+  outcomes = if plot == weekend.future { every_review() } else { every_telling(plot) }
+  codec.hex(sha256.sha256(outcomes.flat_map(mail => mail.map(consequences)).join("\n")))[..8]
+}
+
+// Only choices are saved, and rules match on wording. So one new word in a request, a chaser or
+// Odile's letter could change the score or the ending of a week that someone has already played.
+test "the same choices have the same consequences as in the weeks that people have saved" {
+  set_time_limit(120s)
+  expect all.map(fingerprint) == [
+    "921618a2", "d8787d06", "1cd53cec", "3cdc88c0", "b6debf79", "61c1b7ea", "f66375f0", "be5ec569",
+    "d54461b7", "98e83eef", "38c89f40", "ed36265d", "9c5ff244", "1268351b", "e9c6ff42", "38c31571",
+  ]
 }
