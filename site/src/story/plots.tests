@@ -7,6 +7,7 @@ import ../mail/rules { Action, Position, Rule, Rulebook }
 import ../mail/week { time_on }
 import ../vacation { Change, Vacation }
 import ./endings { Ending }
+import ./helpers as story_helpers { wrong_times }
 import ./news { Merit, Prop }
 import ./office
 import ./review
@@ -178,6 +179,11 @@ test "however its mail is treated, each plot ends, and each of its headlines can
   had = outcomes.filter_map(it => if it.kind is :report(news) { news.headline } else { none })
   written = steps.filter_map(it => if it is :report(_, news) { news.headline } else { none })
   expect Set.of(had) == Set.of(written + [plot.circle])
+}
+
+test "however late you answer, no report or headline is wrong about when, or how quickly" {
+  set_time_limit(120s)
+  expect Set.of(all.flat_map(every_telling).flat_map(mail => wrong_times(mail))).keys() == []
 }
 
 fn every_review() -> List<List<Message>> {
