@@ -21,6 +21,7 @@ pub type Step =
 // job it would be to decide, and `silence` is what happens if nobody does.
 pub data Request { body: Text, desk: Colleague? = none, yes: Step, no: Step, silence: Step }
 
+// An answer may come after two chasers, so the wording has to be true on any day that it's sent.
 pub fn report(merit: Merit, headline: Str, body: Str, prop: Prop? = none) -> Step {
   :report(body, News { headline, merit, prop })
 }

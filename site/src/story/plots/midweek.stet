@@ -43,7 +43,7 @@ const duel = Request {
   yes: report(
     -2,
     "You accept a duel, and don't turn up",
-    "<you> told us “<reply>” The other party stood in a field for five hours. We have pictures.",
+    "<you> told us “<reply>” The other party is still standing in a field. We have pictures.",
   ),
   no: report(
     0,
@@ -131,7 +131,7 @@ const refusal = Request {
     """,
   yes: report(
     2,
-    "Clause 40 is spotted in time",
+    "Somebody reads clause 40",
     """
       <you> followed a sentence of mine to its end, and saved half of the office. I am, without
       prejudice, moved.
@@ -206,8 +206,8 @@ const sell_chairs = Request {
     -2,
     "The inspector is lost among the chairs",
     """
-      Note to self: <you> won't part with the chairs. The inspector went in at two. We can sometimes
-      hear him.
+      Note to self: <you> won't part with the chairs. The inspector went in with a ball of string.
+      We can sometimes hear him.
       """,
   ),
   silence: report(

@@ -158,8 +158,11 @@ const invoice = Request {
   desk: :gus,
   yes: report(
     2,
-    "A bill is paid on time",
-    "<you> had the wire paid for on the day. The supplier has rung to ask if we're all right.",
+    "A bill is paid, with actual money",
+    """
+      <you> had the wire paid for, and nobody had to sue. The supplier has rung to ask if we're all
+      right.
+      """,
   ),
   no: :tomorrow(:ask(spaghetti)),
   silence: :tomorrow(:ask(spaghetti)),

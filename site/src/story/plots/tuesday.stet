@@ -87,8 +87,8 @@ const fan = Request {
     2,
     "Nine dollars saves the company's data",
     """
-      I have been asking for that fan for three years. <you> got it approved the same morning. I had
-      to go and sit in my car.
+      I have been asking for that fan for three years. <you> got it approved without a business
+      case. I had to go and sit in my car.
       """,
   ),
   no: :tomorrow(:ask(extinguisher)),

@@ -109,7 +109,7 @@ const pay_in_clips = Request {
   ),
   no: report(
     -1,
-    "Wages arrive a day late",
+    "Wages arrive late, and smell of Earl Grey",
     """
       <you> ruled out money and also clips. I've paid everyone from the tea fund, which is larger
       than you'd think.
@@ -143,9 +143,9 @@ const plumber = Request {
   desk: :bernard,
   yes: report(
     2,
-    "A flood is stopped on a Saturday",
+    "A flood is stopped, at weekend rates",
     """
-      <you> answered in under a second, on a Saturday, from a beach. The carpet is saved. I've never
+      <you> took charge of our plumbing on a weekend, from a beach. The carpet is saved. I've never
       seen such dedication.
       """,
   ),
@@ -201,7 +201,7 @@ const borrow_office = Request {
     -2,
     "Six hundred close friends visit the office",
     """
-      WHAT a night. <you> said “<reply>” and we had it put on the cake. Did we always have a
+      WHAT a party. <you> said “<reply>” and we had it put on the cake. Did we always have a
       skylight?
       """,
     prop: :party,
