@@ -185,3 +185,19 @@ test "each day's mail is stamped by the rules that the phone showed the night be
   open_rules(tab)
   expect tab.texts(css(".wording")) == shown
 }
+
+test "moving a rule by keyboard leaves the focus on its Edit button" {
+  tab = tab_on(0)
+  open_rules(tab)
+  tab.press_in("Edit rule 5", "enter")
+  tab.type("Place in the list", "1")
+  tab.press_in("Save rule", "enter")
+  expect tab.is_focused("Edit rule 1")
+}
+
+test "turning from a thread to your rules by keyboard keeps the focus in the phone" {
+  tab = tab_on(0)
+  tab.press_in("Read “Wire”", "enter")
+  tab.press_in("Look at your rules", "enter")
+  expect tab.is_focused(css("[role=tabpanel]")) and tab.is_visible("Edit rule 1")
+}
