@@ -1,4 +1,5 @@
-import test_tabs { BrowserTab, css, open_blank_tab, open_tab }
+import test_tabs { BrowserTab, css, open_blank_tab, open_tab, wait }
+import ./mail/rules { Position }
 import ./screens/helpers { leave, sleep_through, tab_on }
 
 with test_tabs
@@ -45,6 +46,37 @@ test "no screen says anything that takes a mouse to find out" {
   for panel in 1..=3 {
     tab.click(css("[role=tab]:nth-child({panel})"))
     expect only_for_a_mouse(tab) == []
+  }
+}
+
+type TabCount = Int where 0 <= it <= 5
+
+// Tab, some number of times, and then Enter. If that opens a rule, it's saved at `place`, or else
+// canceled.
+data Keys { tabs: TabCount, place: Position? }
+
+test "whatever you press, you keep your place, and the focus follows a rule that you save" (
+  presses: [Keys; 6],
+) {
+  set_time_limit(120s)
+  tab = open_tab("/")
+  start = each("Edit rule 1", "Read “Your chair”", "Rules 1 to change")
+  if start != "Edit rule 1" { leave(tab) }
+  if start == "Rules 1 to change" { tab.click(start) }
+  tab.focus(start)
+  for Keys { tabs, place } in presses {
+    for _ in 0..tabs { tab.press("tab") }
+    if tab.count(css(":focus")) == 0 { continue }  // Tab has left the page.
+    pressed = tab.name_of(css(":focus"))
+    tab.press("enter")
+    wait(1s)
+    if pressed.starts_with("Edit rule") {
+      if place is some(to) { tab.type("Place in the list", "{to + 1}") }
+      tab.press_in(if place is none { "Cancel" } else { "Save rule" }, "enter")
+      expect tab.is_focused(if place is some(to) { "Edit rule {to + 1}" } else { pressed })
+    }
+
+    expect tab.count(css(":focus:not(:disabled)")) == 1
   }
 }
 
