@@ -49,6 +49,7 @@ test "no screen says anything that takes a mouse to find out" {
   }
 }
 
+type Start = desk | mail | rules
 type TabCount = Int where 0 <= it <= 5
 
 // Tab, some number of times, and then Enter. If that opens a rule, it's saved at `place`, or else
@@ -56,17 +57,19 @@ type TabCount = Int where 0 <= it <= 5
 data Keys { tabs: TabCount, place: Position? }
 
 test "whatever you press, you keep your place, and the focus follows a rule that you save" (
+  start: Start,
   presses: [Keys; 6],
 ) {
   set_time_limit(120s)
   tab = open_tab("/")
-  start = each("Edit rule 1", "Read “Your chair”", "Rules 1 to change")
-  if start != "Edit rule 1" { leave(tab) }
-  if start == "Rules 1 to change" { tab.click(start) }
-  tab.focus(start)
+  if start != :desk { leave(tab) }
+  if start == :rules { tab.click("Rules 1 to change") }
+  tab.focus(if start == :mail { "Read “Your chair”" } else { "Edit rule 1" })
   for Keys { tabs, place } in presses {
     for _ in 0..tabs { tab.press("tab") }
-    if tab.count(css(":focus")) == 0 { continue }  // Tab has left the page.
+
+    // Tab may have left the page. A drag handle needs Chromium, so it has a test of its own.
+    if tab.count(css(":focus:not(.sortable-handle)")) == 0 { continue }
     pressed = tab.name_of(css(":focus"))
     tab.press("enter")
     wait(1s)

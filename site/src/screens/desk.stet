@@ -11,7 +11,7 @@ import ../story/review { promotion_merit }
 import ../story/scene { Scene }
 import ../ui/parts { DesktopWindow, Highlighted, MenuBar, NoRuleStamp, RuleStamp }
 import ../ui/rule_card { RuleCard, condition }
-import ../ui/rule_editor { RuleEditor }
+import ../ui/rule_editor { EditButton, RuleEditor }
 import ../vacation { Change }
 
 pub view Desk() {
@@ -85,9 +85,7 @@ view RuleWindow() {
       view row(id) {
         position = position_of(id)
         <RuleCard rules={game.rules} position={position}>
-          <button aria-label="Edit rule {position + 1}" on.click={@editing = position}>
-            "Edit"
-          </button>
+          <EditButton position={position} on.click={@editing = position}/>
         </RuleCard>
       }
     </Sortable>

@@ -18,3 +18,15 @@ test "a rule can be dragged to another place, which is kept after a reload" {
   expect tab.texts(css(".condition"))[..2] == ["From Gus", "From Odile"]
   expect tab.texts(css(".samples .stamp"))[1] == "Rule 1 · Approve"
 }
+
+test "by keyboard, the focus follows a rule that's moved by its editor or by its handle" {
+  tab = open_tab("/")
+  tab.press_in("Edit rule 5", "enter")
+  tab.type("Place in the list", "1")
+  tab.press_in("Save rule", "enter")
+  expect tab.is_focused("Edit rule 1")
+  tab.press("shift+tab")
+  for key in ["enter", "down", "enter"] { tab.press(key) }
+  expect tab.texts(css(".condition"))[..2] == ["From Odile", "From Gus"]
+  expect tab.is_focused("Move From Gus")
+}

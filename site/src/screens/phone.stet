@@ -7,7 +7,7 @@ import ../story/handover { Letter }
 import ../story/threads { Thread }
 import ../ui/reader { Reader }
 import ../ui/rule_card { RuleCard }
-import ../ui/rule_editor { RuleEditor }
+import ../ui/rule_editor { EditButton, RuleEditor }
 import ../ui/thread_row { ThreadRow }
 
 type App = mail | rules
@@ -34,9 +34,9 @@ pub view Phone(day: Size) {
         }
       }
     </Tabs>
-    <Panel id="apps" class="screen" key={@app}>
+    <Panel id="apps" class="screen">
       match @app {
-        :mail => <MailApp day={day} chosen={@todays_thread} on.change_rule={@app = :rules}/>
+        :mail => <MailApp key={day} day={day} chosen={@todays_thread} on.change_rule={@app = :rules}/>
         :rules => <RulesApp samples={letters_to_you(@todays_thread)}/>
       }
     </Panel>
@@ -102,14 +102,12 @@ view RulesApp(samples: [Letter]) {
     for position in 0..rule_count {
       <li>
         <RuleCard rules={game.rules} position={position}>
-          <button
+          <EditButton
+            position={position}
             class="small"
-            aria-label="Edit rule {position + 1}"
             disabled={not game.trip.can_change(position)}
             on.click={@editing = position}
-          >
-            "Edit"
-          </button>
+          />
         </RuleCard>
       </li>
     }

@@ -28,6 +28,11 @@ fn verb_of(action: Action) -> Verb {
 const senders = Person.all.filter(it => it.is_colleague or it is :impostor | :press)
 const common_words: List<Text> = ["urgent", "please", "invoice", "repair", "bulk", "exciting"]
 
+// The button that opens a rule. The editor finds it by its id, to hand the focus back.
+pub view EditButton(position: Position, ...button) {
+  <button id="edit-rule-{position}" aria-label="Edit rule {position + 1}" ...>"Edit"</button>
+}
+
 // `samples` is some mail that you've seen, to try the rule on.
 pub view RuleEditor(position: Position, samples: [Letter], samples_label: Str, on.close) {
   // Another tab may put a different rule at `position` while this is open.
@@ -71,8 +76,13 @@ pub view RuleEditor(position: Position, samples: [Letter], samples_label: Str, o
 
   // If it can't be saved, the dialog stays open, so that what you've written isn't lost.
   fn save() {
-    match game.change_rule(@opened, @change else return) {
-      :done => on.close()
+    saved = @change else return
+    match game.change_rule(@opened, saved) {
+      :done => {
+        // Left alone, the focus would go back to the place that the rule was moved from.
+        Window.focus("edit-rule-{saved.to}")
+        on.close()
+      }
       :refused if game.rules[position] != @opened =>
         toasts.show("That rule has been moved or changed in another tab.", kind: :error)
       :refused => toasts.show("That rule can't be changed today.", kind: :error)
