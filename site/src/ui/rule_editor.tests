@@ -112,3 +112,21 @@ test "a phrase in quotes matches without them, and keeps its comma when it's cor
   tab.click("Save rule")
   expect tab.texts(css(".condition"))[0] == "From anyone, mentioning “9,000 bulbs”"
 }
+
+test "Enter keeps the word that you typed, even if a suggestion begins with it" {
+  word = common_words[each(0..common_words.size)]
+  typed = word[..each(1, word.size - 2)]
+  tab = editing(5)
+  add_word(tab, typed)
+  tab.click("Save rule")
+  expect tab.texts(css(".condition"))[4] == "From Gus, mentioning “{typed}”"
+}
+
+test "a suggestion can be picked with the arrow keys" {
+  tab = editing(5)
+  tab.type("And mentions any of", "urge")
+  tab.press("down")
+  tab.press("enter")
+  tab.click("Save rule")
+  expect tab.texts(css(".condition"))[4] == "From Gus, mentioning “urgent”"
+}
