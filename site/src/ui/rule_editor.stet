@@ -180,7 +180,7 @@ view WordField(edit words: List<Text>) {
       placeholder={if @words.is_empty() { "Any wording" } else { "" }}
       allows_custom={true}
       chosen={as_options(@words)}
-      options={as_options(common_words.filter(word => word.starts_with(@search)))}
+      options={as_options(suggestions(@search, @words))}
       on.search={@search = phrase(value)}
       on.change={set(value)}
     />
@@ -195,6 +195,14 @@ view WordField(edit words: List<Text>) {
       </small>
     }
   </div>
+}
+
+// Enter picks the first of these, so that has to be what was typed. The field leaves a chosen word
+// out of its list, so then nothing is offered.
+fn suggestions(typed: Text, chosen: [Text]) -> List<Text> {
+  found = common_words.filter(word => word.starts_with(typed))
+  if typed.is_empty() or found.all(word => word == typed) { return found }
+  if chosen.has(typed) { [] } else { [typed] + found }
 }
 
 // The field splits text at a comma or a semicolon, unless it's in quotes. So a phrase that has one

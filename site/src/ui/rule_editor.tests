@@ -118,6 +118,7 @@ test "Enter keeps the word that you typed, even if a suggestion begins with it" 
   typed = word[..each(1, word.size - 2)]
   tab = editing(5)
   add_word(tab, typed)
+  add_word(tab, typed)  // This time it has been chosen already.
   tab.click("Save rule")
   expect tab.texts(css(".condition"))[4] == "From Gus, mentioning “{typed}”"
 }
