@@ -68,6 +68,16 @@ pub spec fn fits(rule: Rule, from: Person, subject: Str, body: Str) -> Bool {
   rule.words.size == 0 or any word in rule.words { has_word(subject, word) or has_word(body, word) }
 }
 
+// When a rule is warned about. The earlier one takes the same sender or anyone, and either takes
+// any wording or has a word inside each of the later one's.
+pub spec fn hides(earlier: Rule, later: Rule) -> Bool {
+  if earlier.sender is not none and earlier.sender != later.sender { return false }
+  if earlier.words.size == 0 { return true }
+  later.words.size > 0 and every long in later.words {
+    any short in earlier.words { long == short or has_word(long, short) }
+  }
+}
+
 // A word may begin anywhere, even inside a longer one.
 pub spec fn has_word(text: Str, word: Str) -> Bool {
   any start in 0..text.size { has_word_at(text, start, word) }

@@ -34,3 +34,26 @@ test "a rule is hidden by an earlier one that takes all of its mail" {
 
   expect [0, 1, 2, 3, 4].map(at => hidden_by(rules, at)) == [none, 0, none, 2, none]
 }
+
+fn warnings(first: [Rule]) -> List<Position?> {
+  List.filled_by(first.size, at => hidden_by(rulebook(first), at))
+}
+
+test "a longer word or phrase is hidden by a shorter one, but not the other way round" {
+  chair = rule(:approve, words: ["bees", "chair"])
+  longer = rule(:decline, from: :gus, words: ["armCHAIRs", "no bees"])
+  expect warnings([chair, longer]) == [none, 0]
+  expect warnings([Rule { ..longer, sender: none }, chair]) == [none, none]
+  expect warnings([Rule { ..chair, sender: :rex }, longer]) == [none, none]
+  expect warnings([rule(:approve, words: ["café"]), rule(:stall, words: ["CAFÉS"])]) == [none, none]
+}
+
+test "there's no warning if two earlier rules share out the mail" {
+  (chair, bee) = (rule(:approve, words: ["chair"]), rule(:approve, words: ["bee"]))
+  expect warnings([chair, bee, rule(:decline, words: ["chairs", "bees"])]) == [none, none, none]
+}
+
+test "the warning doesn't name a rule that never runs itself" {
+  chairs = rule(:decline, words: ["chairs"])
+  expect warnings([rule(:approve, words: ["chair"]), chairs, chairs]) == [none, 0, 0]
+}

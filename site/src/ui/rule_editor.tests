@@ -77,6 +77,20 @@ test "a rule that can never run says so" {
   expect tab.texts(css(".caution")) == ["This never runs, since rule 4 gets its mail first."]
 }
 
+fn warnings_with(words: [Text]) -> List<Text> {
+  tab = open_tab("/", browser: words.join(" "))
+  tab.click("Edit rule 5")
+  for word in words { add_word(tab, word) }
+  tab.click("Save rule")
+  tab.texts(css(".caution"))
+}
+
+test "so does one whose words all contain an earlier rule's" {
+  expect warnings_with(["urgently"]) == ["This never runs, since rule 3 gets its mail first."]
+  expect warnings_with(["urgently", "bees"]) == []
+  expect warnings_with(["urge"]) == []
+}
+
 test "trying another action and coming back keeps the rule's own reply" {
   tab = editing(1)
   tab.click("Decline")
