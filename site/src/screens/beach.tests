@@ -29,6 +29,48 @@ test "the phone lists the day's threads, and which rules ran in each" {
   expect tab.count(css(".mail")) == 0
 }
 
+test "threads that had no mail today are listed under Earlier, with all of their mail" {
+  tab = tab_on(0)
+  expect not tab.is_visible("Earlier")
+  sleep_through(tab, 0, 2)
+  expect tab.texts(css(".phone :is(.subject, h2)")) == [
+    "Thinking outside the clip", "Bees", "Server is warm", "Nine million clips",
+    "Request for comment", "Morale", "Just a formality",
+    "Earlier", "Your chair", "Quick favor", "Wire",
+  ]
+  expect tab.texts(css(".earlier ~ * .count")) == ["6 messages", "3 messages", "6 messages"]
+  expect tab.texts(css(".earlier ~ * .stamp")) == [
+    "Rule 5 · Approve", "Rule 5 · Approve", "Rule 3 · Decline",
+    "Rule 2 · Forward to Noor", "Circle · Stopped",
+  ]
+}
+
+fn readable(tab: BrowserTab) -> List<Text> { tab.texts(css(".thread-row:enabled .subject")) }
+
+test "an earlier thread is the day's one thread, even if you've read it before" {
+  tab = tab_on(2)
+  tab.click("Read “Wire”")
+  expect tab.count(css(".mail")) == 6
+  tab.click("All threads")
+  expect readable(tab) == ["Wire"] and tab.count(css(".thread-row")) == 10
+  tab.reload()
+  tab.click("All threads")
+  expect readable(tab) == ["Wire"]
+  sleep_through(tab, 2, 3)
+  expect readable(tab).size == 12 and tab.count(css(".thread-row")) == 12
+  tab.click("Read “Wire”")
+  tab.click("All threads")
+  expect readable(tab) == ["Wire"]
+}
+
+test "a rule is tried on an earlier thread that you've read" {
+  tab = tab_on(2)
+  tab.click("Read “Wire”")
+  tab.click("Look at your rules")
+  tab.click("Edit rule 2")
+  expect tab.texts(css(".preview"))[0].ends_with("this would get 1: “Wire”.")
+}
+
 test "a thread shows each message, its rule and the word that set the rule off" {
   tab = open_tab("/")
   tab.type("Your name", " Ada ")
@@ -181,7 +223,7 @@ test "each day's mail is stamped by the rules that the phone showed the night be
   expect tab.texts(css(".effect b")) == ["Stall", "Approve", "Forward to Noor", "Decline", "Stall"]
   tab.reload()
   sleep_through(tab, 0, 1)
-  expect tab.texts(css(".thread-row .stamp")) == List.filled(4, "Rule 1 · Stall")
+  expect tab.texts(css(".thread-row:not(.earlier ~ *) .stamp")) == List.filled(4, "Rule 1 · Stall")
   open_rules(tab)
   expect tab.texts(css(".wording")) == shown
 }

@@ -4,7 +4,7 @@ import widgets/tabs { Panel, Tabs }
 import ../game
 import ../mail/rules { Position, rule_count }
 import ../story/handover { Letter }
-import ../story/threads { Thread }
+import ../story/threads { Thread, split_by_day }
 import ../ui/reader { Reader }
 import ../ui/rule_card { RuleCard }
 import ../ui/rule_editor { EditButton, RuleEditor }
@@ -36,7 +36,12 @@ pub view Phone(day: Size) {
     </Tabs>
     <Panel id="apps" class="screen">
       match @app {
-        :mail => <MailApp key={day} day={day} chosen={@todays_thread} on.change_rule={@app = :rules}/>
+        :mail => <MailApp
+          key={day}
+          day={day}
+          chosen={@todays_thread}
+          on.change_rule={@app = :rules}
+        />
         :rules => <RulesApp samples={letters_to_you(@todays_thread)}/>
       }
     </Panel>
@@ -67,18 +72,18 @@ view MailApp(day: Size, chosen: Thread?, on.change_rule) {
   } else {
     <p class="hint">
       if chosen is none {
-        "These threads had mail today. There's signal enough to read one."
+        "Today's threads come first. There's signal enough to read one."
       } else {
         "That was today's signal. You can read another tomorrow."
       }
     </p>
     <div class="scroller">
-      for thread in game.threads {
-        mail = thread.mail_on(day)
-        if mail.is_empty() { continue }
+      (todays, earlier) = split_by_day(game.threads, day)
+      for at, thread in todays + earlier {
+        if at == todays.size { <h2 class="earlier">"Earlier"</h2> }
         <ThreadRow
           thread={thread}
-          mail={mail}
+          mail={if at < todays.size { thread.mail_on(day) } else { thread.messages }}
           disabled={chosen is some(it) and it.number != thread.number}
           on.click={@is_open = game.read_thread(thread.number)}
         />

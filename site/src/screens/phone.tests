@@ -82,7 +82,9 @@ test "the beach shows no text of any thread but the one that you chose" {
   tab.click("Cancel")
   tab.click(css("[role=tab]:first-child"))
 
-  subject = tab.texts(css(".subject"))[0]
+  // On most days, the last is one of the earlier threads.
+  subjects = tab.texts(css(".subject"))
+  subject = subjects[each(0, subjects.size - 1)]
   others = secrets(rules, plots.all.find_where(plot => plot.subject == subject))
   tab.click("Read “{subject}”")
   expect not shown(tab, unread).is_empty()
@@ -92,4 +94,25 @@ test "the beach shows no text of any thread but the one that you chose" {
   tab.click(css("[role=tab]:last-child"))
   tab.click("Edit rule 1")
   expect shown(tab, others) == []
+}
+
+// This goes by when each plot opens, and by the mail of the whole week.
+test "the phone lists each thread that has begun, today's first, and no other" {
+  set_time_limit(120s)
+  (rules, day) = (rule_sets[each(0, 1)], each(0..7))
+  mail = office.run(plots.all, "Sam", List.filled(8, rules)).messages
+  var todays = List<Text>(), earlier = List<Text>()
+  for plot in plots.all.filter(it => it.opens.day <= day).sorted_by(it => it.opens) {
+    so_far = mail.filter(it => it.subject == plot.subject and it.sent.day <= day)
+    new = so_far.count(it => it.sent.day == day)
+    if new > 0 {
+      todays.extend([plot.subject, new.with_noun("message", "messages")])
+    } else {
+      earlier.extend([plot.subject, so_far.size.with_noun("message", "messages")])
+    }
+  }
+
+  if not earlier.is_empty() { earlier.insert(0, "Earlier") }
+  tab = tab_with(trip_on(day, rules))
+  expect tab.texts(css(".phone :is(.subject, .count, h2)")) == todays + earlier
 }

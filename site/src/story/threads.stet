@@ -17,6 +17,11 @@ pub fn all_threads(post: Post) -> List<Thread> {
     any thread in result { thread.number == message.thread }
   }
 
+  // No thread is listed before it has begun.
+  claim every thread in result {
+    any message in thread.messages { message.sent.day < post.rulebooks.size }
+  }
+
   post.messages
     .group_by(message => message.thread)
     .map((number, messages) => Thread { number, subject: messages[0].subject, messages })
@@ -24,6 +29,15 @@ pub fn all_threads(post: Post) -> List<Thread> {
 
 pub fn Thread.mail_on(self, day: Size) -> List<Message> {
   @messages.filter(it => it.sent.day == day)
+}
+
+// The threads that had mail on this day, and then all the others. Each list keeps its order.
+pub fn split_by_day(threads: [Thread], day: Size) -> (List<Thread>, List<Thread>) {
+  claim result.0 == threads.filter(thread => any it in thread.messages { it.sent.day == day })
+  claim result.1 == threads.filter(thread => every it in thread.messages { it.sent.day != day })
+
+  quiet = threads.filter(thread => thread.mail_on(day).is_empty())
+  (threads.filter(thread => not thread.mail_on(day).is_empty()), quiet)
 }
 
 // Everyone but you who has written in it, in order.
