@@ -115,6 +115,7 @@ test "a saved week that's been damaged starts you at your desk" {
   tab.store(:local, "nineteenth", saved.replace(`"noor"`, `"you"`))
   tab.reload()
   expect tab.texts(css("h1")) == ["Back on the Nineteenth"]
+  expect tab.is_visible("Your saved week couldn't be read, so you're starting afresh.")
 }
 
 test "clicking about at random breaks nothing" {

@@ -12,7 +12,9 @@ import ./vacation { Change }
 
 pub const usual_name = "Sam"
 
-live store = storage.slot("nineteenth", Progress())
+const save_key = "nineteenth"
+
+live store = storage.slot(save_key, Progress())
 
 pub live trip = @store.value.vacation
 pub live rules = @trip.rules()
@@ -28,12 +30,24 @@ pub live last_word = @post.messages.last_where(message => message.kind is :endin
 pub live knows_ending = @store.value.knows_ending
 pub live endings_found = @store.value.endings_found
 
+// The notice goes by itself once anything has been saved over the damage, here or in another tab.
+task tell_of_damage {
+  run while @store.is_unreadable
+
+  notice = "Your saved week couldn't be read, so you're starting afresh."
+  _ = await toasts.show_with_button(notice, "OK", kind: :warning, duration: 0s)
+  _ = choose(:accept_damage)
+}
+
 // Every save goes through here. A tab that has fallen behind changes nothing, and catches up.
 pub fn save(choice: Choice, seen: Progress) -> Outcome {
   outcome = @store.change(it => it.choose(choice, seen))
   if outcome == :outdated {
     toasts.show("That wasn't done, since you've played on in another tab.", kind: :warning)
   }
+
+  // The slot only writes a value that has changed, so the notice would be back after a reload.
+  if choice == :accept_damage and @store.is_unreadable { _ = Storage.set(:local, save_key, none) }
 
   outcome
 }

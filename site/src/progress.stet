@@ -22,6 +22,7 @@ pub type Choice =
   | next_day
   | learn_ending(Ending)
   | start_over
+  | accept_damage
 
 // A choice is `outdated` if another tab has saved something that this one wasn't showing.
 pub type Outcome = done | refused | outdated
@@ -73,6 +74,8 @@ fn Progress.apply(edit self, choice: Choice) -> Bool {
       @vacation = Vacation(last_rules)
       @knows_ending = false
     }
+    // A save that can't be read has already left you with a fresh week.
+    :accept_damage => {}
   }
 
   true
