@@ -13,7 +13,9 @@ test "every screen fits a phone" {
   leave(tab)
   tab.click("Read “Wire”")
   expect not tab.overflows_horizontally(css("html"))
-  sleep_through(tab, 0, 7)
+  sleep_through(tab, 0, 6)
+  expect tab.count(css(".thread-row")) == 16 and not tab.overflows_horizontally(css("html"))
+  sleep_through(tab, 6, 7)
   expect not tab.overflows_horizontally(css("html"))
   tab.click("Open Odile's letter")
   tab.click("Close")

@@ -90,6 +90,8 @@ pub proof fn a_hidden_rule_never_runs(rules: Rulebook, position: Position, mail:
       }
     } by {
       has_the_words_inside(mail.subject, long, short)
+
+      // The longer word may be in the text instead.
       has_the_words_inside(mail.body, long, short)
     }
   }
