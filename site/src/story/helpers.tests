@@ -1,5 +1,25 @@
+import ../mail/helpers { rule, rulebook }
 import ../mail/message { Message }
+import ../mail/rules { Rulebook }
 import ../mail/week { days_away, weekday }
+import ./handover
+import ./office
+import ./plots
+
+// These win the first year without using an evening.
+pub const three_rules = rulebook(
+  [
+    rule(:decline, words: ["tell no one", "be honest"]),
+    rule(:decline, words: ["bulk", "exciting"]),
+    rule(:approve),
+  ] + handover.first_draft[3..]
+)
+
+pub fn first_year_by(days: List<Rulebook>) -> List<Message> {
+  office.run(plots.all, "Sam", days).messages
+}
+
+pub fn first_year(rules: Rulebook) -> List<Message> { first_year_by(List.filled(8, rules)) }
 
 const time_words = """
   monday tuesday wednesday thursday friday saturday sunday weekday weekend nineteenth spring
