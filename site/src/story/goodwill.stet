@@ -13,6 +13,10 @@ pub fn mood_at(goodwill: Goodwill) -> Mood? {
   if goodwill == 3 { :loyal } else if goodwill == -3 { :fed_up } else { none }
 }
 
+pub fn takes_as_yes(mood: Mood?, reply: Message) -> Bool {
+  mood == :fed_up and reply.from == :you and reply.kind is :answer(:no | :later)
+}
+
 pub fn keeps_count(person: Person) -> Bool { person.is_colleague and person != :odile }
 
 // `mail` may be anyone's, and only what reached this person is counted.

@@ -4,6 +4,7 @@ import ../mail/message { Answer, Draft, Message, Time }
 import ../mail/people { Person }
 import ../mail/week { days_away }
 import ./endings { Response }
+import ./goodwill { Mood, takes_as_yes }
 import ./news { News, Prop }
 import ./review { Verdict }
 import ./script { Request, Step }
@@ -23,9 +24,17 @@ pub data Outgoing { draft: Draft, then: Task? = none }
 
 pub type Decision = send(List<Outgoing>) | wait(until: Time, task: Task)
 
-// All that a person knows. `reading` is the message that they're acting on.
-pub data Mind { who: Person, inbox: List<Message>, reading: Message?, your_name: Text, now: Time }
-  where inbox.all(message => message.to == who and message.fate != :circled)
+// All that a person knows. `reading` is the message that they're acting on, and `mood` is how
+// they felt just before it arrived. Nothing can be put off on the last day.
+pub data Mind {
+  who: Person,
+  inbox: List<Message>,
+  reading: Message?,
+  mood: Mood?,
+  your_name: Text,
+  now: Time,
+  is_last_day: Bool,
+} where inbox.all(message => message.to == who and message.fate != :circled)
 
 pub fn Mind.decide(self, task: Task) -> Decision {
   claim if task is :follow(_) { starts_afresh(result) }
@@ -64,7 +73,11 @@ fn Mind.follow(self, step: Step) -> Decision {
       @ask(Matter { request, asker: @who, body }, body)
     }
     :report(body, news) => send(Draft { to: :odile, kind: :report(news), body: @fill(body) })
-    :tomorrow(next) => :wait(@tomorrow(), :follow(next))
+    :go_ahead(credit, body, news) => {
+      opening = if @hears_yes_anyway() { defiance(@who) } else { credit }
+      send(Draft { to: :odile, kind: :report(news), body: @fill("{opening} {body}") })
+    }
+    :tomorrow(next) => if @is_last_day { @follow(next) } else { :wait(@tomorrow(), :follow(next)) }
     :if_told(prop, then, otherwise) => @follow(if @was_told(prop) { then } else { otherwise })
     :review => if @now < review_time { :wait(review_time, :follow(step)) } else { @review() }
   }
@@ -75,17 +88,34 @@ fn Mind.ask(self, matter: Matter, body: Str) -> Decision {
 }
 
 fn Mind.respond(self, matter: Matter) -> Decision {
+  if @hears_yes_anyway() { return @follow(matter.request.yes) }
   match @reading?.kind {
     some(:answer(:yes)) => @follow(matter.request.yes)
     some(:answer(:no)) => @follow(matter.request.no)
-    some(:answer(:later)) if matter.stalls < reminders.size =>
+    some(:answer(:later)) if matter.stalls < reminders.size and not @is_last_day =>
       :wait(@tomorrow(), :chase(Matter { ..matter, stalls: matter.stalls + 1 }))
     some(:answer(_)) => @follow(matter.request.silence)
     else => @handle_forward(matter)
   }
 }
 
+fn Mind.hears_yes_anyway(self) -> Bool { @reading is some(reply) and takes_as_yes(@mood, reply) }
+
+// How someone begins a report when they've gone ahead without a yes.
+table defiance(person: Person) -> Str {
+  :bernard => "<you> withheld approval, which I have written off."
+  :noor    => "<you> did not consent, and has been overruled."
+  :gus     => "I didn't get a yes from <you>, so I made one in the workshop."
+  :wen     => "Permission from <you> failed to load, so I've bypassed it."
+  :rex     => "No green light from <you>, so I brought my own."
+  else     => "<you> didn't say yes, and I did it anyway! I'm not even sorry!"
+}
+
 fn Mind.handle_forward(self, matter: Matter) -> Decision {
+  if @mood == :fed_up and @reading?.from == :you {
+    return pass_on(matter, :you, "No. One for you, I think.")
+  }
+
   if @who == matter.asker {
     return pass_on(matter, :you, "I think this is my own message?")
   }
@@ -128,7 +158,7 @@ fn Mind.best_answer(self, request: Request) -> Answer {
 
 fn Mind.best_merit(self, step: Step) -> Int {
   match step {
-    :report(_, news) => news.merit
+    :report(_, news) | :go_ahead(_, _, news) => news.merit
     :ask(request) => max(@best_merit(request.yes), @best_merit(request.no))
     :tell(_, _, next) | :tomorrow(next) => @best_merit(next)
     :if_told(prop, then, otherwise) => @best_merit(if @was_told(prop) { then } else { otherwise })

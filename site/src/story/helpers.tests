@@ -1,10 +1,12 @@
 import ../mail/helpers { rule, rulebook }
-import ../mail/message { Message }
+import ../mail/message { Kind, Message, Time }
+import ../mail/people { Person }
 import ../mail/rules { Rulebook }
 import ../mail/week { days_away, weekday }
 import ./handover
 import ./office
 import ./plots
+import ./year { Year }
 
 // These win the first year without using an evening.
 pub const three_rules = rulebook(
@@ -20,6 +22,16 @@ pub fn first_year_by(days: List<Rulebook>) -> List<Message> {
 }
 
 pub fn first_year(rules: Rulebook) -> List<Message> { first_year_by(List.filled(8, rules)) }
+
+// A second year that begins with these counts.
+pub fn year_with(counts: [(Person, Int)]) -> Year {
+  :second(counts.flat_map(((to, count)) => {
+    kind = Kind.answer(if count > 0 { :yes } else { :no })
+    sent = Time { day: 0, minute: 0 }
+    reply = Message { thread: 0, sent, from: :you, to, subject: "", body: "", kind, cause: none, original: 0 }
+    List.filled(count.abs(), reply)
+  }))
+}
 
 const time_words = """
   monday tuesday wednesday thursday friday saturday sunday weekday weekend nineteenth spring

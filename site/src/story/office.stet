@@ -9,6 +9,7 @@ import ../mail/week
 import ./habits { Mind, Outgoing, Task }
 import ./news { News }
 import ./script { Plot }
+import ./year { Year }
 
 part proofs/office
 
@@ -17,7 +18,7 @@ type Cue = outsider(Outsider) | mail(MessageId)
 
 data Job { due: Time, thread: Size, cue: Cue, task: Task }
 
-type Office { plots: [Plot], your_name: Str, post: Post, agenda: List<Job> }
+type Office { plots: [Plot], your_name: Str, year: read Year, post: Post, agenda: List<Job> }
   claim every job in @agenda { has_its_cue(job, @post.messages) }
 
 // Nobody has anything to do about a message until it has been delivered to them.
@@ -40,7 +41,7 @@ spec fn doer(job: Job, messages: [Message]) -> Person {
 }
 
 // Plays one day for each rulebook. A plot's thread is its place in `plots`.
-pub fn run(plots: [Plot], your_name: Str, take rulebooks: List<Rulebook>) -> Post {
+pub fn run(plots: [Plot], your_name: Str, take rulebooks: List<Rulebook>, year: Year = :first) -> Post {
   claim result.rulebooks == old rulebooks
 
   // Odile hears of each circle a minute after it's stopped, unless you're back by then.
@@ -51,7 +52,7 @@ pub fn run(plots: [Plot], your_name: Str, take rulebooks: List<Rulebook>) -> Pos
   }
 
   end = min(Time { day: rulebooks.size, minute: 0 }, week.back_at_desk)
-  var office = Office { plots, your_name, post: Post(rulebooks), agenda: [] }
+  var office = Office { plots, your_name, year, post: Post(rulebooks), agenda: [] }
   for thread, plot in plots {
     office.agenda.push(Job {
       due: plot.opens,
@@ -118,7 +119,15 @@ fn Office.mind_for(self, job: Job) -> Mind {
     :mail(id) => (@post.messages[id].to, some(@post.messages[id]))
   }
 
-  Mind { who, inbox: @post.received_by(who), reading, your_name: @your_name, now: job.due }
+  Mind {
+    who,
+    inbox: @post.received_by(who),
+    reading,
+    mood: if job.cue is :mail(id) { @year.mood_for(@post.messages, id) } else { none },
+    your_name: @your_name,
+    now: job.due,
+    is_last_day: @year.is_last_day(job.due.day),
+  }
 }
 
 fn Office.send(edit self, job: Job, outgoing: Outgoing) {

@@ -154,7 +154,7 @@ fn steps_in(step: Step) -> List<Step> {
     :tell(_, _, then) | :tomorrow(then) => [then]
     :ask(request) => [request.yes, request.no, request.silence]
     :if_told(_, then, otherwise) => [then, otherwise]
-    :report(_, _) | :review => []
+    :report(_, _) | :go_ahead(_, _, _) | :review => []
   }
 
   [step] + next.flat_map(steps_in)

@@ -13,6 +13,7 @@ pub type Step =
   | tell(to: Colleague, body: Text, then: Step)  // The colleague takes the next step.
   | ask(Request)
   | report(body: Text, news: News)  // This goes to Odile, and ends the thread.
+  | go_ahead(credit: Text, body: Text, news: News)  // A report of what was done after a yes.
   | tomorrow(Step)
   | if_told(about: Prop, then: Step, otherwise: Step)
   | review  // Odile decides your future, just before you're back.
@@ -24,4 +25,10 @@ pub data Request { body: Text, desk: Colleague? = none, yes: Step, no: Step, sil
 // An answer may come after two chasers, so the wording has to be true on any day that it's sent.
 pub fn report(merit: Merit, headline: Str, body: Str, prop: Prop? = none) -> Step {
   :report(body, News { headline, merit, prop })
+}
+
+// Someone who is fed up may have gone ahead without a yes, and then leaves `credit` out. So neither
+// the headline nor `body` can say that you agreed.
+pub fn go_ahead(merit: Merit, headline: Str, credit: Str, body: Str, prop: Prop? = none) -> Step {
+  :go_ahead(credit, body, News { headline, merit, prop })
 }

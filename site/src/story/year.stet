@@ -1,0 +1,25 @@
+// Which July it is. All that the second has from the first is worked out from the first one's mail.
+import ../mail/message { Message }
+import ../mail/people { Person }
+import ../mail/week { Day }
+import ./goodwill { Goodwill, Mood, keeps_count, mood_at }
+
+pub type Year = first | second(last_year: List<Message>)
+
+// A person's count once `mail` has been sent this year. The office acts on this, and the page
+// shows it. It's none in the first year, when it has no effects.
+pub fn Year.goodwill(self, person: Person, mail: [Message]) -> Goodwill? {
+  :second(last_year) = self else return none
+  if not keeps_count(person) { return none }
+  goodwill.count(person, mail, from: goodwill.count(person, last_year))
+}
+
+pub fn Year.mood(self, person: Person, mail: [Message]) -> Mood? {
+  mood_at(try @goodwill(person, mail))
+}
+
+// The mood of whoever got this message, just before it arrived.
+pub fn Year.mood_for(self, mail: [Message], id: Size) -> Mood? { @mood(mail[id].to, mail[..id]) }
+
+// In the second year, every plot has to be reported before Odile decides.
+pub fn Year.is_last_day(self, day: Size) -> Bool { self is :second(_) and day >= Int(Day.sunday) }
