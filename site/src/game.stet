@@ -22,7 +22,7 @@ pub live typed_name = @store.value.name
 pub live name = if tidy(@typed_name).is_empty() { usual_name } else { tidy(@typed_name) }
 
 live rulebooks = @trip.rulebooks()
-pub live post = office.run(plots.all, @name, @rulebooks)
+pub live post = office.run(plots.all, @name, @rulebooks).post
 pub live threads = all_threads(@post)
 
 // The message to Payroll that ends the story, once there is one.

@@ -45,7 +45,7 @@ fn stamp_for(message: Message) -> Text {
 }
 
 fn mail_to_you(trip: Vacation) -> List<Message> {
-  office.run(plots.all, "Sam", trip.rulebooks()).messages.filter(it => it.to == :you)
+  office.run(plots.all, "Sam", trip.rulebooks()).post.messages.filter(it => it.to == :you)
 }
 
 test "every message to you shows its rule, in the inbox and in its thread" {

@@ -46,7 +46,7 @@ fn phrases(text: Str) -> List<Text> {
 // What's said anywhere in the whole week, apart from in the thread that's been read and in the
 // words that you may always see: the subjects and your own replies.
 fn secrets(rules: Rulebook, read: Size?) -> List<Text> {
-  mail = office.run(plots.all, "Sam", List.filled(8, rules)).messages
+  mail = office.run(plots.all, "Sam", List.filled(8, rules)).post.messages
   known = mail.filter(it => it.thread == read).flat_map(texts_of)
     + plots.all.map(plot => plot.subject)
     + rules.map(rule => rule.reply)
@@ -100,7 +100,7 @@ test "the beach shows no text of any thread but the one that you chose" {
 test "the phone lists each thread that has begun, today's first, and no other" {
   set_time_limit(120s)
   (rules, day) = (rule_sets[each(0, 1)], each(0..7))
-  mail = office.run(plots.all, "Sam", List.filled(8, rules)).messages
+  mail = office.run(plots.all, "Sam", List.filled(8, rules)).post.messages
   var todays = List<Text>(), earlier = List<Text>()
   for plot in plots.all.filter(it => it.opens.day <= day).sorted_by(it => it.opens) {
     so_far = mail.filter(it => it.subject == plot.subject and it.sent.day <= day)

@@ -23,7 +23,7 @@ const brilliant: List<Rule> = [
 // Plays a week by the same rules, with one more on top for Odile's letter.
 fn ending_of(rules: [Rule], last_action: Action) -> Ending? {
   book = rulebook([rule(last_action, words: ["your future"])] + rules)
-  post = office.run(plots.all, "Sam", List.filled(8, book))
+  post = office.run(plots.all, "Sam", List.filled(8, book)).post
   if post.messages.last()?.kind is some(:ending(it)) { it } else { none }
 }
 

@@ -15,9 +15,20 @@ const reminders = ["You said “<reply>” I've given it a day.", "This is now u
 const review_time = Time { day: days_away, minute: 8 * 60 + 10 }
 
 // A request that's waiting for an answer. `body` is what was asked, with its blanks filled in.
-pub data Matter { request: Request, asker: Person, body: Text, stalls: Size = 0 }
+pub data Matter {
+  request: Request,
+  asker: Person,
+  body: Text,
+  stalls: Size = 0,
+  was_doubted: Bool = false,
+}
 
-pub type Task = follow(Step) | respond(Matter) | chase(Matter) | conclude(Verdict)
+pub type Task =
+  | follow(Step)
+  | respond(Matter)
+  | chase(Matter)
+  | ask_again(Matter)
+  | conclude(Verdict)
 
 // A message to send, and the task for whoever ends up with it.
 pub data Outgoing { draft: Draft, then: Task? = none }
@@ -45,6 +56,7 @@ pub fn Mind.decide(self, task: Task) -> Decision {
     :follow(step) => @follow(step)
     :respond(matter) => @respond(matter)
     :chase(matter) => @ask(matter, "{@fill(reminders[matter.stalls - 1])} {matter.body}")
+    :ask_again(matter) => @ask(matter, "Are you sure? {matter.body}")
     :conclude(verdict) => @conclude(verdict)
   }
 }
@@ -89,6 +101,10 @@ fn Mind.ask(self, matter: Matter, body: Str) -> Decision {
 
 fn Mind.respond(self, matter: Matter) -> Decision {
   if @hears_yes_anyway() { return @follow(matter.request.yes) }
+  if @has_doubts(matter) {
+    return :wait(@tomorrow(), :ask_again(Matter { ..matter, was_doubted: true }))
+  }
+
   match @reading?.kind {
     some(:answer(:yes)) => @follow(matter.request.yes)
     some(:answer(:no)) => @follow(matter.request.no)
@@ -96,6 +112,19 @@ fn Mind.respond(self, matter: Matter) -> Decision {
       :wait(@tomorrow(), :chase(Matter { ..matter, stalls: matter.stalls + 1 }))
     some(:answer(_)) => @follow(matter.request.silence)
     else => @handle_forward(matter)
+  }
+}
+
+fn Mind.has_doubts(self, matter: Matter) -> Bool {
+  if @mood != :loyal or @reading?.from != :you or matter.was_doubted or @is_last_day {
+    return false
+  }
+
+  (yes, no) = (@best_merit(matter.request.yes), @best_merit(matter.request.no))
+  match @reading?.kind {
+    some(:answer(:yes)) => no > yes
+    some(:answer(:no)) => yes > no
+    else => false
   }
 }
 
@@ -159,7 +188,8 @@ fn Mind.best_answer(self, request: Request) -> Answer {
 fn Mind.best_merit(self, step: Step) -> Int {
   match step {
     :report(_, news) | :go_ahead(_, _, news) => news.merit
-    :ask(request) => max(@best_merit(request.yes), @best_merit(request.no))
+    :ask(request) =>
+      max(max(@best_merit(request.yes), @best_merit(request.no)), @best_merit(request.silence))
     :tell(_, _, next) | :tomorrow(next) => @best_merit(next)
     :if_told(prop, then, otherwise) => @best_merit(if @was_told(prop) { then } else { otherwise })
     :review => 0

@@ -24,7 +24,7 @@ fn gus_asks(day: Day, request: Request = ladder, minute: Size = 0) -> Plot {
 // Each day has one rule for all mail, and the last of `actions` stays for the rest of the week.
 fn play(plots: [Plot], year: Year, actions: [Action]) -> List<Message> {
   days = List.filled_by(8, day => rulebook([rule(actions[min(day, actions.size - 1)])]))
-  office.run(plots, "Sam", days, year: year).messages
+  office.run(plots, "Sam", days, year: year).post.messages
 }
 
 // The days on which you were asked something, and then the headlines.
@@ -51,7 +51,7 @@ test "they still give you the credit for a real yes" {
 
 test "they take the out-of-office reply, or a no on your behalf, as anyone would" {
   expect story(play([gus_asks(:monday)], gus_at(-3), [:forward(:bernard)])) == "0 No"
-  unanswered = office.run([gus_asks(:monday)], "Sam", [rulebook([])], year: gus_at(-3))
+  unanswered = office.run([gus_asks(:monday)], "Sam", [rulebook([])], year: gus_at(-3)).post
   expect story(unanswered.messages) == "0 Silence"
 }
 
@@ -94,4 +94,58 @@ test "a request that's stalled on the second year's Sunday goes ahead without yo
 test "and a follow-up doesn't wait for Monday" {
   plot = gus_asks(:sunday, request: Request { ..ladder, yes: :tomorrow(:ask(ladder)) })
   expect story(play([plot], gus_at(0), [:approve])) == "6 6 Yes"
+}
+
+test "someone loyal asks again next morning after the worse answer, and follows the new one" {
+  mail = play([gus_asks(:monday)], gus_at(3), [:approve, :decline])
+  expect story(mail) == "0 1 No"
+  expect (mail[3].body, mail[3].fate) == ("Are you sure? A ladder?", :handled(0))
+  expect mail[3].sent < time_on(:tuesday, 12, 0)
+}
+
+test "they don't ask a third time, or question the better answer" {
+  expect story(play([gus_asks(:monday)], gus_at(3), [:approve])) == "0 1 Yes"
+  expect story(play([gus_asks(:monday)], gus_at(3), [:decline])) == "0 No"
+}
+
+test "they have doubts only on the evening between" {
+  days = each(0..4)
+  rulebooks = List.filled(days, rulebook([rule(:approve)]))
+  played = office.run([gus_asks(:friday), gus_asks(:tuesday)], "Sam", rulebooks, year: gus_at(3))
+  expect played.doubted == if days == 2 { [1] } else { List<Size>() }
+}
+
+const needed = Request { ..ladder, yes: report(2, "Yes", "") }
+
+test "the refusal that costs their loyalty is still questioned, and both answers count" {
+  mail = play([gus_asks(:monday, request: needed)], gus_at(3), [:decline])
+  expect story(mail) == "0 1 No" and gus_at(3).goodwill(:gus, mail) == 1
+}
+
+test "the approval that wins their loyalty isn't questioned" {
+  expect story(play([gus_asks(:monday)], gus_at(2), [:approve])) == "0 Yes"
+}
+
+test "nor is a tie, an answer on your behalf, or Sunday's answer" {
+  tie = Request { ..ladder, yes: report(1, "Yes", "") }
+  expect story(play([gus_asks(:monday, request: tie)], gus_at(3), [:approve])) == "0 Yes"
+  expect story(play([gus_asks(:monday, request: tie)], gus_at(3), [:decline])) == "0 No"
+  expect story(play([gus_asks(:monday)], gus_at(3), [:forward(:rex)])) == "0 Yes"
+  expect story(play([gus_asks(:saturday)], gus_at(3), [:approve])) == "5 6 Yes"
+  expect story(play([gus_asks(:sunday)], gus_at(3), [:approve])) == "6 Yes"
+}
+
+test "a follow-up is a new request, which can be questioned too" {
+  plot = gus_asks(:monday, request: Request { ..ladder, yes: :ask(ladder), no: report(2, "", "") })
+  expect story(play([plot], gus_at(3), [:approve])) == "0 1 1 2 Yes"
+}
+
+test "an answer could score more even if its follow-up would have to go unanswered" {
+  quiet = Request { ..ladder, silence: report(3, "Silence", "") }
+  plot = gus_asks(:monday, request: Request { ..ladder, yes: :ask(quiet) })
+  expect story(play([plot], gus_at(3), [:decline])) == "0 1 No"
+}
+
+test "a second asking that's stalled is chased like any other" {
+  expect story(play([gus_asks(:monday)], gus_at(3), [:approve, :stall])) == "0 1 2 3 Silence"
 }

@@ -18,7 +18,7 @@ pub const three_rules = rulebook(
 )
 
 pub fn first_year_by(days: List<Rulebook>) -> List<Message> {
-  office.run(plots.all, "Sam", days).messages
+  office.run(plots.all, "Sam", days).post.messages
 }
 
 pub fn first_year(rules: Rulebook) -> List<Message> { first_year_by(List.filled(8, rules)) }
@@ -28,7 +28,18 @@ pub fn year_with(counts: [(Person, Int)]) -> Year {
   :second(counts.flat_map(((to, count)) => {
     kind = Kind.answer(if count > 0 { :yes } else { :no })
     sent = Time { day: 0, minute: 0 }
-    reply = Message { thread: 0, sent, from: :you, to, subject: "", body: "", kind, cause: none, original: 0 }
+    reply = Message {
+      thread: 0,
+      sent,
+      from: :you,
+      to,
+      subject: "",
+      body: "",
+      kind,
+      cause: none,
+      original: 0,
+    }
+
     List.filled(count.abs(), reply)
   }))
 }

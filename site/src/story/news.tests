@@ -10,7 +10,7 @@ import ./review
 // Plays a week that stalls everything, apart from what the first rule catches.
 fn stalled_week(first: Rule) -> List<Message> {
   rules = rulebook([first, rule(:stall)] + handover.first_draft[2..])
-  office.run(plots.all, "Sam", List.filled(8, rules)).messages
+  office.run(plots.all, "Sam", List.filled(8, rules)).post.messages
 }
 
 // `text` is the headline and then the report.

@@ -40,14 +40,22 @@ spec fn doer(job: Job, messages: [Message]) -> Person {
   }
 }
 
+// `doubted` has the threads in which someone means to ask next morning whether you're sure.
+pub data Played { post: Post, doubted: List<Size> }
+
 // Plays one day for each rulebook. A plot's thread is its place in `plots`.
-pub fn run(plots: [Plot], your_name: Str, take rulebooks: List<Rulebook>, year: Year = :first) -> Post {
-  claim result.rulebooks == old rulebooks
+pub fn run(
+  plots: [Plot],
+  your_name: Str,
+  take rulebooks: List<Rulebook>,
+  year: Year = :first,
+) -> Played {
+  claim result.post.rulebooks == old rulebooks
 
   // Odile hears of each circle a minute after it's stopped, unless you're back by then.
-  claim every circle in result.messages {
+  claim every circle in result.post.messages {
     if circle.fate == :circled and (circle.sent.day, circle.sent.minute + 1) < (7, 9 * 60) {
-      any message in result.messages { announces(message, circle, plots) }
+      any message in result.post.messages { announces(message, circle, plots) }
     }
   }
 
@@ -68,7 +76,8 @@ pub fn run(plots: [Plot], your_name: Str, take rulebooks: List<Rulebook>, year: 
     office.work_on(job)
   }
 
-  office.post
+  doubted = office.agenda.filter(job => job.task is :ask_again(_)).map(job => job.thread)
+  Played { post: office.post, doubted }
 }
 
 fn Office.next_job(edit self, end: Time) -> Job? {

@@ -5,7 +5,7 @@ import ./script { Step, report }
 
 // Plays the plot about your chair, with the same rules every day.
 fn chair_plot(rules: [Rule], days: Size = 4) -> Post {
-  run([monday.chair], "Sam", List.filled(days, rulebook(rules)))
+  run([monday.chair], "Sam", List.filled(days, rulebook(rules))).post
 }
 
 fn route(post: Post) -> Text {
@@ -69,7 +69,7 @@ test "the wrong desk passes a request on, and it may find the right one" {
 }
 
 test "Gus passes what isn't his to Wen, who sends it back" {
-  post = run([monday.rebrand], "Sam", [rulebook([rule(:forward(:gus))])])
+  post = run([monday.rebrand], "Sam", [rulebook([rule(:forward(:gus))])]).post
   expect route(post) == "consultant>rex rex>you you>gus gus>wen wen>you postmaster>odile"
 }
 
@@ -86,13 +86,13 @@ test "only the person who was sent some news can act on it" {
   chairs = Plot { ..monday.chair, first: report(0, "Chairs", "They've come.", prop: :chairs) }
   reaction = Step.if_told(:chairs, report(0, "Knew", "I knew."), report(0, "Didn't know", "Oh."))
   question = Plot { ..monday.wire, first: :tell(reader, "Have you heard?", reaction) }
-  expect headlines(run([chairs, question], "Sam", [rulebook([])]))
+  expect headlines(run([chairs, question], "Sam", [rulebook([])]).post)
     == ["Chairs", if reader == :odile { "Knew" } else { "Didn't know" }]
 }
 
 test "your reply and your name are quoted as you wrote them, even if they look like blanks" {
   rules = rulebook([Rule { action: :approve, reply: "Ask <you>." }])
-  post = run([monday.chair], "<reply>", [rules, rules])
+  post = run([monday.chair], "<reply>", [rules, rules]).post
   expect post.messages[3].body.starts_with("I have “Ask <you>.” pinned above my desk.")
   expect post.messages[5].body.starts_with("The 400 chairs that <reply> signed off")
 }

@@ -30,7 +30,7 @@ fn rules_from(choices: [Choice]) -> Rulebook { rulebook(choices.first_items(5).m
 const forwards: List<Action> = colleagues().map(it => Action.forward(it))
 
 fn week_with(rules: Rulebook) -> List<Message> {
-  office.run(all, "Sam", List.filled(8, rules)).messages
+  office.run(all, "Sam", List.filled(8, rules)).post.messages
 }
 
 fn check_week(messages: [Message]) {
@@ -90,11 +90,11 @@ test "so do rules that change every evening, and no day's mail is ever rewritten
   set_time_limit(120s)
   var trip = Vacation(rules_from(first))
   trip.next_day()
-  var so_far = office.run(all, "Sam", trip.rulebooks()).messages
+  var so_far = office.run(all, "Sam", trip.rulebooks()).post.messages
   for Edit { from, to, choice } in edits {
     expect trip.change_rule(Change { from, to, rule: rule_from(choice) })
     trip.next_day()
-    messages = office.run(all, "Sam", trip.rulebooks()).messages
+    messages = office.run(all, "Sam", trip.rulebooks()).post.messages
     expect messages.starts_with(so_far)
     expect messages[so_far.size..].all(it => it.sent.day == trip.today())
     so_far = messages
@@ -105,8 +105,8 @@ test "so do rules that change every evening, and no day's mail is ever rewritten
 
 test "tonight's change leaves earlier mail as it was" (before: List<Choice>, after: List<Choice>) {
   days = List.filled(3, rules_from(before))
-  so_far = office.run(all, "Sam", days).messages
-  expect office.run(all, "Sam", days + [rules_from(after)]).messages.starts_with(so_far)
+  so_far = office.run(all, "Sam", days).post.messages
+  expect office.run(all, "Sam", days + [rules_from(after)]).post.messages.starts_with(so_far)
 }
 
 fn asks_about_chairs(rules: Rulebook) -> Bool {
@@ -122,7 +122,7 @@ test "Odile asks about the chairs only if she was told of them" {
 // of each. `days` has each day's rules, which settle the first `settled` messages to you.
 fn every_outcome(plots: [Plot], days: [List<Rule>], settled: Size = 0) -> List<List<Message>> {
   thread = plots.size - 1
-  post = office.run(plots, "Sam", days.map(rules => rulebook(rules)))
+  post = office.run(plots, "Sam", days.map(rules => rulebook(rules))).post
   mail = post.messages.filter(it => it.thread == thread)
   next = post.received_by(:you).filter(it => it.thread == thread).get(settled) else {
     check_thread(plots[thread], mail)

@@ -4,7 +4,7 @@ import ./office
 import ./plots
 
 fn scene_on(day: Size, only: Rule) -> Scene {
-  scene_after(office.run(plots.all, "Sam", List.filled(day + 1, rulebook([only]))).messages)
+  scene_after(office.run(plots.all, "Sam", List.filled(day + 1, rulebook([only]))).post.messages)
 }
 
 test "the chairs arrive on Tuesday, and are gone once they're sold on Friday" {

@@ -12,7 +12,7 @@ pub data Plot { subject: Text, opens: Time, from: Outsider, first: Step, circle:
 pub type Step =
   | tell(to: Colleague, body: Text, then: Step)  // The colleague takes the next step.
   | ask(Request)
-  | report(body: Text, news: News)  // This goes to Odile, and ends the thread.
+  | report(body: Text, news: News)                  // This goes to Odile, and ends the thread.
   | go_ahead(credit: Text, body: Text, news: News)  // A report of what was done after a yes.
   | tomorrow(Step)
   | if_told(about: Prop, then: Step, otherwise: Step)
