@@ -18,6 +18,7 @@ pub view PropDrawing(prop: Prop, committees: Int) {
       :pond => <Pond/>
       :party => <MirrorBall/>
       :committee => <Committee count={committees}/>
+      :ball_pit => <BallPit/>
 
       // These change the building itself.
       :no_chairs | :new_sign | :no_coffee => {}
@@ -197,4 +198,18 @@ view Committee(count: Int) {
     <path d="M13-68a17 17 0 1 0 4 11l-6 5m6-5 5 6" fill="none" stroke="#7a3fb0" stroke-width="3"/>
     <text y="-52" font-size="15">"{count}"</text>
   </g>
+}
+
+// The balls are heaped between the desks, so that the names can still be read.
+view BallPit() {
+  for at in 0..66 { <Ball x={78 + at * 98 / 10} y={396} number={at}/> }
+  for x in [124, 250, 400, 545, 668] {
+    for at in 0..7 {
+      <Ball x={x - 14 + at % 4 * 9 + at / 4 * 5} y={388 - at / 4 * 8} number={x + at * 2}/>
+    }
+  }
+}
+
+view Ball(x: Int, y: Int, number: Int) {
+  <circle cx={x} cy={y} r="5" fill="hsl({number * 137 % 360} 80% 62%)" stroke-width="1"/>
 }

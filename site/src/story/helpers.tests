@@ -75,7 +75,7 @@ fn true_of(mail: [Message]) -> List<Text> {
   phrases
 }
 
-fn plain_words(text: Str) -> Text {
+pub fn plain_words(text: Str) -> Text {
   var plain = ""
   for char in text.lower_ascii().chars {
     plain.push_char(if char is 'a'..='z' | '0'..='9' { char } else { ' ' })

@@ -19,6 +19,7 @@ pub table Prop | sighting: Str {
   pond         | "ducks"
   party        | "a mirror ball"
   committee    | "a committee"
+  ball_pit     | "a ball pit"
 }
 
 // How much one report can raise you in Odile's eyes.

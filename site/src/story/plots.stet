@@ -1,9 +1,11 @@
-// Every plot of the week. Its place in this list is its thread's number.
+// Every plot of each year. Its place in that year's list is its thread's number.
+import ./news { Prop }
 import ./plots/monday
 import ./plots/tuesday
 import ./plots/midweek
 import ./plots/weekend
 import ./script { Plot }
+import ./sequels/monday as next_monday
 
 pub const all: List<Plot> = [
   monday.chair, monday.favor, monday.wire, monday.rebrand,
@@ -11,3 +13,15 @@ pub const all: List<Plot> = [
   midweek.interview, midweek.morale, midweek.contract, midweek.inspection,
   weekend.savings, weekend.payday, weekend.leak, weekend.party, weekend.future,
 ]
+
+// `left` is what the first year left in the office. It's always an outsider who brings one of
+// those up, so that the colleague has had mail about it.
+pub fn next_july(left: [Prop]) -> List<Plot> {
+  [
+    if left.has(:chairs) { next_monday.chairs } else { next_monday.seating },
+    if left.has(:new_sign) { next_monday.old_name } else { next_monday.jingle },
+    if left.has(:yacht) { next_monday.yacht } else { next_monday.new_fraud },
+    if left.has(:swarm) { next_monday.bees } else { next_monday.rebate },
+    weekend.future,
+  ]
+}

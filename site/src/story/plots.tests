@@ -7,11 +7,12 @@ import ../mail/rules { Action, Position, Rule, Rulebook }
 import ../mail/week { time_on }
 import ../vacation { Change, Vacation }
 import ./endings { Ending }
-import ./helpers as story_helpers { wrong_times }
+import ./helpers as story_helpers { plain_words, wrong_times, year_with }
 import ./news { Merit, Prop }
 import ./office
 import ./review
 import ./script { Request, Step, report }
+import ./year { Year }
 
 // The words that the plots really use, since a rule with any others would match nothing.
 type Word = urgent | please | invoice | repair | bulk | exciting | entire | noted
@@ -120,9 +121,14 @@ test "Odile asks about the chairs only if she was told of them" {
 
 // Plays the last of `plots` in every way that rules could treat its mail, and returns the thread
 // of each. `days` has each day's rules, which settle the first `settled` messages to you.
-fn every_outcome(plots: [Plot], days: [List<Rule>], settled: Size = 0) -> List<List<Message>> {
+fn every_outcome(
+  plots: [Plot],
+  days: [List<Rule>],
+  settled: Size = 0,
+  year: Year = :first,
+) -> List<List<Message>> {
   thread = plots.size - 1
-  post = office.run(plots, "Sam", days.map(rules => rulebook(rules))).post
+  post = office.run(plots, "Sam", days.map(rules => rulebook(rules)), year: year).post
   mail = post.messages.filter(it => it.thread == thread)
   next = post.received_by(:you).filter(it => it.thread == thread).get(settled) else {
     check_thread(plots[thread], mail)
@@ -130,11 +136,11 @@ fn every_outcome(plots: [Plot], days: [List<Rule>], settled: Size = 0) -> List<L
   }
 
   expect next.fate == :unmatched
-  var outcomes = every_outcome(plots, days, settled + 1)
+  var outcomes = every_outcome(plots, days, settled + 1, year)
   for action in [Action.approve, :decline, :stall] + forwards {
     var with_rule = days.list()
     with_rule[next.sent.day].push(rule(action, words: [next.body]))
-    outcomes.append(every_outcome(plots, with_rule, settled + 1))
+    outcomes.append(every_outcome(plots, with_rule, settled + 1, year))
   }
 
   outcomes
@@ -172,13 +178,22 @@ fn every_telling(plot: Plot) -> List<List<Message>> {
   outcomes
 }
 
+fn expect_every_headline(plot: Plot, tellings: [List<Message>]) {
+  (steps, outcomes) = (steps_in(plot.first), tellings.filter_map(mail => mail.last()))
+  had = outcomes.filter_map(it => if it.kind is :report(news) { news.headline } else { none })
+  written = steps.filter_map(it => if it is :report(_, news) | :go_ahead(_, _, news) {
+    news.headline
+  } else {
+    none
+  })
+
+  expect Set.of(had) == Set.of(written + [plot.circle])
+}
+
 test "however its mail is treated, each plot ends, and each of its headlines can be had" {
   set_time_limit(120s)
   plot = all[each(0..all.size - 1)]
-  (steps, outcomes) = (steps_in(plot.first), every_telling(plot).filter_map(mail => mail.last()))
-  had = outcomes.filter_map(it => if it.kind is :report(news) { news.headline } else { none })
-  written = steps.filter_map(it => if it is :report(_, news) { news.headline } else { none })
-  expect Set.of(had) == Set.of(written + [plot.circle])
+  expect_every_headline(plot, every_telling(plot))
 }
 
 test "however late you answer, no report or headline is wrong about when, or how quickly" {
@@ -235,4 +250,71 @@ test "the same choices have the same consequences as in the weeks that people ha
     "921618a2", "d8787d06", "1cd53cec", "3cdc88c0", "b6debf79", "61c1b7ea", "f66375f0", "be5ec569",
     "d54461b7", "98e83eef", "38c89f40", "ed36265d", "9c5ff244", "1268351b", "e9c6ff42", "38c31571",
   ]
+}
+
+// The second year's plots, in both of their ways, without Odile's letter.
+const sequels: List<Plot> =
+  Set.of(next_july([]) + next_july(Prop.all)).keys().filter(plot => plot != weekend.future)
+
+fn everyone_at(count: Int) -> Year { year_with(Person.all.map(it => (it, count))) }
+
+// The ways of naming each thing that a plot can depend on.
+const topics: List<Text> = [
+  "400", "yacht", "bee bees queen", "clyp", "fire", "alpaca douglas", "border", "duck ducks pond",
+]
+
+fn brings_up(message: Message, topic: Str) -> Bool {
+  headline = if message.kind is :report(news) { news.headline } else { "" }
+  text = plain_words("{message.subject} {message.body} {headline}")
+  topic.words().list().any(word => text.contains(" {word} "))
+}
+
+// Mail in which a colleague brings up one of those without having had any about it.
+fn unfounded(mail: [Message]) -> List<Text> {
+  var found = List<Text>()
+  for at, message in mail {
+    if not message.from.is_colleague { continue }
+    inbox = mail[..at].filter(it => it.to == message.from and it.fate != :circled)
+    for topic in topics {
+      if brings_up(message, topic) and not inbox.any(it => brings_up(it, topic)) {
+        found.push(message.body)
+      }
+    }
+  }
+
+  found
+}
+
+// At 2 or -2, a mood can begin partway through.
+test "in any mood, a second-year plot asks you something, and is reported truly and in time" {
+  set_time_limit(120s)
+  plot = sequels[each(0..sequels.size)]
+  no_rules = List.filled(8, List<Rule>())
+  tellings =
+    [-3, -2, 0, 2, 3].flat_map(at => every_outcome([plot], no_rules, year: everyone_at(at)))
+  expect_every_headline(plot, tellings)
+  for mail in tellings {
+    expect mail.any(it => it.to == :you)
+    expect mail.last() is some(last) and last.kind is :report(_) and last.sent.day <= 6
+    expect wrong_times(mail) == [] and unfounded(mail) == []
+  }
+}
+
+// Whether all that can follow a yes is also true if someone has only taken your answer as one.
+fn can_be_overruled(yes: Step) -> Bool {
+  match yes {
+    :go_ahead(_, body, news) =>
+      not body.contains("<") and not news.headline.lower_ascii().contains("you")
+    :tomorrow(next) => can_be_overruled(next)
+    :ask(follow_up) => not follow_up.body.contains("<reply>")
+    else => false
+  }
+}
+
+test "a colleague's report of a yes mentions you only in the credit that they can leave out" {
+  plot = sequels[each(0..sequels.size)]
+  is_moody = plot.first is :tell(asker, _, _) and asker != :odile
+  for step in steps_in(plot.first) {
+    if step is :ask(request) { expect not is_moody or can_be_overruled(request.yes) }
+  }
 }

@@ -23,12 +23,25 @@ pub type Step =
 pub data Request { body: Text, desk: Colleague? = none, yes: Step, no: Step, silence: Step }
 
 // An answer may come after two chasers, so the wording has to be true on any day that it's sent.
-pub fn report(merit: Merit, headline: Str, body: Str, prop: Prop? = none) -> Step {
-  :report(body, News { headline, merit, prop })
+pub fn report(
+  merit: Merit,
+  headline: Str,
+  body: Str,
+  prop: Prop? = none,
+  clears: Prop? = none,
+) -> Step {
+  :report(body, News { headline, merit, prop, clears })
 }
 
 // Someone who is fed up may have gone ahead without a yes, and then leaves `credit` out. So neither
 // the headline nor `body` can say that you agreed.
-pub fn go_ahead(merit: Merit, headline: Str, credit: Str, body: Str, prop: Prop? = none) -> Step {
-  :go_ahead(credit, body, News { headline, merit, prop })
+pub fn go_ahead(
+  merit: Merit,
+  headline: Str,
+  credit: Str,
+  body: Str,
+  prop: Prop? = none,
+  clears: Prop? = none,
+) -> Step {
+  :go_ahead(credit, body, News { headline, merit, prop, clears })
 }
