@@ -19,6 +19,8 @@ pub view PropDrawing(prop: Prop, committees: Int) {
       :party => <MirrorBall/>
       :committee => <Committee count={committees}/>
       :ball_pit => <BallPit/>
+      :cutout => <Cutout/>
+      :goose => <Goose/>
 
       // These change the building itself.
       :no_chairs | :new_sign | :no_coffee => {}
@@ -212,4 +214,28 @@ view BallPit() {
 
 view Ball(x: Int, y: Int, number: Int) {
   <circle cx={x} cy={y} r="5" fill="hsl({number * 137 % 360} 80% 62%)" stroke-width="1"/>
+}
+
+// It stands behind your desk, in front of your chair.
+view Cutout() {
+  <g transform="translate(286 159) rotate(-4)" fill="#d2a565" stroke-width="1.5">
+    <path d="M-19 40V22l12-5h14l12 5v19z"/>
+    <path d="M-9-16H8l8 9V7l-8 9H-8l-8-9V-7z"/>
+    <path d="M-6-3v1M6-4v1" stroke-width="3"/>
+    <path d="M-8 5q8 8 16-1M-9 37V25m-4 4 4-4 4 4M9 37V25m-4 4 4-4 4 4" fill="none"/>
+    <path d="M-9 13h18v6H-9z" fill="#fff1b8" stroke="none" fill-opacity="0.8"/>
+  </g>
+}
+
+// She patrols the street outside the door.
+view Goose() {
+  <g transform="translate(100 436)" stroke-width="1.5">
+    <path d="M-5-12V0h6M5-12V0h6" fill="none" stroke="#f0662b" stroke-width="3"/>
+    <g class="bobbing">
+      <path d="M22-56l13-2-9 5 8 5-12-1z" fill="#f0662b"/>
+      <path d="M-26-31q14 5 30 2 6-2 5-22 0-9 8-9t7 10q-1 4-6 4 5 35-18 35-20 0-26-20z" fill="white"/>
+      <path d="M-12-23q8 7 17-1M14-57l6 2" fill="none"/>
+      <path d="M18-52v.5" stroke-width="2.5"/>
+    </g>
+  </g>
 }

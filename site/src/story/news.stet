@@ -20,6 +20,8 @@ pub table Prop | sighting: Str {
   party        | "a mirror ball"
   committee    | "a committee"
   ball_pit     | "a ball pit"
+  cutout       | "a cardboard you"
+  goose        | "a goose"
 }
 
 // How much one report can raise you in Odile's eyes.

@@ -6,6 +6,7 @@ import ./plots/midweek
 import ./plots/weekend
 import ./script { Plot }
 import ./sequels/monday as next_monday
+import ./sequels/midweek as next_midweek
 
 pub const all: List<Plot> = [
   monday.chair, monday.favor, monday.wire, monday.rebrand,
@@ -22,6 +23,10 @@ pub fn next_july(left: [Prop]) -> List<Plot> {
     if left.has(:new_sign) { next_monday.old_name } else { next_monday.jingle },
     if left.has(:yacht) { next_monday.yacht } else { next_monday.new_fraud },
     if left.has(:swarm) { next_monday.bees } else { next_monday.rebate },
+    if left.has(:fire) { next_midweek.fire } else { next_midweek.updates },
+    next_midweek.stand_in,
+    if left.has(:alpaca) { next_midweek.alpaca } else { next_midweek.goose },
+    if left.has(:border) { next_midweek.border } else { next_midweek.merger },
     weekend.future,
   ]
 }
