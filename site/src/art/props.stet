@@ -21,6 +21,9 @@ pub view PropDrawing(prop: Prop, committees: Int) {
       :ball_pit => <BallPit/>
       :cutout => <Cutout/>
       :goose => <Goose/>
+      :slide => <Slide/>
+      :dinosaur => <Dinosaur/>
+      :airship => <Airship/>
 
       // These change the building itself.
       :no_chairs | :new_sign | :no_coffee => {}
@@ -236,6 +239,43 @@ view Goose() {
       <path d="M-26-31q14 5 30 2 6-2 5-22 0-9 8-9t7 10q-1 4-6 4 5 35-18 35-20 0-26-20z" fill="white"/>
       <path d="M-12-23q8 7 17-1M14-57l6 2" fill="none"/>
       <path d="M18-52v.5" stroke-width="2.5"/>
+    </g>
+  </g>
+}
+
+// It leaves from Odile's office, and ends at the mailbox.
+view Slide() {
+  chute = "M72 206q-58 4-58 32 0 18 36 26t-2 30q-36 8-32 26"
+
+  <path d={chute} fill="none" stroke-width="17"/>
+  <path d={chute} fill="none" stroke="#f2a93b" stroke-width="13"/>
+  <path d={chute} fill="none" stroke="#ffe9a3" stroke-width="3"/>
+  <rect x="62" y="180" width="16" height="55" rx="7" fill="#bb372c"/>
+}
+
+// It lies in a hole in the road.
+view Dinosaur() {
+  <g transform="translate(676 421)" stroke-width="1.5">
+    <rect x="-72" y="-17" width="148" height="34" rx="14" fill="#6b4a32"/>
+    <path
+      d="M-34-5q30-10 56 0t46-3M-22-7q-4 8 0 13M-13-9q-4 9 0 17M-4-9q-4 9 0 17M5-9q-3 8 0 14M20-5l-6 10 8 7h-9M-29-3l-3 7h-3"
+      fill="none"
+      stroke="#fffaef"
+      stroke-width="3"
+    />
+    <path d="M-34-10q-12-5-30 1v8l4 3 3-3 3 3 3-3 5 3-15 6q20 4 27-6z" fill="#fffaef"/>
+    <path d="M-43-6v.5" stroke-width="4"/>
+  </g>
+}
+
+view Airship() {
+  <path d="M602 52l-12 18" stroke-width="1.5"/>
+  <g transform="translate(602 27)" stroke-width="1.5">
+    <g class="bobbing">
+      <path d="M30-8l19-11-3 19 3 19-19-11z" fill="#bb372c"/>
+      <rect x="-12" y="16" width="24" height="10" rx="3" fill="#fffaef"/>
+      <ellipse rx="44" ry="19" fill="#f08fa0"/>
+      <text y="6" font-size="17">"REX!"</text>
     </g>
   </g>
 }

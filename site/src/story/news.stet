@@ -22,6 +22,9 @@ pub table Prop | sighting: Str {
   ball_pit     | "a ball pit"
   cutout       | "a cardboard you"
   goose        | "a goose"
+  slide        | "a slide"
+  dinosaur     | "a dinosaur"
+  airship      | "an airship"
 }
 
 // How much one report can raise you in Odile's eyes.

@@ -7,6 +7,7 @@ import ./plots/weekend
 import ./script { Plot }
 import ./sequels/monday as next_monday
 import ./sequels/midweek as next_midweek
+import ./sequels/weekend as next_weekend
 
 pub const all: List<Plot> = [
   monday.chair, monday.favor, monday.wire, monday.rebrand,
@@ -27,6 +28,10 @@ pub fn next_july(left: [Prop]) -> List<Plot> {
     next_midweek.stand_in,
     if left.has(:alpaca) { next_midweek.alpaca } else { next_midweek.goose },
     if left.has(:border) { next_midweek.border } else { next_midweek.merger },
+    if left.has(:pond) { next_weekend.ducks } else { next_weekend.drought },
+    next_weekend.stairs,
+    next_weekend.dinosaur,
+    next_weekend.birthday,
     weekend.future,
   ]
 }
