@@ -34,10 +34,10 @@ fn week_with(rules: Rulebook) -> List<Message> {
   office.run(all, "Sam", List.filled(8, rules)).post.messages
 }
 
-fn check_week(messages: [Message]) {
+fn check_week(messages: [Message], plots: [Plot] = all) {
   expect messages.is_sorted_by(message => message.sent)
   expect messages.last()?.kind is some(:ending(_))
-  for thread, plot in all {
+  for thread, plot in plots {
     check_thread(plot, messages.filter(message => message.thread == thread))
   }
 
@@ -317,4 +317,63 @@ test "a colleague's report of a yes mentions you only in the credit that they ca
   for step in steps_in(plot.first) {
     if step is :ask(request) { expect not is_moody or can_be_overruled(request.yes) }
   }
+}
+
+// Goodwill, written from the ticket and apart from the code.
+fn expected_count(person: Person, both_years: [Message]) -> Int {
+  var count = 0
+  for message in both_years.filter(it => it.from == :you and it.to == person) {
+    if message.kind == :answer(:yes) and count < 3 { count += 1 }
+    if message.kind is :answer(:no | :later) | :forward(_) and count > -3 { count -= 1 }
+  }
+
+  count
+}
+
+// What each colleague did about each message from your rules fits the count that they had before
+// it.
+fn check_moods(last_year: List<Message>, mail: [Message]) {
+  year = Year.second(last_year)
+  for id, reply in mail {
+    if reply.from != :you or not reply.to.is_colleague or reply.to == :odile { continue }
+    count = expected_count(reply.to, last_year + mail[..id])
+    expect year.goodwill(reply.to, mail[..id]) == count
+    next = mail.first_where(it => it.cause == id) else panic("nothing came of an answer")
+    is_chaser = next.body.contains("given it a day") or next.body.starts_with("This is now urgent")
+    if next.body.starts_with("Are you sure?") {
+      expect count == 3
+        and reply.kind is :answer(:yes | :no)
+        and next.sent.day == reply.sent.day + 1
+    }
+
+    if reply.kind == :answer(:later) and count == -3 { expect not is_chaser }
+    if reply.kind is :forward(_) and count == -3 and reply.subject != "Your future" {
+      expect (next.to, next.fate) == (:you, :circled)
+    }
+  }
+}
+
+test "any first year leads to an orderly second, whose twelve plots are reported in time" (
+  before: [Choice; 5],
+  first: [Choice; 5],
+  edits: [Edit; 7],
+) {
+  set_time_limit(120s)
+  last_year = week_with(rules_from(before))
+  year = Year.second(last_year)
+  var trip = Vacation(rules_from(first)), so_far = List<Message>()
+  for day in 0..8 {
+    trip.next_day()
+    messages = office.run(year.plots(), "Sam", trip.rulebooks(), year: year).post.messages
+    expect messages.starts_with(so_far) and messages[so_far.size..].all(it => it.sent.day == day)
+    so_far = messages
+    if edits.get(day) is some(Edit { from, to, choice }) {
+      expect trip.change_rule(Change { from, to, rule: rule_from(choice) })
+    }
+  }
+
+  check_week(so_far, year.plots())
+  check_moods(last_year, so_far)
+  expect so_far.count(it => it.kind is :report(_) and it.sent.day <= 6) == 12
+  expect unfounded(so_far) == []
 }

@@ -5,8 +5,8 @@ import ./news { Prop }
 // `props` are in the order that they turned up.
 pub data Scene { props: List<Prop> = [], committees: Int = 0, inbox: Int = 0 }
 
-pub fn scene_after(mail: [Message]) -> Scene {
-  var scene = Scene {}
+pub fn scene_after(mail: [Message], from: Scene = Scene {}) -> Scene {
+  var scene = from
   for message in mail {
     if message.to == :you { scene.inbox += 1 }
     :report(news) = message.kind else continue

@@ -3,8 +3,24 @@ import ../mail/message { Message }
 import ../mail/people { Person }
 import ../mail/week { Day }
 import ./goodwill { Goodwill, Mood, keeps_count, mood_at }
+import ./plots
+import ./scene { Scene, scene_after }
+import ./script { Plot }
 
 pub type Year = first | second(last_year: List<Message>)
+
+pub fn Year.plots(self) -> List<Plot> {
+  match self {
+    :first => plots.all
+    :second(last_year) => plots.next_july(scene_after(last_year).props)
+  }
+}
+
+// The office once `mail` has been sent this year. Only your desk was cleared in between.
+pub fn Year.scene(self, mail: [Message]) -> Scene {
+  :second(last_year) = self else return scene_after(mail)
+  scene_after(mail, from: Scene { ..scene_after(last_year), inbox: 0 })
+}
 
 // A person's count once `mail` has been sent this year. The office acts on this, and the page
 // shows it. It's none in the first year, when it has no effects.

@@ -116,7 +116,7 @@ const change_back = Request {
     """,
   desk: :noor,
   yes: go_ahead(
-    3,
+    2,
     "The company is boldly renamed what it was called",
     "<you> had the vision to back me.",
     "CLYP is dead! Customers say that the new name feels like they've known it all their lives.",

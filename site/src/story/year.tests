@@ -1,0 +1,135 @@
+import ../mail/helpers { rule, rulebook }
+import ../mail/rules { Position, Rule, Rulebook }
+import ../vacation { Change, Vacation }
+import ./handover { first_draft }
+import ./helpers as story_helpers { first_year, three_rules }
+import ./news { Prop }
+import ./office
+import ./review
+
+fn after(rules: Rulebook) -> Year { :second(first_year(rules)) }
+
+fn play(year: Year, days: List<Rulebook>) -> List<Message> {
+  office.run(year.plots(), "Sam", days, year: year).post.messages
+}
+
+fn left_alone(year: Year, rules: Rulebook) -> List<Message> { play(year, List.filled(8, rules)) }
+
+fn with_first(first: Rule) -> Rulebook { rulebook([first] + first_draft[1..]) }
+
+fn subjects(year: Year) -> List<Text> { year.plots().map(plot => plot.subject) }
+
+test "the starting rules leave the bees, the fire and the ducks, which get their sequels" {
+  year = after(first_draft)
+  expect year.scene([]) == Scene {
+    props: [:committee, :poster, :swarm, :fire, :no_coffee, :picket, :pond],
+    committees: 2,
+  }
+
+  expect subjects(year) == [
+    "Seating audit", "Sonic identity", "Routine matter", "The bees in Finance", "The fire is one",
+    "Staff photo", "Morale, again", "A merger of equals", "Ducklings", "The stairs",
+    "Unpaid parking", "One balloon", "Your future",
+  ]
+}
+
+const eight: List<Prop> = [:chairs, :new_sign, :yacht, :swarm, :fire, :alpaca, :border, :pond]
+
+test "each of the eight things turns its own plot, and nothing else turns any" {
+  plain = plots.next_july([])
+  turned = Prop.all.flat_map(prop => {
+    plots.next_july([prop])
+      .filter(plot => not plain.has(plot))
+      .map(plot => "{prop.name}: {plot.subject}")
+  })
+
+  expect turned == [
+    "chairs: The 400 chairs", "yacht: The yacht", "new_sign: About CLYP",
+    "swarm: The bees in Finance", "fire: The fire is one", "alpaca: Douglas", "border: The border",
+    "pond: Ducklings",
+  ]
+}
+
+test "the second year's news adds to what was left, and can clear it" {
+  year = after(first_draft)
+  scene = year.scene(left_alone(year, rulebook([rule(:approve)])))
+  expect scene.description()
+    == "Spotted: 2 committees, your chair on a magazine cover, bees, no coffee, a picket line, ducks, a ball pit, a goose, a cardboard you, a slide, a dinosaur, an airship."
+}
+
+test "the three rules that win the first year earn no offer in the second" {
+  year = after(three_rules)
+  expect eight.filter(prop => year.scene([]).props.has(prop)) == [:swarm, :alpaca]
+
+  // In the plots' order, they score -3, -1, -4, -2, -2, -1, -2, 0, -2, -2, -3 and -2.
+  expect review.merit(left_alone(year, three_rules)) == -24
+}
+
+test "nor do they after any other first year, and nor does one answer to everything" {
+  rules = each(three_rules, first_draft, rulebook([rule(:approve)]), rulebook([rule(:decline)]))
+  year = Year.second([])
+  var subsets: List<List<Prop>> = [[]]
+  for prop in eight { subsets.append(subsets.map(it => it + [prop])) }
+  for left in subsets {
+    post = office.run(plots.next_july(left), "Sam", List.filled(8, rules), year: year).post
+    expect review.merit(post.messages) < 10
+  }
+}
+
+// Each evening, rule 1 becomes one that declines what the day's threads have warned of.
+fn well_played(year: Year, first: Rulebook, warnings: [List<Text>]) -> List<Message> {
+  var trip = Vacation(first)
+  for words in warnings {
+    trip.next_day()
+    expect trip.change_rule(Change { from: 0, to: 0, rule: rule(:decline, words: words) })
+  }
+
+  trip.next_day()
+  play(year, trip.rulebooks())
+}
+
+test "good play reaches 22 after either of those first years" {
+  year = after(each(first_draft, three_rules))
+  first = rulebook([
+    rule(:decline, words: ["ball pit", "invoice"]),
+    rule(:forward(:gus), words: ["balloon"]),
+    rule(:approve),
+  ])
+
+  mail = well_played(year, first, [
+    ["on ice", "updates"], ["on the board", "goose"], ["company credit", "merge"],
+    ["shallow end", "cabinets", "invoice"], ["invoice"], ["invoice"], ["invoice"],
+  ])
+
+  expect review.merit(mail) >= 22 and mail.last()?.kind == :ending(:corner_office)
+}
+
+test "Rex, who is fed up, never chases, and takes each stall as a yes" {
+  year = after(first_draft)
+  mail = left_alone(year, with_first(rule(:stall, from: :rex)))
+  expect mail.filter(it => it.from == :rex and it.to == :you).map(it => it.body[..12])
+    == ["Exciting one", "Sales are up", "No party thi"]
+  expect mail
+      .filter(it => it.from == :rex and it.to == :odile)
+      .map(it => it.body.starts_with("No green light from Sam"))
+    == [true, true]
+  expect every sent in 0..=mail.size { year.goodwill(:rex, mail[..sent]) == -3 }
+}
+
+test "after a year of doing your job, Kit sends it all back" {
+  rules = with_first(rule(:forward(:kit)))
+  last_year = first_year(rules)
+  expect review.merit(last_year) == 25 and last_year.last()?.kind == :ending(:outshone)
+  mail = left_alone(:second(last_year), rules)
+  expect mail.count(it => it.fate == :circled) == 12 and review.merit(mail) == -12
+  expect review.boasts(mail) == 0
+  expect (mail.last()?.from, mail.last()?.kind) == (some(:kit), some(:ending(:scapegoat)))
+}
+
+test "stalling for two years still brings twelve reports, and then Odile's letter" {
+  rules = with_first(rule(:stall))
+  mail = left_alone(after(rules), rules)
+  letter =
+    mail.find_where(it => it.to == :you and it.subject == "Your future") else panic("no letter")
+  expect [mail[..letter], mail].map(part => part.count(it => it.kind is :report(_))) == [12, 12]
+}
