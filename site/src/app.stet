@@ -16,11 +16,11 @@ claim never uses Storage.set except [game.save]
 view Page() {
   <div class="light">
     match game.trip.place() {
-      :desk => <Desk/>
-      :beach => <Beach key={game.trip.today()} day={game.trip.today()}/>
-      :back => <Back/>
+      :desk => <Desk key={game.is_second_year}/>
+      :beach => <Beach key={(game.is_second_year, game.trip.today())} day={game.trip.today()}/>
+      :back => <Back key={game.is_second_year}/>
     }
-    if game.next_day.running { <div class="dawn"></div> }
+    if game.next_day.running or game.next_july.running { <div class="dawn"></div> }
     <ConfirmDialog/>
     <ToastList/>
   </div>

@@ -1,6 +1,6 @@
 import test_tabs { BrowserTab, css, open_blank_tab, open_tab, wait }
 import ./mail/rules { Position }
-import ./screens/helpers { leave, sleep_through, tab_on }
+import ./screens/helpers { go_on_to_next_july, leave, sleep_through, tab_on }
 
 with test_tabs
 
@@ -109,6 +109,8 @@ test "a week that an earlier build saved still opens, and ends as it did" {
   tab.click("Close")
   expect tab.texts(css(".verdict h3, .score"))
     == ["Out of office", "Odile scored your week at −4. An offer takes +10."]
+  go_on_to_next_july(tab)
+  expect tab.value("Your name") == "Ada" and tab.is_disabled("Your name")
 }
 
 test "a saved week that's been damaged starts you at your desk" {

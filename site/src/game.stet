@@ -8,11 +8,13 @@ import ./progress { Choice, Outcome, Progress }
 import ./story/office
 import ./story/plots
 import ./story/threads { all_threads }
+import ./story/year { Year }
 import ./vacation { Change }
 
 pub const usual_name = "Sam"
 
 const save_key = "nineteenth"
+const dawn_time = 700ms
 
 live store = storage.slot(save_key, Progress())
 
@@ -21,8 +23,17 @@ pub live rules = @trip.rules()
 pub live typed_name = @store.value.name
 pub live name = if tidy(@typed_name).is_empty() { usual_name } else { tidy(@typed_name) }
 
+live last_year = @store.value.last_year
+pub live is_second_year = @last_year is not none
+pub live year: Year = if @last_year is some(first) {
+  :second(office.run(plots.all, @name, first.rulebooks()).post.messages)
+} else {
+  :first
+}
+
 live rulebooks = @trip.rulebooks()
-pub live post = office.run(plots.all, @name, @rulebooks).post
+live played = office.run(@year.plots(), @name, @rulebooks, year: @year)
+pub live post = @played.post
 pub live threads = all_threads(@post)
 
 // The message to Payroll that ends the story, once there is one.
@@ -67,7 +78,14 @@ pub action next_day() {
   skip if running
 
   _ = choose(:next_day)
-  await sleep(700ms)
+  await sleep(dawn_time)
+}
+
+pub action next_july() {
+  skip if running
+
+  _ = choose(:next_july)
+  await sleep(dawn_time)
 }
 
 pub fn learn_ending() {

@@ -5,11 +5,15 @@ import ./story/endings { Ending }
 import ./story/handover
 import ./vacation { Change, Vacation, keeps_the_past }
 
+type Finished = Vacation where it.place() == :back
+
+// In the second year, `last_year` has the choices of the first.
 pub type Progress {
   pub readonly vacation: Vacation,
   pub readonly name: Text = "",
   pub readonly knows_ending: Bool = false,
   pub readonly endings_found: List<Ending> = [],
+  pub readonly last_year: Finished? = none,
 }
 
 pub Progress is Json
@@ -21,6 +25,8 @@ pub type Choice =
   | read_thread(Size)
   | next_day
   | learn_ending(Ending)
+  | next_july
+  | replay_year
   | start_over
   | accept_damage
 
@@ -40,14 +46,28 @@ pub fn Progress.choose(edit self, choice: Choice, seen: Progress) -> Outcome {
     every rule in old @vacation.rules() { rule == opened or @vacation.rules().has(rule) }
   }
 
-  // Only starting over throws a week away, and even that keeps your rules.
-  claim if choice == :start_over {
-    @vacation.rules() == old @vacation.rules()
+  // Only starting over throws a week away. That and next July put you at your desk, with your
+  // rules.
+  claim if result == :done and choice is :next_july | :replay_year | :start_over {
+    @vacation.rules() == old @vacation.rules() and @vacation.place() == :desk and not @knows_ending
   } else {
     keeps_the_past(old @vacation, @vacation)
   }
 
-  claim if old @vacation.place() != :desk { @name == old @name }
+  // Next July comes after Odile's first letter, and never again.
+  claim if choice == :next_july and result != :outdated {
+    (result == :done)
+      == (old @knows_ending and old @vacation.place() == :back and old @last_year is none)
+  }
+
+  // The first year is kept as you played it, until you begin again from there.
+  claim match choice {
+    :next_july if result == :done => @last_year is some(kept) and kept == old @vacation
+    :start_over if result == :done => @last_year is none
+    else => @last_year == old @last_year
+  }
+
+  claim if old @vacation.place() != :desk or old @last_year is not none { @name == old @name }
   claim @endings_found.starts_with(old @endings_found)
 
   if seen != self { return :outdated }
@@ -57,7 +77,7 @@ pub fn Progress.choose(edit self, choice: Choice, seen: Progress) -> Outcome {
 fn Progress.apply(edit self, choice: Choice) -> Bool {
   match choice {
     // Your name is in the mail, so it's fixed once you've left.
-    :set_name(name) if @vacation.place() == :desk => @name = name
+    :set_name(name) if @vacation.place() == :desk and @last_year is none => @name = name
     :set_name(_) => return false
     :change_rule(opened, change) =>
       return @vacation.rules()[change.from] == opened and @vacation.change_rule(change)
@@ -68,15 +88,26 @@ fn Progress.apply(edit self, choice: Choice) -> Bool {
       @knows_ending = true
       if not @endings_found.has(ending) { @endings_found.push(ending) }
     }
-    // You go back to your desk with the rules as you last had them.
+    :next_july => {
+      if not @knows_ending or @last_year is not none { return false }
+      @last_year = Finished.of(@vacation) else return false
+      @return_to_desk()
+    }
+    :replay_year => @return_to_desk()
     :start_over => {
-      last_rules = @vacation.rules()
-      @vacation = Vacation(last_rules)
-      @knows_ending = false
+      @last_year = none
+      @return_to_desk()
     }
     // A save that can't be read has already left you with a fresh week.
     :accept_damage => {}
   }
 
   true
+}
+
+// You keep the rules as you last had them.
+fn Progress.return_to_desk(edit self) {
+  last_rules = @vacation.rules()
+  @vacation = Vacation(last_rules)
+  @knows_ending = false
 }

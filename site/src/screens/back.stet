@@ -5,7 +5,6 @@ import widgets/tabs { Panel, Tabs }
 import ../art/building { Building }
 import ../game
 import ../story/endings { Ending }
-import ../story/scene { scene_after }
 import ../ui/parts { DesktopWindow, MenuBar }
 import ../ui/reader { Reader }
 import ./gazette { Gazette }
@@ -18,7 +17,7 @@ pub view Back() {
   var tab = Tab.inbox
   var open_thread: Size? = none
 
-  live scene = scene_after(game.post.messages)
+  live scene = game.year.scene(game.post.messages)
 
   // The verdict waits until you've put Odile's letter down, so that it doesn't spoil it.
   fn show(thread: Size?) {

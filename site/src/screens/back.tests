@@ -1,12 +1,7 @@
 import test_tabs { BrowserTab, css, open_tab, wait }
-import ./helpers { leave, sleep_through, tab_on }
+import ./helpers { leave, read_verdict, sleep_through, tab_on }
 
 with test_tabs
-
-fn read_verdict(tab: BrowserTab) {
-  tab.click("Open Odile's letter")
-  tab.click("Close")
-}
 
 test "the rules that you start with approve your own resignation" {
   set_time_limit(120s)

@@ -8,13 +8,14 @@ import ../mail/people { colleagues }
 import ../mail/rules { Position, first_match }
 import ../story/handover { Letter }
 import ../story/review { promotion_merit }
-import ../story/scene { Scene }
 import ../ui/parts { DesktopWindow, Highlighted, MenuBar, NoRuleStamp, RuleStamp }
 import ../ui/rule_card { RuleCard, condition }
 import ../ui/rule_editor { EditButton, RuleEditor }
 import ../vacation { Change }
 
 pub view Desk() {
+  live scene = game.year.scene([])
+
   <div class="desktop">
     <MenuBar time="Monday 12 July, 8:55"/>
     <main>
@@ -32,7 +33,8 @@ pub view Desk() {
             <input
               maxlength="20"
               placeholder={game.usual_name}
-              value={game.typed_name}
+              value={if game.is_second_year { game.name } else { game.typed_name }}
+              disabled={game.is_second_year}
               on.input={game.set_name(value)}
             />
           </label>
@@ -41,7 +43,8 @@ pub view Desk() {
           </button>
         </div>
         <DesktopWindow title="The office" class="early">
-          <Building scene={Scene {}}></Building>
+          <Building scene={@scene}></Building>
+          if game.is_second_year { <p class="hint">{@scene.description()}</p> }
         </DesktopWindow>
         <Directory/>
       </div>

@@ -1,6 +1,8 @@
 import json
 import test_tabs { BrowserTab, open_blank_tab, open_tab, wait }
+import ../mail/rules { Rulebook }
 import ../mail/week { weekday }
+import ../story/handover
 import ../vacation { Vacation }
 
 pub fn leave(tab: BrowserTab) {
@@ -30,6 +32,31 @@ pub fn tab_with(trip: Vacation) -> BrowserTab {
   tab.store(:local, "nineteenth", "\{\"vacation\":{json.encode(trip)}}")
   tab.visit("/")
   tab
+}
+
+pub fn trip_on(day: Size, rules: Rulebook) -> Vacation {
+  var trip = Vacation(rules)
+  for _ in 0..=day { trip.next_day() }
+  trip
+}
+
+// Opens the page on a second year, after a first that was played by the same rules throughout.
+pub fn next_july_with(trip: Vacation, last_rules: Rulebook = handover.first_draft) -> BrowserTab {
+  tab = open_blank_tab()
+  last_year = json.encode(trip_on(7, last_rules))
+  tab.store(:local, "nineteenth", "\{\"vacation\":{json.encode(trip)},\"last_year\":{last_year}}")
+  tab.visit("/")
+  tab
+}
+
+pub fn read_verdict(tab: BrowserTab) {
+  tab.click("Open Odile's letter")
+  tab.click("Close")
+}
+
+pub fn go_on_to_next_july(tab: BrowserTab) {
+  tab.click("Next July")
+  wait(1s)
 }
 
 // A tab that's frozen in the background doesn't hear what the others save.

@@ -5,8 +5,7 @@ import ../mail/rules { Rulebook }
 import ../story/handover
 import ../story/office
 import ../story/plots
-import ../vacation { Vacation }
-import ./helpers { tab_with }
+import ./helpers { tab_with, trip_on }
 
 with test_tabs
 
@@ -19,12 +18,6 @@ const rule_sets: List<Rulebook> = [
     rule(:decline),
   ]),
 ]
-
-fn trip_on(day: Size, rules: Rulebook) -> Vacation {
-  var trip = Vacation(rules)
-  for _ in 0..=day { trip.next_day() }
-  trip
-}
 
 // All that a message says, which is more than its body.
 fn texts_of(message: Message) -> List<Text> {

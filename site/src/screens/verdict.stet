@@ -4,7 +4,6 @@ import widgets/toasts
 import ../game
 import ../story/endings { Ending }
 import ../story/review { promotion_merit }
-import ../story/scene { scene_after }
 import ../ui/parts { DesktopWindow, signed }
 
 // `last_word` is the message that went to Payroll.
@@ -32,7 +31,10 @@ pub view Verdict(ending: Ending, writer: Str, last_word: Str) {
         }
       </p>
       <footer>
-        <button class="big" on.click={game.ask_to_start_over()}>"Take another vacation"</button>
+        if not game.is_second_year {
+          <button class="big" on.click={game.next_july()}>"Next July" <Icon name={icons.calendar}/></button>
+        }
+        <button class.big={game.is_second_year} on.click={game.ask_to_start_over()}>"Take another vacation"</button>
         <button on.click={copy_summary(ending)}>
           <Icon name={icons.clipboard}/>"Copy my week"
         </button>
@@ -44,7 +46,7 @@ pub view Verdict(ending: Ending, writer: Str, last_word: Str) {
 action copy_summary(ending: Ending) {
   skip if running
 
-  scene = scene_after(game.post.messages)
+  scene = game.year.scene(game.post.messages)
   summary = "Back on the Nineteenth: “{ending.title}”. I left five mail rules in charge, and came back to “{ending.job}” on my door. {scene.description()}"
   if await Clipboard.write(summary) {
     toasts.show("Copied, for you to paste to a friend.", kind: :success)

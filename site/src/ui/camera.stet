@@ -6,7 +6,6 @@ import ../game
 import ../mail/message { Message }
 import ../mail/people { Person }
 import ../mail/week { clock }
-import ../story/scene { scene_after }
 import ./parts { DesktopWindow, Stamp, recipient_label, sender_label }
 
 const time_per_message = 1100ms
@@ -17,7 +16,7 @@ pub view Camera(day: Size) {
 
   live earlier = game.post.messages.count(message => message.sent.day < day)
   live in_flight = game.post.messages.get(@earlier + @landed)
-  live scene = scene_after(game.post.messages.first_items(@earlier + @landed))
+  live scene = game.year.scene(game.post.messages.first_items(@earlier + @landed))
 
   task play {
     run while @in_flight is not none

@@ -1,0 +1,74 @@
+import test_tabs { css, open_blank_tab, open_tab }
+import ./mail/helpers as mail_helpers { rule, rulebook }
+import ./screens/helpers {
+  fall_behind, go_on_to_next_july, leave, next_july_with, read_verdict, sleep_through, tab_on,
+  tab_with, trip_on,
+}
+
+with test_tabs
+
+const case_one_office = "Spotted: 2 committees, your chair on a magazine cover, bees, a modest fire, no coffee, a picket line, ducks."
+
+test "next July comes after Odile's letter, with your rules, your name and what was left" {
+  set_time_limit(120s)
+  tab = tab_on(6)
+  tab.click("Rules 1 to change")
+  tab.click("Edit rule 5")
+  tab.click("Stall")
+  tab.click("Save rule")
+  sleep_through(tab, 6, 7)
+  expect not tab.is_visible("Next July")
+  read_verdict(tab)
+  go_on_to_next_july(tab)
+  expect tab.texts(css(".effect b")) == ["Approve", "Forward to Noor", "Decline", "Stall", "Stall"]
+  expect tab.value("Your name") == "Sam" and tab.is_disabled("Your name")
+  expect tab.is_visible(case_one_office) and tab.count(css(".sheet")) == 0
+  expect tab.count(css(".prop")) == 7 and tab.is_focused(css("h1"))
+  desk = tab.screen()
+  tab.reload()
+  expect tab.screen() == desk
+}
+
+test "the phone has only this year's mail, and the office starts as it was left" {
+  tab = next_july_with(trip_on(0, handover.first_draft))
+  expect tab.texts(css("h1")) == ["Monday the 12th"]
+  expect tab.texts(css(".subject"))
+    == ["Seating audit", "Sonic identity", "Routine matter", "The bees in Finance"]
+  expect tab.texts(css("[data-prop=committee] text")) == ["2"]
+
+  // Rule 2 sends the fraudster's invoice in a circle.
+  tab.click("Skip")
+  expect tab.is_visible(case_one_office.replace("2 committees", "3 committees"))
+}
+
+test "the second year is scored from zero, and its ending offers no further July" {
+  set_time_limit(120s)
+  rules = rulebook([rule(:forward(:kit))])
+  tab = next_july_with(trip_on(7, rules), last_rules: rules)
+  expect tab.is_visible("Inbox (25)") and tab.count(css(".sheet")) == 25
+  read_verdict(tab)
+  expect tab.texts(css(".verdict h3, .score"))
+    == ["One for you, I think", "Odile scored your week at −12. An offer takes +10."]
+  expect tab.texts(css(".days .merit")) == List.filled(12, "−1")
+  expect not tab.is_visible("Next July") and tab.is_visible("Take another vacation")
+}
+
+test "a tab that has fallen behind can't go on to next July a second time" {
+  set_time_limit(120s)
+  (tab, ahead) = (tab_with(trip_on(7, handover.first_draft)), open_tab("/", browser: "ahead"))
+  read_verdict(tab)
+  ahead.store(:local, "nineteenth", tab.stored(:local, "nineteenth"))
+  go_on_to_next_july(ahead)
+  leave(ahead)
+  fall_behind(tab, ahead)
+  go_on_to_next_july(tab)
+  expect tab.texts(css("h1")) == ["Monday the 12th"] and tab.is_visible("Read “Seating audit”")
+}
+
+test "a second year whose first wasn't finished is a damaged save" {
+  week = json.encode(trip_on(3, handover.first_draft))
+  tab = open_blank_tab()
+  tab.store(:local, "nineteenth", "\{\"vacation\":{week},\"last_year\":{week}}")
+  tab.visit("/")
+  expect tab.is_visible("Your saved week couldn't be read, so you're starting afresh.")
+}
