@@ -5,10 +5,13 @@ import ./game
 import ./screens/back { Back }
 import ./screens/beach { Beach }
 import ./screens/desk { Desk }
+import ./ui/restart { RestartDialog }
 
 // A week is never thrown away without asking, and there's no other way to save.
 claim before game.save(choice, _) {
-  if choice == :start_over { dialog.confirm returned true }
+  if choice is :start_over | :replay_year {
+    dialog.confirm returned true or restart.ask returned some(choice)
+  }
 }
 
 claim never uses Storage.set except [game.save]
@@ -22,6 +25,7 @@ view Page() {
     }
     if game.next_day.running or game.next_july.running { <div class="dawn"></div> }
     <ConfirmDialog/>
+    <RestartDialog/>
     <ToastList/>
   </div>
 }

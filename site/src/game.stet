@@ -9,6 +9,7 @@ import ./story/office
 import ./story/plots
 import ./story/threads { all_threads }
 import ./story/year { Year }
+import ./ui/restart
 import ./vacation { Change }
 
 pub const usual_name = "Sam"
@@ -25,6 +26,7 @@ pub live name = if tidy(@typed_name).is_empty() { usual_name } else { tidy(@type
 
 live last_year = @store.value.last_year
 pub live is_second_year = @last_year is not none
+
 pub live year: Year = if @last_year is some(first) {
   :second(office.run(plots.all, @name, first.rulebooks()).post.messages)
 } else {
@@ -97,6 +99,11 @@ pub action ask_to_start_over() {
   skip if running
 
   asked_about = copy @store.value
+  if @is_second_year {
+    if await restart.ask() is some(choice) { _ = save(choice, asked_about) }
+    return
+  }
+
   detail =
     "This week's mail will be thrown away. You keep your rules, and any endings you've found."
   if await dialog.confirm("Start the week again?", detail: detail, accept: "Start again") {

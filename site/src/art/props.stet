@@ -236,7 +236,10 @@ view Goose() {
     <path d="M-5-12V0h6M5-12V0h6" fill="none" stroke="#f0662b" stroke-width="3"/>
     <g class="bobbing">
       <path d="M22-56l13-2-9 5 8 5-12-1z" fill="#f0662b"/>
-      <path d="M-26-31q14 5 30 2 6-2 5-22 0-9 8-9t7 10q-1 4-6 4 5 35-18 35-20 0-26-20z" fill="white"/>
+      <path
+        d="M-26-31q14 5 30 2 6-2 5-22 0-9 8-9t7 10q-1 4-6 4 5 35-18 35-20 0-26-20z"
+        fill="white"
+      />
       <path d="M-12-23q8 7 17-1M14-57l6 2" fill="none"/>
       <path d="M18-52v.5" stroke-width="2.5"/>
     </g>

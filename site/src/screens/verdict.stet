@@ -32,9 +32,13 @@ pub view Verdict(ending: Ending, writer: Str, last_word: Str) {
       </p>
       <footer>
         if not game.is_second_year {
-          <button class="big" on.click={game.next_july()}>"Next July" <Icon name={icons.calendar}/></button>
+          <button class="big" on.click={game.next_july()}>
+            "Next July" <Icon name={icons.calendar}/>
+          </button>
         }
-        <button class.big={game.is_second_year} on.click={game.ask_to_start_over()}>"Take another vacation"</button>
+        <button class.big={game.is_second_year} on.click={game.ask_to_start_over()}>
+          "Take another vacation"
+        </button>
         <button on.click={copy_summary(ending)}>
           <Icon name={icons.clipboard}/>"Copy my week"
         </button>

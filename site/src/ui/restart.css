@@ -1,0 +1,1 @@
+.choices { display: grid; gap: 0.5rem; }
