@@ -9,9 +9,12 @@ main {
 
 hgroup p { margin-top: 0.7rem; color: var(--paper); font-size: 1.1rem; }
 
+.memo { margin: 0; padding: 0.9rem 1.1rem; font: italic 1.15rem/1.35 var(--font-heading); }
+
 .leaving { display: flex; flex-wrap: wrap; align-items: end; gap: 1rem; }
 .leaving label { flex: 0 1 11rem; color: var(--paper); }
 .leaving input { height: 2.9rem; border: 2px solid var(--ink); background: var(--paper); color: var(--ink); }
+.leaving input:disabled { background: var(--manila); opacity: 1; }
 
 .samples { margin: 0; padding: 0; list-style: none; }
 

@@ -23,10 +23,20 @@ pub view Desk() {
         <hgroup class="early">
           <h1 tabindex="-1" autofocus>"Back on the " <em>"Nineteenth"</em></h1>
           <p>
-            "You're off for a week, and five mail rules will answer for you. "
-            "Your colleagues will think that you meant every word. There's a promotion going."
+            if game.is_second_year {
+              "It's next July, and you're off again. "
+              "The promotion is still going, and your colleagues remember everything."
+            } else {
+              "You're off for a week, and five mail rules will answer for you. "
+              "Your colleagues will think that you meant every word. There's a promotion going."
+            }
           </p>
         </hgroup>
+        if game.year.memo() is some(memo) {
+          <DesktopWindow title="Memo: why we're all in our old jobs" class="early">
+            <p class="memo">{memo}</p>
+          </DesktopWindow>
+        }
         <div class="leaving">
           <label>
             "Your name"
@@ -52,7 +62,7 @@ pub view Desk() {
         <RuleWindow/>
         <DesktopWindow title="Last week's mail, as these rules would handle it">
           <ul class="samples">
-            for at, letter in handover.last_week key at { <Sample letter={letter}/> }
+            for at, letter in game.year.last_week() key at { <Sample letter={letter}/> }
           </ul>
         </DesktopWindow>
         <StickyNotes/>
@@ -95,7 +105,7 @@ view RuleWindow() {
     if @editing is some(position) {
       <RuleEditor
         position={position}
-        samples={handover.last_week}
+        samples={game.year.last_week()}
         samples_label="Of last week's mail"
         on.close={@editing = none}
       />

@@ -1,6 +1,7 @@
 // What's on your desk on the morning that you leave.
 import ../mail/people { Person }
 import ../mail/rules { Incoming, Rule, Rulebook }
+import ./endings { Ending }
 
 // These look sensible, and aren't.
 pub const first_draft: Rulebook = [
@@ -39,6 +40,91 @@ pub const last_week: List<Letter> = [
     body: "I'm thinking of making them longer. Be honest.",
   },
 ]
+
+// The same a year on, when the words that you went by have changed sides.
+pub const last_week_next_july: List<Letter> = [
+  Letter {
+    from: :bernard,
+    subject: "Envelopes",
+    body: "They're a cent cheaper in bulk. I find this exciting. Shall I?",
+  },
+  Letter { from: :gus, subject: "Hinge", body: "Shall I oil the front door? It's harmless." },
+  Letter { from: :gus, subject: "Hinges", body: "That went well. May I please oil the stairs?" },
+  Letter {
+    from: :rex,
+    subject: "Idea",
+    body: "Clips, but for dogs. Technically, no dog has asked. Trust me. Go?",
+  },
+  Letter {
+    from: :wen,
+    subject: "Mice",
+    body: "Urgent: I'm bored. May I repair everyone's mouse until it stops working?",
+  },
+  Letter {
+    from: :impostor,
+    subject: "Kind regards",
+    body: "Please approve the attached invoice, which is normal. I have been reading about tone.",
+  },
+  Letter {
+    from: :odile,
+    subject: "Meetings",
+    body: "I'm thinking of having fewer. This isn't a test. Be honest.",
+  },
+]
+
+// Why everyone is back in their old job, a year after this ending.
+pub fn memo(ending: Ending) -> Str {
+  match ending {
+    :corner_office => """
+      As Managing Director, you were asked in March whether Odile could have her job back. Your
+      rules were still on. She thanks you for the quick reply, and everyone has moved down one.
+      """
+    :promoted => """
+      A review has found that the Head of Operations was doing the work of a deputy, and that nobody
+      was doing the work of a head. To save on signs, we're all back where we were.
+      """
+    :negotiated => """
+      Legal has ruled that an Executive Head of Everything is also liable for everything. You asked
+      for your old job back within the hour. It's the fastest that anyone has known you to answer.
+      """
+    :turned_down => """
+      Your refusal of a promotion was so admired that everybody else has refused one too, including
+      those who hadn't been offered. We're all in our old jobs, and insufferable.
+      """
+    :passed_on => """
+      The promotion that you forwarded was forwarded again, and again, until it reached the same
+      person twice. The postmaster has stopped it. Everyone will please return to their old desks.
+      """
+    :unnoticed => """
+      After a sweeping reorganization, which took eleven months and two firms of consultants,
+      everyone has the job that they had before. You were nearly missed off the chart.
+      """
+    :outshone => """
+      Kit ran Operations superbly until someone noticed that the internship had never been signed
+      off. It has to be done again from the start. You may have your desk back, and Kit's mug.
+      """
+    :resigned => """
+      Your post was advertised for a year. The only application came from your mail rules, which
+      interviewed very well. Nobody else has moved. Welcome to the company.
+      """
+    :refused => """
+      Since you declined to be dismissed, others have declined transfers, retirement and, in one
+      case, Tuesday. Until Noor finds a procedure, everyone keeps the job that they had.
+      """
+    :pending => """
+      You are still considering your resignation, and it would be rude to move anyone else while
+      you think. All posts are frozen as they were. Your leaving cake is in the freezer with them.
+      """
+    :scapegoat => """
+      The colleague who resigned on your behalf has been found in the parking lot, still holding
+      the box. As nobody can say what they did, they're reinstated, and everyone is as they were.
+      """
+    :coup => """
+      Odile wrote to appeal against her dismissal, and your rules forwarded it to her. She found the
+      case overwhelming. She is Managing Director again, and you're to stop using her stapler.
+      """
+  }
+}
 
 pub table note_on(person: Person) -> Str {
   :odile   => "Decides the promotion, going only by the mail that reaches her."

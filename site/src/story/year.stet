@@ -3,6 +3,7 @@ import ../mail/message { Message }
 import ../mail/people { Person }
 import ../mail/week { Day }
 import ./goodwill { Goodwill, Mood, keeps_count, mood_at }
+import ./handover { Letter }
 import ./plots
 import ./scene { Scene, scene_after }
 import ./script { Plot }
@@ -14,6 +15,16 @@ pub fn Year.plots(self) -> List<Plot> {
     :first => plots.all
     :second(last_year) => plots.next_july(scene_after(last_year).props)
   }
+}
+
+pub fn Year.last_week(self) -> [Letter] {
+  if self is :first { handover.last_week } else { handover.last_week_next_july }
+}
+
+pub fn Year.memo(self) -> Str? {
+  :second(last_year) = self else return none
+  endings = last_year.filter_map(it => if it.kind is :ending(ending) { ending } else { none })
+  handover.memo(try endings.last())
 }
 
 // The office once `mail` has been sent this year. Only your desk was cleared in between.
