@@ -5,13 +5,14 @@ import widgets/tabs { Panel, Tabs }
 import ../art/building { Building }
 import ../game
 import ../story/endings { Ending }
+import ../ui/directory { Directory }
 import ../ui/parts { DesktopWindow, MenuBar }
 import ../ui/reader { Reader }
 import ./gazette { Gazette }
 import ./inbox { Inbox }
 import ./verdict { EndingList, Verdict }
 
-type Tab = inbox | story | endings
+type Tab = inbox | story | endings | people
 
 pub view Back() {
   var tab = Tab.inbox
@@ -54,7 +55,7 @@ pub view Back() {
         <Tabs
           id="records"
           aria-label="Your week"
-          items={Tab.all}
+          items={Tab.all.filter(it => it != :people or game.is_second_year)}
           selected={@tab}
           on.select={@tab = value}
         >
@@ -63,6 +64,7 @@ pub view Back() {
               :inbox => "Inbox ({@scene.inbox})"
               :story => "The story"
               :endings => "Endings ({game.endings_found.size} of {Ending.all.size})"
+              :people => "Who's who"
             }
           }
         </Tabs>
@@ -71,6 +73,7 @@ pub view Back() {
             :inbox => <Inbox on.open={show(value)}/>
             :story => <Gazette on.open={show(value)}/>
             :endings => <EndingList/>
+            :people => <Directory/>
           }
         </Panel>
       </DesktopWindow>

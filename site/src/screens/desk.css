@@ -30,12 +30,6 @@ hgroup p { margin-top: 0.7rem; color: var(--paper); font-size: 1.1rem; }
 .samples p { margin: 0; }
 .samples b { display: block; }
 
-.directory { display: grid; gap: 0.6rem; margin: 0; padding: 0.8rem 1rem; list-style: none; }
-.directory li { display: flex; align-items: center; gap: 0.75rem; margin: 0; }
-.directory :global(.avatar) { width: 2.6rem; height: 2.6rem; }
-.directory p { margin: 0; line-height: 1.35; }
-.directory small { color: var(--faded); }
-
 .notes {
   display: grid;
   grid-template-columns: repeat(auto-fit, minmax(10rem, 1fr));

@@ -2,12 +2,11 @@
 import icons { Icon }
 import extra/sortable { Sortable }
 import ../art/building { Building }
-import ../art/figures { Face }
 import ../game
-import ../mail/people { colleagues }
 import ../mail/rules { Position, first_match }
 import ../story/handover { Letter }
 import ../story/review { promotion_merit }
+import ../ui/directory { Directory }
 import ../ui/parts { DesktopWindow, Highlighted, MenuBar, NoRuleStamp, RuleStamp }
 import ../ui/rule_card { RuleCard, condition }
 import ../ui/rule_editor { EditButton, RuleEditor }
@@ -56,7 +55,7 @@ pub view Desk() {
           <Building scene={@scene}></Building>
           if game.is_second_year { <p class="hint">{@scene.description()}</p> }
         </DesktopWindow>
-        <Directory/>
+        <DesktopWindow title="Who's who" class="late"><Directory/></DesktopWindow>
       </div>
       <div class="column">
         <RuleWindow/>
@@ -119,19 +118,6 @@ view StickyNotes() {
     <li>"Stall, and they ask again tomorrow, twice. No rule, and they use their own judgment."</li>
     <li>"Odile scores each report she gets. An offer takes {promotion_merit} points."</li>
   </ul>
-}
-
-view Directory() {
-  <DesktopWindow title="Who's who" class="late">
-    <ul class="directory">
-      for person in colleagues() key person {
-        <li>
-          <Face person={person}/>
-          <p><b>{person.label}</b> <small>" {person.job}"</small><br/>{handover.note_on(person)}</p>
-        </li>
-      }
-    </ul>
-  </DesktopWindow>
 }
 
 view Sample(letter: Letter) {

@@ -5,16 +5,18 @@ import ../game
 import ../mail/rules { Position, rule_count }
 import ../story/handover { Letter }
 import ../story/threads { Thread, split_by_day }
+import ../ui/directory { Directory }
 import ../ui/reader { Reader }
 import ../ui/rule_card { RuleCard }
 import ../ui/rule_editor { EditButton, RuleEditor }
 import ../ui/thread_row { ThreadRow }
 
-type App = mail | rules
+type App = mail | rules | people
 
 pub view Phone(day: Size) {
   var app = App.mail
 
+  live apps = App.all.filter(it => it != :people or game.is_second_year)
   live tonight = game.trip.tonight()
   live todays_thread = game.threads.first_where(thread => thread.number == @tonight.read)
 
@@ -22,7 +24,7 @@ pub view Phone(day: Size) {
     <p class="status-bar">
       <span>"19:30"</span><span class="row">"One bar" <Icon name={icons.signal_low}/></span>
     </p>
-    <Tabs id="apps" aria-label="Apps" items={App.all} selected={@app} on.select={@app = value}>
+    <Tabs id="apps" aria-label="Apps" items={@apps} selected={@app} on.select={@app = value}>
       view label(app) {
         match app {
           :mail => <Allowance name="Mail" left="1 to read" is_used={@tonight.read is not none}/>
@@ -31,6 +33,7 @@ pub view Phone(day: Size) {
             left="1 to change"
             is_used={@tonight.change is not none}
           />
+          :people => "Who's who"
         }
       }
     </Tabs>
@@ -43,6 +46,7 @@ pub view Phone(day: Size) {
           on.change_rule={@app = :rules}
         />
         :rules => <RulesApp samples={letters_to_you(@todays_thread)}/>
+        :people => <div class="scroller" tabindex="0"><Directory/></div>
       }
     </Panel>
   </section>

@@ -34,6 +34,7 @@ test "replaying the second year starts from what the first one left" {
   tab.click("Replay this year")
   expect tab.is_disabled("Your name") and tab.count(css(".prop")) == 7
   expect tab.texts(css("[data-prop=committee] text")) == ["2"]
+  expect tab.texts(css(".goodwill")) == ["0", "−2", "+3 Loyal", "−2", "−3 Fed up", "0"]
   expect tab.texts(css(".memo"))[0].starts_with("Your post was advertised")
   expect_rules_and_endings(tab)
 }
@@ -44,7 +45,7 @@ test "beginning again from the first year forgets both" {
   tab.click("Begin again from the first year")
   tab.type("Your name", "Ada")
   tab.reload()
-  expect tab.value("Your name") == "Ada" and tab.count(css(".prop, .memo")) == 0
+  expect tab.value("Your name") == "Ada" and tab.count(css(".prop, .memo, .goodwill")) == 0
   expect_rules_and_endings(tab)
 }
 

@@ -1,0 +1,31 @@
+// Who's who, and in the second year, what they think of you after all the mail so far.
+import ../art/figures { Face }
+import ../game
+import ../mail/people { colleagues }
+import ../story/goodwill { mood_at }
+import ../story/handover
+import ./parts { signed }
+
+pub view Directory() {
+  <ul class="directory">
+    for person in colleagues() key person {
+      <li>
+        <Face person={person}/>
+        <p><b>{person.label}</b> <small>" {person.job}"</small><br/>{handover.note_on(person)}</p>
+        if game.year.goodwill(person, game.post.messages) is some(count) {
+          <span class="goodwill" class.approve={count > 0} class.decline={count < 0}>
+            <b class="merit">{signed(count)}</b>
+            if mood_at(count) is some(mood) { " " <small>{mood.label}</small> }
+          </span>
+        }
+      </li>
+    }
+  </ul>
+  if game.is_second_year {
+    <p class="hint">
+      "Goodwill goes up by 1 when your rules approve, and down by 1 when they decline, stall or "
+      "forward to that person. At +3, people ask again if you've given the worse answer. At −3, "
+      "they take a refusal or a stall as a yes, and send your forwards back."
+    </p>
+  }
+}
