@@ -113,6 +113,15 @@ dialog.confirm {
 
 .merit { flex: none; color: var(--tone); font: 700 1rem var(--font-mono); }
 
+.shift {
+  justify-self: end;
+  padding: 0 0.45rem;
+  border-radius: 1rem;
+  background: white;
+  color: var(--tone);
+  font: 700 0.75rem/1.6 var(--font-mono);
+}
+
 /* The one button on each screen that moves the story on. */
 button.big {
   height: 2.9rem;

@@ -36,6 +36,7 @@ pub live year: Year = if @last_year is some(first) {
 live rulebooks = @trip.rulebooks()
 live played = office.run(@year.plots(), @name, @rulebooks, year: @year)
 pub live post = @played.post
+pub live doubted = @played.doubted
 pub live threads = all_threads(@post)
 
 // The message to Payroll that ends the story, once there is one.

@@ -48,5 +48,12 @@ pub fn Year.mood(self, person: Person, mail: [Message]) -> Mood? {
 // The mood of whoever got this message, just before it arrived.
 pub fn Year.mood_for(self, mail: [Message], id: Size) -> Mood? { @mood(mail[id].to, mail[..id]) }
 
+// The count of whoever got this message, before and after it, unless those are the same.
+pub fn Year.shift(self, mail: [Message], id: Size) -> (Goodwill, Goodwill)? {
+  before = try @goodwill(mail[id].to, mail[..id])
+  after = try @goodwill(mail[id].to, mail[..id + 1])
+  if before == after { none } else { (before, after) }
+}
+
 // In the second year, every plot has to be reported before Odile decides.
 pub fn Year.is_last_day(self, day: Size) -> Bool { self is :second(_) and day >= Int(Day.sunday) }

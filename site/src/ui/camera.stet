@@ -6,7 +6,7 @@ import ../game
 import ../mail/message { Message }
 import ../mail/people { Person }
 import ../mail/week { clock }
-import ./parts { DesktopWindow, Stamp, recipient_label, sender_label }
+import ./parts { DesktopWindow, Shift, Stamp, recipient_label, sender_label }
 
 const time_per_message = 1100ms
 
@@ -37,6 +37,7 @@ pub view Camera(day: Size) {
           <time>{clock(message.sent)}</time>
           <span>"{sender_label(message)} to {recipient_label(message)}"</span>
           <Stamp post={game.post} message={message}/>
+          <Shift year={game.year} post={game.post} id={@earlier + @landed}/>
         } else {
           {@scene.description()}
         }

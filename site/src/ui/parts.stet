@@ -1,9 +1,10 @@
 // Small pieces that several screens share.
 import icons { Icon }
-import ../mail/message { Message }
+import ../mail/message { Message, MessageId }
 import ../mail/post { Post }
 import ../mail/rules { Action, Position }
 import ../mail/wording
+import ../story/year { Year }
 
 // A window on the pretend desktop.
 pub view DesktopWindow(title: Str, children: view(), ...section) {
@@ -71,6 +72,15 @@ pub fn signed(merit: Int) -> Text {
 
 pub view Merit(merit: Int) {
   <b class="merit" class.approve={merit > 0} class.decline={merit < 0}>{signed(merit)}</b>
+}
+
+// Says so if this message moved someone's goodwill.
+pub view Shift(year: Year, post: Post, id: MessageId) {
+  (before, after) = year.shift(post.messages, id) else return
+
+  <small class="shift" class.approve={after > before} class.decline={after < before}>
+    "{post.messages[id].to.label}: {signed(before)} to {signed(after)}"
+  </small>
 }
 
 pub view Highlighted(text: Str, words: [Text]) {

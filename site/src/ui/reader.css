@@ -31,6 +31,8 @@
 
 .automatic header, .automatic header b { color: #d5eeea; }
 .automatic .body { font: italic 1.1rem/1.35 var(--font-heading); }
+.automatic :global(.shift) { margin-top: 0.3rem; }
+.overruled { color: var(--red); font-size: 0.87rem; font-weight: 700; text-align: end; }
 
 .news {
   display: flex;

@@ -18,6 +18,7 @@
 .top { display: flex; align-items: baseline; justify-content: space-between; gap: 0.5rem; }
 .count, .progress { flex: none; }
 .progress.open { color: var(--teal); font-weight: 700; }
+.progress.doubted { color: var(--amber); }
 small { color: var(--faded); font-weight: 400; }
 .stamps { display: flex; flex-wrap: wrap; gap: 0.3rem; margin-top: 0.3rem; }
 .stamps:empty { display: none; }

@@ -9,6 +9,7 @@ import ./parts { Stamp }
 pub view ThreadRow(thread: Thread, mail: [Message], ...button) {
   writers = thread.writers()
   main_writer = writers.first_where(it => it.is_colleague) else writers[0]
+  is_doubted = game.doubted.has(thread.number)
   <button class="plain thread-row" aria-label="Read “{thread.subject}”" ...>
     <Face person={main_writer}/>
     <span class="about">
@@ -18,8 +19,14 @@ pub view ThreadRow(thread: Thread, mail: [Message], ...button) {
       </span>
       <span class="top">
         <small>{writers.map(it => "{it.label}").join(", ")}</small>
-        <small class="progress" class.open={not thread.is_settled()}>
-          if thread.is_settled() { "Settled" } else { "More to come" }
+        <small class="progress" class.open={not thread.is_settled()} class.doubted={is_doubted}>
+          if is_doubted {
+            "Having doubts"
+          } else if thread.is_settled() {
+            "Settled"
+          } else {
+            "More to come"
+          }
         </small>
       </span>
       <span class="stamps">

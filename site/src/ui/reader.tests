@@ -1,0 +1,79 @@
+import test_tabs { BrowserTab, css, wait }
+import ../mail/helpers as mail_helpers { rule, rulebook }
+import ../mail/rules { Rule }
+import ../screens/helpers { next_july_with, sleep_through, tab_on, trip_on }
+import ../story/handover { first_draft }
+
+with test_tabs
+
+// After a first year by the starting rules, in which Gus ends at +3 and Rex at -3.
+fn second_monday(first_rule: Rule = first_draft[0]) -> BrowserTab {
+  next_july_with(trip_on(0, rulebook([first_rule] + first_draft[1..])))
+}
+
+fn gus_count(tab: BrowserTab) -> Text {
+  tab.click("Who's who")
+  tab.texts(css(".goodwill"))[2]
+}
+
+test "Gus has doubts about the worse answer, and follows the rule that you change" {
+  tab = second_monday()
+  expect tab.texts(css(".progress")) == ["Having doubts", "More to come", "Settled", "More to come"]
+  tab.click("Rules 1 to change")
+  tab.click("Edit rule 5")
+  tab.click("Decline")
+  tab.click("Save rule")
+  sleep_through(tab, 0, 1)
+  expect tab.texts(css(".progress"))[0] == "Settled" and not tab.is_visible("Having doubts")
+  tab.click("Read “Seating audit”")
+  expect tab.texts(css(".body"))[3].starts_with("Are you sure? I've been going about seating")
+  expect tab.texts(css(".mail .stamp")) == ["Rule 5 · Approve", "Rule 5 · Decline"]
+  expect tab.texts(css(".news > *")) == ["The floor stays where people can find it", "+2"]
+  expect tab.texts(css(".mail .shift")) == ["Gus: +3 to +2"] and gus_count(tab) == "+2"
+}
+
+test "if you leave the rule alone, he follows the worse answer, and doesn't ask a third time" {
+  tab = second_monday()
+  sleep_through(tab, 0, 2)
+  tab.click("Read “Seating audit”")
+  expect tab.texts(css(".mail .stamp")) == ["Rule 5 · Approve", "Rule 5 · Approve"]
+  expect tab.texts(css(".news > *")) == ["The ground floor is now a ball pit", "−3"]
+  expect tab.count(css(".mail .shift")) == 0 and gus_count(tab) == "+3 Loyal"
+}
+
+test "both answers say what they did to his count" {
+  tab = next_july_with(trip_on(4, rulebook([rule(:decline, words: ["ducklings"])])))
+  tab.click("Read “Ducklings”")
+  expect tab.texts(css(".automatic .shift")) == ["Gus: +3 to +2", "Gus: +2 to +1"]
+}
+
+test "the thread shows that Rex took a stall as a yes, and his report doesn't say that you agreed" {
+  tab = second_monday(rule(:stall, from: :rex))
+  sleep_through(tab, 0, 1)
+  tab.click("Read “Sonic identity”")
+  expect tab.texts(css(".overruled")) == List.filled(2, "Rex was fed up, and took this as a yes.")
+  expect tab.texts(css(".body")).last()
+    == "No green light from Sam, so I brought my own. The critics say that it didn't hold together. The ice is ours to keep."
+  expect tab.count(css(".mail .shift")) == 0
+}
+
+test "an approval says that it moved his count, in the thread and as it flies" {
+  tab = second_monday(rule(:approve, from: :rex))
+  expect test_tabs.becomes_true(20s, () => tab.texts(css(".caption .shift")) == ["Rex: −3 to −2"])
+  tab.click("Read “Sonic identity”")
+  expect tab.texts(css(".automatic .shift")) == ["Rex: −3 to −2"]
+  expect tab.count(css(".overruled")) == 0
+}
+
+test "a forward says what it cost you with whoever got it" {
+  tab = second_monday()
+  tab.click("Read “Routine matter”")
+  expect tab.texts(css(".automatic .shift")) == ["Noor: −2 to −3"]
+}
+
+// By Wednesday, Rex has been stalled three times.
+test "the first year's threads say nothing of goodwill" {
+  tab = tab_on(4)
+  tab.click("Read “Nine million clips”")
+  expect tab.count(css(".shift, .overruled")) == 0 and tab.count(css(".automatic")) == 3
+}
