@@ -23,7 +23,9 @@ pub table spot(person: Person) -> (Int, Int) {
 
 // The children are drawn on top.
 pub view Building(scene: Scene, children: view()) {
-  label = "The office, with seven colleagues and your empty desk. {scene.description()}"
+  moods = scene.moods.map((person, mood) => " {person.label} looks {mood.label.lower_ascii()}.")
+  label =
+    "The office, with seven colleagues and your empty desk. {scene.description()}{moods.join("")}"
 
   <svg class="building" viewBox="0 0 760 440" role="img" aria-label={label}>
     <Street/>
@@ -116,7 +118,7 @@ view Workplace(person: Person, scene: Scene) {
       <rect x="-31" y="-68" width="46" height="40" rx="9" fill="#55666f"/>
     }
     <g transform="translate(-8 {if has_chair { -76 } else { -46 }})">
-      <Figure person={person} is_asleep={is_asleep}/>
+      <Figure person={person} mood={scene.moods.get(person)} is_asleep={is_asleep}/>
     </g>
     if is_asleep {
       <text class="bobbing" x="24" y="-72" font-size="14">"zZ"</text>

@@ -1,6 +1,7 @@
 // Your colleagues, drawn from the waist up, with the middle of the face at the origin.
 import avatar { Avatar }
 import ../mail/people { Person }
+import ../story/goodwill { Mood }
 
 data Look { skin: Literal, hair: Literal, shirt: Literal }
 
@@ -14,7 +15,7 @@ table look(person: Person) -> Look {
   else     => Look { skin: "#7d4e33", hair: "#241a17", shirt: "#f2a93b" }
 }
 
-pub view Figure(person: Person, is_asleep: Bool = false) {
+pub view Figure(person: Person, mood: Mood?, is_asleep: Bool = false) {
   colors = look(person)
 
   <g stroke="#20303a" stroke-width="1.5" stroke-linejoin="round" stroke-linecap="round">
@@ -27,7 +28,10 @@ pub view Figure(person: Person, is_asleep: Bool = false) {
     } else {
       <path d="M-5.5 0v1.5M5.5 0v1.5" stroke-width="2.6"/>
     }
-    <g fill="none"><Features person={person}/></g>
+    <g fill="none">
+      <Features person={person}/>
+      if mood is some(it) { <Expression mood={it}/> } else { <UsualMouth person={person}/> }
+    </g>
   </g>
 }
 
@@ -57,21 +61,51 @@ view HairInFront(person: Person) {
 
 view Features(person: Person) {
   match person {
-    :odile => <path d="M-3 8h6M-9 22q9 9 18 0"/>
-    :bernard => <path d="M-10 1a4.5 4.5 0 1 0 9 0 4.5 4.5 0 1 0-9 0M1 1a4.5 4.5 0 1 0 9 0 4.5 4.5 0 1 0-9 0M-3 10q3-2 6 0M0 18l-3 14 3 4 3-4z"/>
-    :wen => <path d="M-3 8h5M-17 4v-6a17 19 0 0 1 34 0v6M-5 19v9M5 19v9"/>
-    :rex => <path d="M-7 6h14q-2 6-7 6t-7-6zM-8 18l8 10 8-10" fill="white"/>
-    :gus => <path d="M-3 10q3 2 6 0M-11 20v26M11 20v26"/>
+    :odile => <path d="M-9 22q9 9 18 0"/>
+    :bernard => <path d="M-10 1a4.5 4.5 0 1 0 9 0 4.5 4.5 0 1 0-9 0M1 1a4.5 4.5 0 1 0 9 0 4.5 4.5 0 1 0-9 0M0 18l-3 14 3 4 3-4z"/>
+    :wen => <path d="M-17 4v-6a17 19 0 0 1 34 0v6M-5 19v9M5 19v9"/>
+    :rex => <path d="M-8 18l8 10 8-10" fill="white"/>
+    :gus => <path d="M-11 20v26M11 20v26"/>
+    else => {}
+  }
+}
+
+view UsualMouth(person: Person) {
+  match person {
+    :odile => <path d="M-3 8h6"/>
+    :bernard => <path d="M-3 10q3-2 6 0"/>
+    :wen => <path d="M-3 8h5"/>
+    :rex => <path d="M-7 6h14q-2 6-7 6t-7-6z" fill="white"/>
+    :gus => <path d="M-3 10q3 2 6 0"/>
     else => <path d="M-4 7q4 4 8 0"/>
   }
 }
 
+// It leaves the eyes alone, so that it shows on someone who's asleep too.
+view Expression(mood: Mood) {
+  <g data-mood={mood.name}>
+    match mood {
+      :loyal => <g>
+        <path d="M-10 5h.1M10 5h.1" stroke="#f0607a" stroke-width="6" stroke-opacity="0.8"/>
+        <path d="M-7 6h14q-1 8-7 8t-7-8z" fill="white"/>
+        <path d="M-24-14c-14-9-7-19 0-12 7-7 14 3 0 12z" fill="#e5405e"/>
+      </g>
+      :fed_up => <g>
+        <circle r="14" fill="#e0301e" fill-opacity="0.35" stroke="none"/>
+        <path d="M-10-6l8 4M10-6l-8 4M-6 12q6-7 12 0" stroke-width="2.4"/>
+        <path d="M-25-23l-4 8h4l-2 8 8-11h-4l2-5z" fill="#ffd23f" stroke-width="1"/>
+        <path d="M-33-21a5 5 0 0 1 0-10 8 8 0 0 1 15-2 6 6 0 0 1 2 12z" fill="#55666f"/>
+      </g>
+    }
+  </g>
+}
+
 // A colleague's portrait, or an outsider's initials.
-pub view Face(person: Person) {
+pub view Face(person: Person, mood: Mood? = none) {
   if person.is_colleague {
     <svg class="avatar" viewBox="-25 -25 50 50" aria-hidden="true">
       <circle r="26" fill="#f4e7c6"/>
-      <Figure person={person}/>
+      <Figure person={person} mood={mood}/>
     </svg>
   } else {
     <Avatar name={person.label.cut('(').0} aria-hidden="true"/>

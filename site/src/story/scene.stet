@@ -1,9 +1,16 @@
 // What the office looks like after some mail has been sent.
 import ../mail/message { Message }
+import ../mail/people { Person }
+import ./goodwill { Mood }
 import ./news { Prop }
 
 // `props` are in the order that they turned up.
-pub data Scene { props: List<Prop> = [], committees: Int = 0, inbox: Int = 0 }
+pub data Scene {
+  props: List<Prop> = [],
+  committees: Int = 0,
+  inbox: Int = 0,
+  moods: Map<Person, Mood> = Map(),
+}
 
 pub fn scene_after(mail: [Message], from: Scene = Scene {}) -> Scene {
   var scene = from

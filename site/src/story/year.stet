@@ -30,7 +30,12 @@ pub fn Year.memo(self) -> Str? {
 // The office once `mail` has been sent this year. Only your desk was cleared in between.
 pub fn Year.scene(self, mail: [Message]) -> Scene {
   :second(last_year) = self else return scene_after(mail)
-  scene_after(mail, from: Scene { ..scene_after(last_year), inbox: 0 })
+  var scene = scene_after(mail, from: Scene { ..scene_after(last_year), inbox: 0 })
+  for person in Person.all {
+    if @mood(person, mail) is some(mood) { scene.moods[person] = mood }
+  }
+
+  scene
 }
 
 // A person's count once `mail` has been sent this year. The office acts on this, and the page

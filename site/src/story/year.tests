@@ -24,6 +24,7 @@ test "the starting rules leave the bees, the fire and the ducks, which get their
   expect year.scene([]) == Scene {
     props: [:committee, :poster, :swarm, :fire, :no_coffee, :picket, :pond],
     committees: 2,
+    moods: Map.of([(Person.gus, Mood.loyal), (Person.rex, Mood.fed_up)], it => it),
   }
 
   expect subjects(year) == [

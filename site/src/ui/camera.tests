@@ -1,5 +1,6 @@
-import test_tabs { css, wait }
-import ../screens/helpers { tab_on }
+import test_tabs { BrowserTab, css, wait }
+import ../screens/helpers { next_july_with, tab_on, trip_on }
+import ../story/handover
 
 with test_tabs
 
@@ -27,4 +28,22 @@ test "a day starts with what the last one left, and can be skipped and replayed"
   expect tab.count(css("[data-prop=chairs]")) == 0
   wait(30s)
   expect tab.count(css("[data-prop=chairs]")) == 1
+}
+
+fn moody_faces(tab: BrowserTab) -> List<Int> {
+  [tab.count(css("[data-mood=loyal]")), tab.count(css("[data-mood=fed_up]"))]
+}
+
+// Monday's one forward is to Noor, who begins at -2.
+test "in the second year, faces show both moods, and change as the mail lands" {
+  tab = next_july_with(trip_on(0, handover.first_draft))
+  expect moody_faces(tab) == [1, 1]
+  tab.click("Skip")
+  expect moody_faces(tab) == [1, 2]
+  expect tab.name_of(css(".building"))
+    .ends_with("ducks. Noor looks fed up. Gus looks loyal. Rex looks fed up.")
+}
+
+test "in the first year they don't, whatever your rules have done" {
+  expect moody_faces(tab_on(6)) == [0, 0]
 }

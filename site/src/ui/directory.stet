@@ -2,20 +2,20 @@
 import ../art/figures { Face }
 import ../game
 import ../mail/people { colleagues }
-import ../story/goodwill { mood_at }
 import ../story/handover
 import ./parts { signed }
 
 pub view Directory() {
   <ul class="directory">
     for person in colleagues() key person {
+      mood = game.year.mood(person, game.post.messages)
       <li>
-        <Face person={person}/>
+        <Face person={person} mood={mood}/>
         <p><b>{person.label}</b> <small>" {person.job}"</small><br/>{handover.note_on(person)}</p>
         if game.year.goodwill(person, game.post.messages) is some(count) {
           <span class="goodwill" class.approve={count > 0} class.decline={count < 0}>
             <b class="merit">{signed(count)}</b>
-            if mood_at(count) is some(mood) { " " <small>{mood.label}</small> }
+            if mood is some(it) { " " <small>{it.label}</small> }
           </span>
         }
       </li>
