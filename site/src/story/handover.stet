@@ -136,3 +136,9 @@ pub table note_on(person: Person) -> Str {
   :kit     => "Gets nearly everything right, and makes sure that Odile knows."
   else     => ""
 }
+
+pub table note_next_july(person: Person) -> Str {
+  :gus => "Still has a good idea and a bigger one, but not always in that order."
+  :wen => "Has found out what saying urgent does. Sends other people's problems back."
+  else => note_on(person)
+}

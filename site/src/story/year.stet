@@ -21,6 +21,10 @@ pub fn Year.last_week(self) -> [Letter] {
   if self is :first { handover.last_week } else { handover.last_week_next_july }
 }
 
+pub fn Year.note_on(self, person: Person) -> Str {
+  if self is :first { handover.note_on(person) } else { handover.note_next_july(person) }
+}
+
 pub fn Year.memo(self) -> Str? {
   :second(last_year) = self else return none
   endings = last_year.filter_map(it => if it.kind is :ending(ending) { ending } else { none })

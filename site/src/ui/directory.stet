@@ -2,7 +2,6 @@
 import ../art/figures { Face }
 import ../game
 import ../mail/people { colleagues }
-import ../story/handover
 import ./parts { signed }
 
 pub view Directory() {
@@ -11,7 +10,7 @@ pub view Directory() {
       mood = game.year.mood(person, game.post.messages)
       <li>
         <Face person={person} mood={mood}/>
-        <p><b>{person.label}</b> <small>" {person.job}"</small><br/>{handover.note_on(person)}</p>
+        <p><b>{person.label}</b> <small>" {person.job}"</small><br/>{game.year.note_on(person)}</p>
         if game.year.goodwill(person, game.post.messages) is some(count) {
           <span class="goodwill" class.approve={count > 0} class.decline={count < 0}>
             <b class="merit">{signed(count)}</b>

@@ -39,3 +39,9 @@ test "the first year shows no goodwill" {
   expect desk.count(css(".directory li")) == 7 and counts(desk) == ""
   expect not tab_with(trip_on(each(6, 7), first_draft)).is_visible("Who's who")
 }
+
+test "the notes on Gus and Wen aren't left as they were, now that those would mislead" {
+  notes = next_july_with(Vacation(first_draft)).texts(css(".directory p"))
+  expect notes[1].ends_with("Sound on money. Forwards anything else to Noor.")
+  expect notes[3].ends_with("not always in that order.") and notes[4].contains("Has found out")
+}
