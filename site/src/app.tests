@@ -1,6 +1,10 @@
 import test_tabs { BrowserTab, css, open_blank_tab, open_tab, wait }
 import ./mail/rules { Position }
-import ./screens/helpers { go_on_to_next_july, leave, sleep_through, tab_on }
+import ./screens/helpers {
+  go_on_to_next_july, leave, next_july_with, read_verdict, sleep_through, tab_on, trip_on,
+}
+import ./story/handover { first_draft }
+import ./vacation { Vacation }
 
 with test_tabs
 
@@ -19,6 +23,22 @@ test "every screen fits a phone" {
   expect not tab.overflows_horizontally(css("html"))
   tab.click("Open Odile's letter")
   tab.click("Close")
+  expect not tab.overflows_horizontally(css("html"))
+}
+
+test "so does every screen of the second year, with all of its tabs in view" {
+  set_time_limit(120s)
+  tab = next_july_with(Vacation(first_draft))
+  tab.resize(360, 740)
+  expect not tab.overflows_horizontally(css("html"))
+  leave(tab)
+  expect not tab.overflows_horizontally(css("[role=tablist]"))
+  tab.click("Who's who")
+  expect not tab.overflows_horizontally(css("html"))
+  sleep_through(tab, 0, 7)
+  read_verdict(tab)
+  expect not tab.overflows_horizontally(css("[role=tablist]"))
+  tab.click("Who's who")
   expect not tab.overflows_horizontally(css("html"))
 }
 
@@ -125,4 +145,9 @@ test "a saved week that's been damaged starts you at your desk" {
 test "clicking about at random breaks nothing" {
   set_time_limit(120s)
   tab_on(each(1, 7)).run_random_steps(40)
+}
+
+test "nor does it in the second year" {
+  set_time_limit(120s)
+  next_july_with(trip_on(each(1, 7), first_draft)).run_random_steps(40)
 }

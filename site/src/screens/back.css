@@ -8,7 +8,7 @@ main {
 .welcome p { margin: 1rem 0 1.5rem; font-size: 1.15rem; }
 
 .records { grid-column: 1 / -1; }
-.records :global([role="tablist"]) { margin: 0; padding-inline: 1rem; }
+.records :global([role="tablist"]) { flex-wrap: wrap; row-gap: 0; margin: 0; padding-inline: 1rem; }
 .records :global([role="tab"]) { height: 2.8rem; font-weight: 700; }
 .panel { margin: 0; padding: 1rem; }
 .panel :global(tr) { --row-background: var(--paper); }

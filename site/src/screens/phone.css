@@ -38,3 +38,8 @@
 @media (width < 56rem) {
   .phone { height: auto; min-height: 26rem; border-width: 6px; border-radius: 1.6rem; }
 }
+
+/* A narrow phone has no room for the second year's three tabs and their allowances in one line. */
+@media (width < 28rem) {
+  .phone :global([role="tablist"]:has(> :nth-child(3)) [role="tab"]) { flex-direction: column; gap: 0; height: 3.4rem; }
+}

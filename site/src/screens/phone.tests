@@ -3,21 +3,36 @@ import ../mail/helpers as mail_helpers { rule, rulebook }
 import ../mail/message { Message }
 import ../mail/rules { Rulebook }
 import ../story/handover
+import ../story/helpers as story_helpers { first_year }
 import ../story/office
-import ../story/plots
-import ./helpers { tab_with, trip_on }
+import ../story/year { Year }
+import ./helpers { next_july_with, tab_with, trip_on }
 
 with test_tabs
 
-// Between them, these get every kind of answer, forwards, boasts and circles.
-const rule_sets: List<Rulebook> = [
-  handover.first_draft,
-  rulebook([
-    rule(:forward(:kit), words: ["please"]),
-    rule(:forward(:gus), from: :rex),
-    rule(:decline),
-  ]),
+data Week { rules: Rulebook, year: Year = :first }
+
+// Between them, these get every kind of answer, forwards, boasts, circles and both moods.
+const weeks: List<Week> = [
+  Week { rules: handover.first_draft },
+  Week {
+    rules: rulebook([
+      rule(:forward(:kit), words: ["please"]),
+      rule(:forward(:gus), from: :rex),
+      rule(:decline),
+    ]),
+  },
+  Week { rules: handover.first_draft, year: :second(first_year(handover.first_draft)) },
 ]
+
+fn Week.mail(self) -> List<Message> {
+  office.run(@year.plots(), "Sam", List.filled(8, @rules), year: @year).post.messages
+}
+
+fn Week.open_on(self, day: Size) -> BrowserTab {
+  trip = trip_on(day, @rules)
+  if @year is :first { tab_with(trip) } else { next_july_with(trip) }
+}
 
 // All that a message says, which is more than its body.
 fn texts_of(message: Message) -> List<Text> {
@@ -38,11 +53,11 @@ fn phrases(text: Str) -> List<Text> {
 
 // What's said anywhere in the whole week, apart from in the thread that's been read and in the
 // words that you may always see: the subjects and your own replies.
-fn secrets(rules: Rulebook, read: Size?) -> List<Text> {
-  mail = office.run(plots.all, "Sam", List.filled(8, rules)).post.messages
+fn secrets(week: Week, read: Size?) -> List<Text> {
+  mail = week.mail()
   known = mail.filter(it => it.thread == read).flat_map(texts_of)
-    + plots.all.map(plot => plot.subject)
-    + rules.map(rule => rule.reply)
+    + week.year.plots().map(plot => plot.subject)
+    + week.rules.map(rule => rule.reply)
   open = known.join("\n")
   Set.of(mail.flat_map(texts_of).flat_map(text => phrases(text)))
     .keys()
@@ -60,16 +75,16 @@ fn shown(tab: BrowserTab, secrets: [Text]) -> List<Text> {
 
 test "the beach shows no text of any thread but the one that you chose" {
   set_time_limit(120s)
-  (rules, day) = (rule_sets[each(0, 1)], each(0..7))
-  tab = tab_with(trip_on(day, rules))
-  unread = secrets(rules, none)
+  (week, day) = (weeks[each(0, 1, 2)], each(0..7))
+  tab = week.open_on(day)
+  unread = secrets(week, none)
   while tab.is_visible("Skip") {
     expect shown(tab, unread) == []
     wait(1s)
   }
 
   expect shown(tab, unread) == []
-  tab.click(css("[role=tab]:last-child"))
+  tab.click(css("[role=tab]:nth-child(2)"))
   tab.click("Edit rule 1")
   expect shown(tab, unread) == []
   tab.click("Cancel")
@@ -78,13 +93,13 @@ test "the beach shows no text of any thread but the one that you chose" {
   // On most days, the last is one of the earlier threads.
   subjects = tab.texts(css(".subject"))
   subject = subjects[each(0, subjects.size - 1)]
-  others = secrets(rules, plots.all.find_where(plot => plot.subject == subject))
+  others = secrets(week, week.year.plots().find_where(plot => plot.subject == subject))
   tab.click("Read “{subject}”")
   expect not shown(tab, unread).is_empty()
   expect shown(tab, others) == []
   tab.click("All threads")
   expect shown(tab, others) == []
-  tab.click(css("[role=tab]:last-child"))
+  tab.click(css("[role=tab]:nth-child(2)"))
   tab.click("Edit rule 1")
   expect shown(tab, others) == []
 }
@@ -92,10 +107,10 @@ test "the beach shows no text of any thread but the one that you chose" {
 // This goes by when each plot opens, and by the mail of the whole week.
 test "the phone lists each thread that has begun, today's first, and no other" {
   set_time_limit(120s)
-  (rules, day) = (rule_sets[each(0, 1)], each(0..7))
-  mail = office.run(plots.all, "Sam", List.filled(8, rules)).post.messages
+  (week, day) = (weeks[each(0, 1, 2)], each(0..7))
+  mail = week.mail()
   var todays = List<Text>(), earlier = List<Text>()
-  for plot in plots.all.filter(it => it.opens.day <= day).sorted_by(it => it.opens) {
+  for plot in week.year.plots().filter(it => it.opens.day <= day).sorted_by(it => it.opens) {
     so_far = mail.filter(it => it.subject == plot.subject and it.sent.day <= day)
     new = so_far.count(it => it.sent.day == day)
     if new > 0 {
@@ -106,6 +121,6 @@ test "the phone lists each thread that has begun, today's first, and no other" {
   }
 
   if not earlier.is_empty() { earlier.insert(0, "Earlier") }
-  tab = tab_with(trip_on(day, rules))
+  tab = week.open_on(day)
   expect tab.texts(css(".phone :is(.subject, .count, h2)")) == todays + earlier
 }

@@ -19,8 +19,8 @@ pub table Prop | sighting: Str {
   pond         | "ducks"
   party        | "a mirror ball"
   committee    | "a committee"
-  ball_pit     | "a ball pit"
-  cutout       | "a cardboard you"
+  ball_pit     | "plastic balls"
+  cutout       | "your cardboard double"
   goose        | "a goose"
   slide        | "a slide"
   dinosaur     | "a dinosaur"

@@ -55,7 +55,7 @@ test "the second year's news adds to what was left, and can clear it" {
   year = after(first_draft)
   scene = year.scene(left_alone(year, rulebook([rule(:approve)])))
   expect scene.description()
-    == "Spotted: 2 committees, your chair on a magazine cover, bees, no coffee, a picket line, ducks, a ball pit, a goose, a cardboard you, a slide, a dinosaur, an airship."
+    == "Spotted: 2 committees, your chair on a magazine cover, bees, no coffee, a picket line, ducks, plastic balls, a goose, your cardboard double, a slide, a dinosaur, an airship."
 }
 
 test "the three rules that win the first year earn no offer in the second" {
