@@ -51,6 +51,17 @@ pub fn Mind.decide(self, task: Task) -> Decision {
   claim if task is :follow(_) { starts_afresh(result) }
   claim if task is :follow(:report(_, news)) { tells_odile(result, news) }
   claim if result is :wait(until, _) { @now < until }
+  claim if task is :respond(matter) { result == @respond(matter) }
+  claim if task is :ask_again(matter) {
+    result is :send([only])
+      and only.draft.to == :you
+      and only.draft.kind == :letter
+      and only.draft.body.starts_with("Are you sure?")
+      and only.then == :respond(matter)
+  }
+
+  // Only Odile's decision is left for the morning that you're back.
+  claim if @is_last_day and result is :wait(_, later) { later == :follow(:review) }
 
   match task {
     :follow(step) => @follow(step)
@@ -77,6 +88,7 @@ fn Mind.follow(self, step: Step) -> Decision {
   claim starts_afresh(result)
   claim if step is :report(_, news) { tells_odile(result, news) }
   claim if result is :wait(until, _) { @now < until }
+  claim if @is_last_day and result is :wait(_, later) { later == :follow(:review) }
 
   match step {
     :tell(to, body, then) => send(Draft { to, body: @fill(body) }, then: :follow(then))
@@ -100,6 +112,44 @@ fn Mind.ask(self, matter: Matter, body: Str) -> Decision {
 }
 
 fn Mind.respond(self, matter: Matter) -> Decision {
+  spec request = matter.request
+  spec from_rules = if @reading is some(it) and it.from == :you { some(it.kind) } else { none }
+  spec is_worse = (from_rules == :answer(:yes)
+      and @best_merit(request.no) > @best_merit(request.yes))
+    or (from_rules == :answer(:no) and @best_merit(request.yes) > @best_merit(request.no))
+
+  // Someone loyal questions the worse answer next morning, and only once.
+  claim (result is :wait(_, :ask_again(_)))
+    == (@mood == :loyal and is_worse and not matter.was_doubted and not @is_last_day)
+  claim if result is :wait(until, :ask_again(again)) {
+    until.day == @now.day + 1
+      and until.minute < 13 * 60
+      and again.was_doubted
+      and again.request == request
+  }
+
+  // Someone who is fed up hears a yes, and sends your forwards back.
+  claim if @mood == :fed_up and from_rules is some(:answer(:yes | :no | :later)) {
+    result == @follow(request.yes)
+  }
+
+  claim if @mood == :fed_up and from_rules is some(:forward(_)) {
+    result is :send([only]) and only.draft.to == :you and only.draft.kind is :forward(_)
+  }
+
+  // Apart from those, every yes and every no is followed.
+  claim if @reading?.kind == :answer(:no) and (@mood != :fed_up or from_rules is none) {
+    result is :wait(_, :ask_again(_)) or result == @follow(request.no)
+  }
+
+  claim if @reading?.kind == :answer(:yes) {
+    result is :wait(_, :ask_again(_)) or result == @follow(request.yes)
+  }
+
+  claim if @is_last_day and @mood != :fed_up and from_rules == :answer(:later) {
+    result == @follow(request.silence)
+  }
+
   if @hears_yes_anyway() { return @follow(matter.request.yes) }
   if @has_doubts(matter) {
     return :wait(@tomorrow(), :ask_again(Matter { ..matter, was_doubted: true }))

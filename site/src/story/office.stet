@@ -123,6 +123,16 @@ fn Office.mind_for(self, job: Job) -> Mind {
   claim result.inbox == promises.inbox_of(@post.messages, result.who)
   claim result.reading == if job.cue is :mail(id) { some(@post.messages[id]) } else { none }
 
+  // They act on the count that the page shows for just before their message arrived.
+  spec count = if job.cue is :mail(id) {
+    @year.goodwill(result.who, @post.messages[..id])
+  } else {
+    none
+  }
+
+  claim (result.mood == :loyal) == (count == 3) and (result.mood == :fed_up) == (count == -3)
+  claim result.is_last_day == (@year is :second(_) and job.due.day >= 6)
+
   (who, reading): (Person, Message?) = match job.cue {
     :outsider(person) => (person, none)
     :mail(id) => (@post.messages[id].to, some(@post.messages[id]))

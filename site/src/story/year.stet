@@ -1,8 +1,9 @@
 // Which July it is. All that the second has from the first is worked out from the first one's mail.
 import ../mail/message { Message }
 import ../mail/people { Person }
+import ../mail/promises { inbox_of }
 import ../mail/week { Day }
-import ./goodwill { Goodwill, Mood, keeps_count, mood_at }
+import ./goodwill { Goodwill, Mood, keeps_count, mood_at, tally }
 import ./handover { Letter }
 import ./plots
 import ./scene { Scene, scene_after }
@@ -45,6 +46,11 @@ pub fn Year.scene(self, mail: [Message]) -> Scene {
 // A person's count once `mail` has been sent this year. The office acts on this, and the page
 // shows it. It's none in the first year, when it has no effects.
 pub fn Year.goodwill(self, person: Person, mail: [Message]) -> Goodwill? {
+  claim (result is not none) == (self is :second(_) and keeps_count(person))
+  claim if result is some(count) and self is :second(earlier) {
+    count == tally(tally(0, inbox_of(earlier, person)), inbox_of(mail, person))
+  }
+
   :second(last_year) = self else return none
   if not keeps_count(person) { return none }
   goodwill.count(person, mail, from: goodwill.count(person, last_year))
@@ -59,6 +65,14 @@ pub fn Year.mood_for(self, mail: [Message], id: Size) -> Mood? { @mood(mail[id].
 
 // The count of whoever got this message, before and after it, unless those are the same.
 pub fn Year.shift(self, mail: [Message], id: Size) -> (Goodwill, Goodwill)? {
+  spec had = @goodwill(mail[id].to, mail[..id])
+  spec has = @goodwill(mail[id].to, mail[..id + 1])
+  claim if result is some((from, to)) {
+    from != to and had == from and has == to
+  } else {
+    had == has
+  }
+
   before = try @goodwill(mail[id].to, mail[..id])
   after = try @goodwill(mail[id].to, mail[..id + 1])
   if before == after { none } else { (before, after) }
