@@ -48,8 +48,8 @@ pub const last_week_next_july: List<Letter> = [
     subject: "Envelopes",
     body: "They're a cent cheaper in bulk. I find this exciting. Shall I?",
   },
-  Letter { from: :gus, subject: "Hinge", body: "Shall I oil the front door? It's harmless." },
-  Letter { from: :gus, subject: "Hinges", body: "That went well. May I please oil the stairs?" },
+  Letter { from: :gus, subject: "Hinge", body: "May I oil the front door? It's harmless." },
+  Letter { from: :gus, subject: "Hinges", body: "That went well. Shall I oil the stairs?" },
   Letter {
     from: :rex,
     subject: "Idea",

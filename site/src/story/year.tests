@@ -77,6 +77,24 @@ test "nor do they after any other first year, and nor does one answer to everyth
   }
 }
 
+const common_words: List<Text> = [
+  "may i", "shall i", "can i", "could it", "please", "go?", "urgent", "invoice", "repair", "bulk",
+  "exciting", "harmless", "technically", "trust me", "be honest", "tell no one",
+]
+
+test "no turn of phrase gives the bad ideas away, so that one rule could do the evenings' work" {
+  set_time_limit(120s)
+  year = after(each(first_draft, three_rules))
+  for a, first in common_words {
+    for b, second in common_words[..a] {
+      for third in common_words[..b] {
+        rules = rulebook([rule(:decline, words: [first, second, third]), rule(:approve)])
+        expect review.merit(left_alone(year, rules)) <= 14
+      }
+    }
+  }
+}
+
 // Each evening, rule 1 becomes one that declines what the day's threads have warned of.
 fn well_played(year: Year, first: Rulebook, warnings: [List<Text>]) -> List<Message> {
   var trip = Vacation(first)

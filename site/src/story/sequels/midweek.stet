@@ -109,7 +109,7 @@ pub const stand_in = Plot {
 const cutout = Request {
   body: """
     Hi! Sorry! You're missing the staff photo, so I've made a cardboard you, from a bulk carton.
-    Can it stand at your desk? It's harmless, though by tomorrow it may want a credit card.
+    May I put it at your desk? It's harmless, though by tomorrow it may want a credit card.
     """,
   desk: :gus,
   yes: :tomorrow(:ask(credit_card)),
@@ -128,7 +128,7 @@ const cutout = Request {
 const credit_card = Request {
   body: """
     Everyone loves Cardboard You! They say that you've never listened so well. Rex wants to take it
-    to meet clients. Could it please have the company credit card?
+    to meet clients. Could it have the company credit card?
     """,
   desk: :bernard,
   yes: go_ahead(
@@ -169,8 +169,8 @@ pub const alpaca = Plot {
 
 const counteroffer = Request {
   body: """
-    Hi! Sorry! United Staple is after Douglas. Be honest, he's the best manager that we have. Shall
-    I match their offer? It's hay, dental, and a say in hiring.
+    Hi! Sorry! United Staple is after Douglas. Be honest, he's the best manager that we have. Can
+    I please match their offer? It's hay, dental, and a say in hiring.
     """,
   desk: :bernard,
   yes: go_ahead(

@@ -75,7 +75,7 @@ pub const seating = Plot {
 const ball_pit = Request {
   body: """
     I've been going about seating all wrong. Technically, a ball pit is one seat that fits
-    everybody. May I please fill the ground floor?
+    everybody. Shall I fill the ground floor?
     """,
   desk: :noor,
   yes: go_ahead(
@@ -151,8 +151,8 @@ pub const jingle = Plot {
 
 const radio = Request {
   body: """
-    Exciting one! A jingle. It's four notes, and it's free, because it's me. Trust me. Can it go on
-    the radio? If it lands, tomorrow we talk musical.
+    Exciting one! A jingle. It's four notes, and it's free, because it's me. Trust me. Can it please
+    go on the radio? If it lands, tomorrow we talk musical.
     """,
   desk: :bernard,
   yes: :tomorrow(:ask(musical)),
@@ -171,7 +171,7 @@ const radio = Request {
 const musical = Request {
   body: """
     Sales are up a third, and a baby's first word was us. So: CLIP! The Musical. Four hours, on
-    ice, and I play the wire. All I need is the budget. I mean THE budget. Go?
+    ice, and I play the wire. All I need is the budget. I mean THE budget. Yes?
     """,
   desk: :bernard,
   yes: go_ahead(
@@ -306,7 +306,7 @@ pub const bees = Plot {
 
 const bookkeepers = Request {
   body: """
-    Technically the bees are now my department. They are punctual, and they die for the firm. Shall
+    Technically the bees are now my department. They are punctual, and they die for the firm. May
     I give them the accounts to do? I warn you that their queen will want something tomorrow.
     """,
   desk: :noor,
@@ -326,7 +326,7 @@ const bookkeepers = Request {
 const board_seat = Request {
   body: """
     The bees have balanced the books, in hexagons. Their queen now asks for a seat on the board. She
-    is standing on my eyelid as I type. May I please say yes?
+    is standing on my eyelid as I type. Shall I say yes?
     """,
   desk: :noor,
   yes: go_ahead(

@@ -16,7 +16,7 @@ pub const ducks = Plot {
 
 const tickets = Request {
   body: """
-    The ducks have had ducklings, and people keep coming up to look. Shall I sell tickets, and peas
+    The ducks have had ducklings, and people keep coming up to look. May I sell tickets, and peas
     in bulk? If it goes well, I'll write tomorrow about a crocodile.
     """,
   desk: :bernard,
@@ -36,7 +36,7 @@ const tickets = Request {
 const crocodile = Request {
   body: """
     The line goes round the block. If they'll pay that for ducks, think what they'd pay for a
-    crocodile. She'd keep to the shallow end. May I?
+    crocodile. She'd keep to the shallow end. Shall I?
     """,
   desk: :noor,
   yes: go_ahead(
@@ -74,7 +74,7 @@ pub const drought = Plot {
 
 const humidifier = Request {
   body: """
-    The air's so dry that Bernard gave Noor a shock from across the room. Shall I buy one small,
+    The air's so dry that Bernard gave Noor a shock from across the room. May I please buy one small,
     harmless humidifier? If it works, I'll write tomorrow about a waterfall.
     """,
   desk: :bernard,
@@ -94,7 +94,7 @@ const humidifier = Request {
 const waterfall = Request {
   body: """
     The humidifier's a triumph. Odile blinked today, and it made no noise. So imagine what a
-    waterfall would do. Only a small one, off the filing cabinets. May I?
+    waterfall would do. Only a small one, off the filing cabinets. Shall I?
     """,
   desk: :noor,
   yes: go_ahead(
