@@ -77,3 +77,16 @@ test "the first year's threads say nothing of goodwill" {
   tab.click("Read “Nine million clips”")
   expect tab.count(css(".shift, .overruled")) == 0 and tab.count(css(".automatic")) == 3
 }
+
+test "a thread that's open follows another tab's replay of the same evening" {
+  tab = second_monday(rule(:decline, from: :rex))
+  tab.click("Read “Sonic identity”")
+  saved = tab.stored(:local, "nineteenth") else panic("nothing was saved")
+  tab.store(
+    :local,
+    "nineteenth",
+    saved.replace(`"decline","reply":"Noted."`, `"approve","reply":"Noted."`),
+  )
+  expect tab.texts(css(".automatic .shift")) == ["Rex: −3 to −2"]
+  expect tab.count(css(".overruled")) == 0
+}
