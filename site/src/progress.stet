@@ -23,6 +23,7 @@ pub type Choice =
   | change_rule(opened: Rule, change: Change)
   | undo_change
   | read_thread(Size)
+  | open_thread(Size)
   | next_day
   | learn_ending(Ending)
   | next_july
@@ -44,6 +45,11 @@ pub fn Progress.choose(edit self, choice: Choice, seen: Progress) -> Outcome {
   // A change can't cost you any rule but the one that you opened.
   claim if choice is :change_rule(opened, _) {
     every rule in old @vacation.rules() { rule == opened or @vacation.rules().has(rule) }
+  }
+
+  // Opening a download always works on the beach, and uses up nothing.
+  claim if choice is :open_thread(number) and old @vacation.has_downloaded(number) {
+    self == old self and if @vacation.place() == :beach { result != :refused }
   }
 
   // Only starting over throws a week away. That and next July put you at your desk, with your
@@ -83,6 +89,7 @@ fn Progress.apply(edit self, choice: Choice) -> Bool {
       return @vacation.rules()[change.from] == opened and @vacation.change_rule(change)
     :undo_change => @vacation.undo_change()
     :read_thread(number) => return @vacation.read_thread(number)
+    :open_thread(number) => return @vacation.open_thread(number)
     :next_day => @vacation.next_day()
     :learn_ending(ending) => {
       @knows_ending = true

@@ -1,5 +1,6 @@
 // All that you choose: the rules that you leave, and what you read and change on each evening.
 import json { Json }
+import ./mail/message { Message }
 import ./mail/rules { Position, Rule, Rulebook, rule_count }
 import ./mail/week { days_away }
 
@@ -53,6 +54,40 @@ pub fn Vacation.read_thread(edit self, thread: Size) -> Bool {
   if @place() != :beach or (@tonight().read else thread) != thread { return false }
   @evenings[@today()].read = thread
   true
+}
+
+// A download opens for free, and any other thread has to be today's one.
+pub fn Vacation.open_thread(edit self, thread: Size) -> Bool {
+  spec is_free = old @has_downloaded(thread)
+  claim result == (old @place() == :beach and (is_free or (old self).tonight().read is none))
+  claim if is_free or not result { identical(self, old self) } else { @tonight().read == thread }
+  claim @tonight().change == (old self).tonight().change and keeps_the_day(old self, self)
+
+  if @has_downloaded(thread) { @place() == :beach } else { @read_thread(thread) }
+}
+
+pub fn Vacation.has_downloaded(self, thread: Size) -> Bool {
+  claim result == any evening in @evenings { evening.read == thread }
+
+  @was_read_since(thread, 0)
+}
+
+// The part of `mail` that's on your phone. Reading a thread gets its mail so far, and no more.
+pub fn Vacation.downloaded(self, mail: [Message]) -> List<Message> {
+  claim result == mail.filter(message => any day in 0..@evenings.size {
+    @evenings[day].read == message.thread and message.sent.day <= day
+  })
+
+  // However many downloads you have, you see today's mail in one thread at most.
+  claim every message in result {
+    if message.sent.day >= @today() { @tonight().read == message.thread }
+  }
+
+  mail.filter(message => @was_read_since(message.thread, message.sent.day))
+}
+
+fn Vacation.was_read_since(self, thread: Size, day: Size) -> Bool {
+  @evenings.find_last_where(evening => evening.read == thread) is some(last) and last >= day
 }
 
 // On the beach, the rule that you've changed today can be changed again, and the others can't.

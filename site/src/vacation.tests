@@ -1,4 +1,6 @@
 import ./mail/helpers { rule, rulebook }
+import ./story/handover
+import ./story/helpers as story_helpers { first_year }
 
 fn named(name: Str) -> Rule { rule(:approve, words: [name]) }
 
@@ -52,6 +54,52 @@ test "one thread can be read each day, as often as you like" {
   expect vacation.read_thread(2) and vacation.read_thread(2) and not vacation.read_thread(0)
   vacation.next_day()
   expect vacation.read_thread(0)
+}
+
+test "a download opens before or after the day's thread, and uses up nothing" {
+  var vacation = on_beach()
+  expect not vacation.has_downloaded(2) and vacation.open_thread(2)
+  vacation.next_day()
+  expect vacation.open_thread(2) and vacation.tonight() == Evening {}
+  expect vacation.open_thread(0) and vacation.open_thread(2) and not vacation.open_thread(1)
+  expect vacation.tonight() == Evening { read: 0 }
+}
+
+type ThreadNumber = Int where 0 <= it <= 5
+type Tap = sleep | open(ThreadNumber) | read(ThreadNumber)
+
+// The model is a phone that keeps a copy of each thread as it's read.
+test "your downloads have just the mail that you spent a day's signal on" (taps: List<Tap>) {
+  mail = first_year(handover.first_draft)
+  var vacation = on_beach(), kept = Map<Int, List<Message>>(), today = 0, chosen: Int? = none
+  for tap in taps {
+    match tap {
+      :sleep => if today < 6 {
+        vacation.next_day()
+        today += 1
+        chosen = none
+      }
+      :open(thread) if kept.has(thread) => expect vacation.open_thread(thread)
+      :open(thread) | :read(thread) => {
+        if chosen is none {
+          chosen = thread
+          kept[thread] = mail.filter(it => it.thread == thread and it.sent.day <= today)
+        }
+
+        opens = if tap is :open(_) {
+          vacation.open_thread(thread)
+        } else {
+          vacation.read_thread(thread)
+        }
+
+        expect opens == (chosen == thread)
+      }
+    }
+
+    expect vacation.tonight().read == chosen
+    expect vacation.downloaded(mail)
+      == kept.values().flat_map(it => it).sorted_by(it => mail.find(it) else 0)
+  }
 }
 
 test "you're back after seven evenings, and stay back" {
