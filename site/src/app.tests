@@ -133,6 +133,19 @@ test "a week that an earlier build saved still opens, and ends as it did" {
   expect tab.value("Your name") == "Ada" and tab.is_disabled("Your name")
 }
 
+test "the threads that you read under an earlier build count as downloaded" {
+  (first_rules, _) = old_save.cut_text(`"evenings"`)
+  tab = open_blank_tab()
+  tab.store(:local, "nineteenth", first_rules + `"evenings":[{"read":1},{"read":2},{}]}}`)
+  tab.visit("/")
+  expect tab.texts(css(".thread-row:has(.downloaded) .subject")) == ["Quick favor", "Wire"]
+  tab.click("Read “Quick favor”")
+  expect tab.count(css(".mail")) == 3
+  tab.click("All threads")
+  tab.click("Read “Wire”")
+  expect tab.count(css(".mail")) == 6 and tab.is_visible("Mail 1 to read")
+}
+
 test "a saved week that's been damaged starts you at your desk" {
   tab = tab_on(2)
   saved = tab.stored(:local, "nineteenth") else panic("nothing was saved")

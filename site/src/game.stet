@@ -76,6 +76,8 @@ pub fn undo_change() { _ = choose(:undo_change) }
 
 pub fn read_thread(number: Size) -> Bool { choose(:read_thread(number)) == :done }
 
+pub fn open_thread(number: Size) -> Bool { choose(:open_thread(number)) == :done }
+
 // The new day takes a moment to dawn, so a double click can't lose you one.
 pub action next_day() {
   skip if running

@@ -47,7 +47,7 @@ test "threads that had no mail today are listed under Earlier, with all of their
 
 fn readable(tab: BrowserTab) -> List<Text> { tab.texts(css(".thread-row:enabled .subject")) }
 
-test "an earlier thread is the day's one thread, even if you've read it before" {
+test "an earlier thread is the day's one thread, unless you've read it before" {
   tab = tab_on(2)
   tab.click("Read “Wire”")
   expect tab.count(css(".mail")) == 6
@@ -60,7 +60,10 @@ test "an earlier thread is the day's one thread, even if you've read it before" 
   expect readable(tab).size == 12 and tab.count(css(".thread-row")) == 12
   tab.click("Read “Wire”")
   tab.click("All threads")
-  expect readable(tab) == ["Wire"]
+  expect readable(tab).size == 12
+  tab.click("Read “Quick favor”")
+  tab.click("All threads")
+  expect readable(tab) == ["Quick favor", "Wire"]
 }
 
 test "a rule is tried on an earlier thread that you've read" {

@@ -29,7 +29,9 @@
 .scroller { flex: 1; align-content: start; min-height: 0; overflow-y: auto; }
 .reading { display: grid; gap: 1rem; padding: 0.5rem 0.8rem 1.2rem; outline-offset: -3px; }
 .rules > li { padding-inline: 0.8rem; }
-.changed { display: flex; align-items: center; justify-content: space-between; gap: 0.5rem; }
+.changed, .newer { display: flex; align-items: center; justify-content: space-between; gap: 0.5rem; }
+.newer { background: var(--manila); }
+.newer button { flex: none; }
 .earlier { margin: 0; padding: 0.4rem 0.9rem; background: var(--line); font: 700 0.82rem/1.4 var(--font-mono); }
 
 .toolbar { display: flex; align-items: center; gap: 0.2rem; padding: 0.3rem; border-bottom: 1px solid var(--line); }

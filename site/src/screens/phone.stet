@@ -15,6 +15,7 @@ type App = mail | rules | people
 
 pub view Phone(day: Size) {
   var app = App.mail
+  var last_opened: Size? = none
 
   live apps = App.all.filter(it => it != :people or game.is_second_year)
   live tonight = game.trip.tonight()
@@ -42,7 +43,7 @@ pub view Phone(day: Size) {
         :mail => <MailApp
           key={day}
           day={day}
-          chosen={@todays_thread}
+          last_opened={edit @last_opened}
           on.change_rule={@app = :rules}
         />
         :rules => <RulesApp samples={letters_to_you(@todays_thread)}/>
@@ -59,27 +60,49 @@ view Allowance(name: Str, left: Str, is_used: Bool) {
   </span>
 }
 
-view MailApp(day: Size, chosen: Thread?, on.change_rule) {
-  var is_open = chosen is not none
+view MailApp(day: Size, edit last_opened: Size?, on.change_rule) {
+  live has_signal = game.trip.tonight().read is none
+  live shown = download(@last_opened) else download(game.trip.tonight().read)
+  var is_open = @shown is not none
 
-  if @is_open and chosen is some(thread) {
+  fn open(number: Size) {
+    @is_open = game.open_thread(number)
+    if @is_open { @last_opened = number }
+  }
+
+  if @is_open and @shown is some(thread) {
+    mail = game.trip.downloaded(thread.messages)
+    newer = thread.messages.size - mail.size
     <header class="toolbar">
       <button class="ghost icon" aria-label="All threads" autofocus on.click={@is_open = false}>
         <Icon name={icons.chevron_left}/>
       </button>
       <h2>{thread.subject}</h2>
     </header>
+    if newer > 0 {
+      <p class="hint newer">
+        <span>"{newer.with_noun("newer message isn't", "newer messages aren't")} downloaded."</span>
+        <button
+          class="small"
+          disabled={not @has_signal}
+          on.click={_ = game.read_thread(thread.number)}
+        >
+          if @has_signal { "Use today's signal" } else { "No signal left today" }
+        </button>
+      </p>
+    }
     <div class="scroller reading" tabindex="0">
-      <Reader thread={thread}/>
+      <Reader thread={Thread { ..thread, messages: mail }}/>
       <button on.click={on.change_rule()}>"Look at your rules"</button>
     </div>
   } else {
     <p class="hint">
-      if chosen is none {
+      if @has_signal {
         "Today's threads come first. There's signal enough to read one."
       } else {
         "That was today's signal. You can read another tomorrow."
       }
+      " Downloads are free to open."
     </p>
     <div class="scroller">
       (todays, earlier) = split_by_day(game.threads, day)
@@ -88,12 +111,17 @@ view MailApp(day: Size, chosen: Thread?, on.change_rule) {
         <ThreadRow
           thread={thread}
           mail={if at < todays.size { thread.mail_on(day) } else { thread.messages }}
-          disabled={chosen is some(it) and it.number != thread.number}
-          on.click={@is_open = game.read_thread(thread.number)}
+          disabled={not @has_signal and not game.trip.has_downloaded(thread.number)}
+          on.click={open(thread.number)}
         />
       }
     </div>
   }
+}
+
+// The thread with this number, if it's been downloaded. Another tab may have replayed the week.
+fn download(number: Size?) -> Thread? {
+  game.threads.first_where(it => it.number == number and game.trip.has_downloaded(it.number))
 }
 
 view RulesApp(samples: [Letter]) {

@@ -1,4 +1,4 @@
-import test_tabs { BrowserTab, css, wait }
+import test_tabs { BrowserTab, css, open_tab, wait }
 import ../mail/helpers as mail_helpers { rule, rulebook }
 import ../mail/message { Message }
 import ../mail/rules { Rulebook }
@@ -6,7 +6,10 @@ import ../story/handover
 import ../story/helpers as story_helpers { first_year }
 import ../story/office
 import ../story/year { Year }
-import ./helpers { next_july_with, tab_with, trip_on }
+import ./helpers {
+  fall_behind, go_on_to_next_july, leave, next_july_with, read_verdict, sleep_through, tab_on,
+  tab_with, trip_on,
+}
 
 with test_tabs
 
@@ -123,4 +126,151 @@ test "the phone lists each thread that has begun, today's first, and no other" {
   if not earlier.is_empty() { earlier.insert(0, "Earlier") }
   tab = week.open_on(day)
   expect tab.texts(css(".phone :is(.subject, .count, h2)")) == todays + earlier
+}
+
+fn downloads(tab: BrowserTab) -> List<Text> {
+  tab.texts(css(".thread-row:has(.downloaded) .subject"))
+}
+
+fn allowances(tab: BrowserTab) -> List<Text> { tab.texts(css(".allowance")) }
+
+// Opens a thread from the list, counts its messages, and goes back.
+fn read(tab: BrowserTab, subject: Str) -> Int {
+  tab.click("Read “{subject}”")
+  expect tab.texts(css(".toolbar h2")) == [subject]
+  count = tab.count(css(".mail"))
+  tab.click("All threads")
+  count
+}
+
+// Reads one of these each evening from Monday, and ends on the morning after the last.
+fn tab_after_reading(subjects: [Text]) -> BrowserTab {
+  tab = tab_on(0)
+  for day, subject in subjects {
+    _ = read(tab, subject)
+    sleep_through(tab, day, day + 1)
+  }
+
+  tab
+}
+
+test "a thread that you read on Monday is downloaded, and opens for free on Tuesday" {
+  tab = tab_on(0)
+  expect downloads(tab) == [] and not tab.is_visible("Downloaded")
+  _ = read(tab, "Quick favor")
+  sleep_through(tab, 0, 1)
+  expect tab.texts(css(".earlier ~ * .subject")) == ["Quick favor", "Wire"]
+  expect downloads(tab) == ["Quick favor"] and tab.texts(css(".downloaded")) == ["Downloaded"]
+  expect tab.attribute("Read “Quick favor”", "aria-description") == "Downloaded"
+  expect tab.attribute("Read “Wire”", "aria-description") is none
+  expect tab.texts(css(".phone .hint"))[0].ends_with("to read one. Downloads are free to open.")
+  tab.click("Read “Quick favor”")
+  expect tab.count(css(".mail")) == 3 and tab.count(css(".newer")) == 0
+  expect tab.texts(css(".mail .stamp, .news .merit")) == ["Rule 3 · Decline", "+2"]
+  expect allowances(tab) == ["1 to read", "1 to change"]
+}
+
+test "once the signal is used, you can go back and forth between downloads, and change a rule" {
+  tab = tab_after_reading(["Quick favor"])
+  expect ["Quick favor", "Wire", "Quick favor", "Wire"].map(it => read(tab, it)) == [3, 6, 3, 6]
+  expect allowances(tab) == ["done", "1 to change"] and downloads(tab) == ["Quick favor", "Wire"]
+  expect tab.is_disabled("Read “Bees”")
+  expect tab.texts(css(".phone .hint"))[0].ends_with("tomorrow. Downloads are free to open.")
+  tab.click("Rules 1 to change")
+  tab.click("Edit rule 5")
+  tab.click("Stall")
+  tab.click("Save rule")
+  expect allowances(tab) == ["done", "done"]
+}
+
+test "coming back from your rules shows the download that you were reading" {
+  tab = tab_after_reading(["Quick favor"])
+  _ = read(tab, "Wire")
+  tab.click("Read “Quick favor”")
+  tab.click("Look at your rules")
+  tab.click("Mail done")
+  expect tab.texts(css(".toolbar h2")) == ["Quick favor"]
+}
+
+test "downloads survive a reload" {
+  tab = tab_after_reading(["Quick favor", "Wire"])
+  tab.reload()
+  expect downloads(tab) == ["Quick favor", "Wire"]
+  expect (read(tab, "Quick favor"), read(tab, "Wire")) == (3, 6)
+  expect allowances(tab) == ["1 to read", "1 to change"]
+}
+
+test "seven downloads all open on Sunday, the week ends as it did, and next July has none" {
+  set_time_limit(120s)
+  subjects: List<Text> = [
+    "Quick favor",
+    "Wire",
+    "Request for comment",
+    "Morale",
+    "Just a formality",
+    "Savings",
+    "Payday",
+  ]
+  tab = tab_after_reading(subjects[..6])
+  _ = read(tab, "Payday")
+  expect downloads(tab) == subjects
+  expect subjects.map(it => read(tab, it)) == [3, 6, 3, 4, 5, 4, 6]
+  sleep_through(tab, 6, 7)
+  read_verdict(tab)
+  expect tab.texts(css(".verdict h3, .score"))
+    == ["Out of office", "Odile scored your week at −5. An offer takes +10."]
+
+  go_on_to_next_july(tab)
+  leave(tab)
+  expect downloads(tab) == []
+  _ = read(tab, "Routine matter")
+  sleep_through(tab, 0, 2)
+  tab.click("Read “Routine matter”")
+  expect tab.count(css(".mail")) == 5 and tab.texts(css(".mail .shift")) == ["Noor: −2 to −3"]
+  expect allowances(tab) == ["1 to read", "1 to change"]
+  tab.click("Start over")
+  tab.click(each("Replay this year", "Begin again from the first year"))
+  leave(tab)
+  expect tab.texts(css("h1")) == ["Monday the 12th"] and downloads(tab) == []
+}
+
+test "mail that has come since a download takes the day's signal, but only if you ask for it" {
+  tab = tab_after_reading(["Your chair"])
+  expect tab.texts(css(".subject"))[0] == "Your chair" and downloads(tab) == ["Your chair"]
+  tab.click("Read “Your chair”")
+  expect tab.count(css(".mail")) == 3 and tab.count(css(".news")) == 0
+  expect tab.is_visible("3 newer messages aren't downloaded.")
+  expect allowances(tab) == ["1 to read", "1 to change"]
+  tab.press_in("Use today's signal", "enter")
+  expect tab.count(css(".mail")) == 6 and tab.count(css(".newer")) == 0
+  expect allowances(tab) == ["done", "1 to change"] and tab.is_focused(css("[role=tabpanel]"))
+  sleep_through(tab, 1, 2)
+  expect read(tab, "Your chair") == 6 and allowances(tab) == ["1 to read", "1 to change"]
+}
+
+test "a download's newer mail can't be a second thread of the day, even from another tab" {
+  (tab, other) = (tab_after_reading(["Your chair"]), open_tab("/"))
+  tab.click("Read “Your chair”")
+  expect read(other, "Bees") == 3
+  expect tab.is_disabled("No signal left today") and tab.count(css(".mail")) == 3
+}
+
+test "a tab that has fallen behind can't get newer mail with signal that's been used" {
+  (tab, ahead) = (tab_after_reading(["Your chair"]), open_tab("/", browser: "ahead"))
+  tab.click("Read “Your chair”")
+  ahead.store(:local, "nineteenth", tab.stored(:local, "nineteenth"))
+  _ = read(ahead, "Bees")
+  fall_behind(tab, ahead)
+  tab.click("Use today's signal")
+  expect tab.is_disabled("No signal left today") and tab.count(css(".mail")) == 3
+}
+
+test "an open download closes if another tab replays the week without it" {
+  tab = tab_after_reading(["Quick favor"])
+  tab.click("Read “Quick favor”")
+  other = open_tab("/", browser: "other")
+  leave(other)
+  sleep_through(other, 0, 1)
+  tab.store(:local, "nineteenth", other.stored(:local, "nineteenth"))
+  expect tab.count(css(".toolbar")) == 0 and downloads(tab) == []
 }

@@ -21,4 +21,5 @@
 .progress.doubted { color: var(--amber); }
 small { color: var(--faded); font-weight: 400; }
 .stamps { display: flex; flex-wrap: wrap; gap: 0.3rem; margin-top: 0.3rem; }
+.downloaded { display: flex; align-items: center; gap: 0.2rem; margin-inline-start: auto; color: var(--ink); font-weight: 700; }
 .stamps:empty { display: none; }

@@ -1,4 +1,5 @@
 // What can be seen of a thread without opening it.
+import icons { Icon }
 import ../art/figures { Face }
 import ../game
 import ../mail/message { Message }
@@ -10,7 +11,8 @@ pub view ThreadRow(thread: Thread, mail: [Message], ...button) {
   writers = thread.writers()
   main_writer = writers.first_where(it => it.is_colleague) else writers[0]
   is_doubted = game.doubted.has(thread.number)
-  <button class="plain thread-row" aria-label="Read “{thread.subject}”" ...>
+  is_downloaded = game.trip.has_downloaded(thread.number)
+  <button class="plain thread-row" aria-label="Read “{thread.subject}”" aria-description={if is_downloaded { some("Downloaded") } else { none }} ...>
     <Face person={main_writer}/>
     <span class="about">
       <span class="top">
@@ -31,6 +33,7 @@ pub view ThreadRow(thread: Thread, mail: [Message], ...button) {
       </span>
       <span class="stamps">
         for at, message in mail key at { <Stamp post={game.post} message={message}/> }
+        if is_downloaded { <small class="downloaded"><Icon name={icons.download}/>"Downloaded"</small> }
       </span>
     </span>
   </button>
