@@ -17,7 +17,12 @@ test "every screen fits a phone" {
   leave(tab)
   tab.click("Read “Wire”")
   expect not tab.overflows_horizontally(css("html"))
-  sleep_through(tab, 0, 6)
+  sleep_through(tab, 0, 1)
+  tab.click("Read “Thinking outside the clip”")
+  sleep_through(tab, 1, 2)
+  tab.click("Read “Thinking outside the clip”")
+  expect not tab.overflows_horizontally(css(".newer"))
+  sleep_through(tab, 2, 6)
   expect tab.count(css(".thread-row")) == 16 and not tab.overflows_horizontally(css("html"))
   sleep_through(tab, 6, 7)
   expect not tab.overflows_horizontally(css("html"))

@@ -2,6 +2,7 @@
 import icons { Icon }
 import widgets/tabs { Panel, Tabs }
 import ../game
+import ../mail/message { Message }
 import ../mail/rules { Position, rule_count }
 import ../story/handover { Letter }
 import ../story/threads { Thread, split_by_day }
@@ -19,7 +20,6 @@ pub view Phone(day: Size) {
 
   live apps = App.all.filter(it => it != :people or game.is_second_year)
   live tonight = game.trip.tonight()
-  live todays_thread = game.threads.first_where(thread => thread.number == @tonight.read)
 
   <section class="phone" aria-label="Your phone">
     <p class="status-bar">
@@ -46,7 +46,7 @@ pub view Phone(day: Size) {
           last_opened={edit @last_opened}
           on.change_rule={@app = :rules}
         />
-        :rules => <RulesApp samples={letters_to_you(@todays_thread)}/>
+        :rules => <RulesApp samples={letters_to_you(game.trip.downloaded(game.post.messages))}/>
         :people => <div class="scroller" tabindex="0"><Directory/></div>
       }
     </Panel>
@@ -153,15 +153,14 @@ view RulesApp(samples: [Letter]) {
     <RuleEditor
       position={position}
       samples={samples}
-      samples_label="Of the mail to you in today's thread"
+      samples_label="Of the mail to you that you've downloaded"
       on.close={@editing = none}
     />
   }
 }
 
-fn letters_to_you(read: Thread?) -> List<Letter> {
-  thread = read else return []
-  thread.messages
+fn letters_to_you(mail: [Message]) -> List<Letter> {
+  mail
     .filter(it => it.to == :you and it.fate != :circled)
     .map(it => Letter { from: it.from, subject: it.subject, body: it.body })
 }

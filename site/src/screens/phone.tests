@@ -54,11 +54,11 @@ fn phrases(text: Str) -> List<Text> {
   found
 }
 
-// What's said anywhere in the whole week, apart from in the thread that's been read and in the
+// What's said anywhere in the whole week, apart from in the mail that's been read and in the
 // words that you may always see: the subjects and your own replies.
-fn secrets(week: Week, read: Size?) -> List<Text> {
+fn secrets(week: Week, read: [Message]) -> List<Text> {
   mail = week.mail()
-  known = mail.filter(it => it.thread == read).flat_map(texts_of)
+  known = read.flat_map(texts_of)
     + week.year.plots().map(plot => plot.subject)
     + week.rules.map(rule => rule.reply)
   open = known.join("\n")
@@ -80,7 +80,7 @@ test "the beach shows no text of any thread but the one that you chose" {
   set_time_limit(120s)
   (week, day) = (weeks[each(0, 1, 2)], each(0..7))
   tab = week.open_on(day)
-  unread = secrets(week, none)
+  unread = secrets(week, [])
   while tab.is_visible("Skip") {
     expect shown(tab, unread) == []
     wait(1s)
@@ -96,7 +96,7 @@ test "the beach shows no text of any thread but the one that you chose" {
   // On most days, the last is one of the earlier threads.
   subjects = tab.texts(css(".subject"))
   subject = subjects[each(0, subjects.size - 1)]
-  others = secrets(week, week.year.plots().find_where(plot => plot.subject == subject))
+  others = secrets(week, week.mail().filter(it => it.subject == subject))
   tab.click("Read “{subject}”")
   expect not shown(tab, unread).is_empty()
   expect shown(tab, others) == []
@@ -105,6 +105,33 @@ test "the beach shows no text of any thread but the one that you chose" {
   tab.click(css("[role=tab]:nth-child(2)"))
   tab.click("Edit rule 1")
   expect shown(tab, others) == []
+}
+
+// Each evening reads the last of the day's threads, which has usually just begun.
+test "nor does it show mail that has come since you downloaded its thread" {
+  set_time_limit(120s)
+  week = weeks[each(0, 1, 2)]
+  tab = week.open_on(0)
+  var known = List<Message>()
+  for day in 0..7 {
+    subject = tab.texts(css(".thread-row:not(.earlier ~ *) .subject")).last() else panic("no mail")
+    tab.click("Read “{subject}”")
+    if tab.is_visible("Use today's signal") { tab.click("Use today's signal") }
+    tab.click("All threads")
+    known += week.mail().filter(it => it.subject == subject and it.sent.day <= day)
+    unread = secrets(week, known)
+    for download in downloads(tab) {
+      tab.click("Read “{download}”")
+      expect shown(tab, unread) == []
+      tab.click("All threads")
+    }
+
+    tab.click(css("[role=tab]:nth-child(2)"))
+    tab.click("Edit rule 1")
+    expect shown(tab, unread) == []
+    tab.click("Cancel")
+    if day < 6 { sleep_through(tab, day, day + 1) }
+  }
 }
 
 // This goes by when each plot opens, and by the mail of the whole week.
@@ -273,4 +300,47 @@ test "an open download closes if another tab replays the week without it" {
   sleep_through(other, 0, 1)
   tab.store(:local, "nineteenth", other.stored(:local, "nineteenth"))
   expect tab.count(css(".toolbar")) == 0 and downloads(tab) == []
+}
+
+// Opens rule 1, and has it take anyone's mail.
+fn try_rule(tab: BrowserTab) {
+  tab.click("Rules 1 to change")
+  tab.click("Edit rule 1")
+  tab.type("When mail is from", "Anyone")
+}
+
+const tried = "Of the mail to you that you've downloaded, this would get"
+
+test "a rule is tried on all of your downloads, on an evening when you've read nothing" {
+  tab = tab_after_reading(["Quick favor", "Wire"])
+  try_rule(tab)
+  for word in ["gift cards", "invoice"] {
+    tab.type("And mentions any of", word)
+    tab.press("enter")
+  }
+
+  expect tab.texts(css(".preview")) == ["{tried} 2: “Quick favor”, “Wire”."]
+  tab.type("Place in the list", "4")
+  expect tab.texts(css(".preview")) == ["{tried} none."]
+}
+
+// Gus's two messages about your chair came before and after the other two.
+test "the mail that a rule would get is named oldest first, whichever thread you read first" {
+  tab = tab_after_reading(["Wire", "Your chair", "Quick favor"])
+  try_rule(tab)
+  expect tab.texts(css(".preview"))
+    == ["{tried} 4: “Your chair is still…”, “Quick favor”, “Wire”, “I have “Make it…”."]
+}
+
+test "a rule isn't tried on mail that has come since a download" {
+  tab = tab_after_reading(["Your chair"])
+  try_rule(tab)
+  expect tab.texts(css(".preview")) == ["{tried} 1: “Your chair”."]
+}
+
+// Gus doesn't write to you about the bees until Tuesday.
+test "there's no line about trying a rule until you've downloaded some mail to you" {
+  tab = if each(true, false) { tab_on(0) } else { tab_after_reading(["Bees"]) }
+  try_rule(tab)
+  expect tab.count(css(".preview")) == 0
 }
