@@ -344,3 +344,35 @@ test "there's no line about trying a rule until you've downloaded some mail to y
   try_rule(tab)
   expect tab.count(css(".preview")) == 0
 }
+
+// The button for newer mail is drawn where the top of the first row was.
+test "a double click on a download doesn't use the signal" {
+  tab = tab_after_reading(["Your chair"])
+  tab.resize(1280, 800)
+  row = tab.bounding_box("Read “Your chair”")
+  tab.point_at("Read “Your chair”", row.width - 70.0, 8.0)
+  tab.double_click("Read “Your chair”")
+  expect tab.count(css(".mail")) == 3 and allowances(tab) == ["1 to read", "1 to change"]
+  tab.click("Use today's signal")
+  expect tab.count(css(".mail")) == 6
+}
+
+test "a rule can be saved on a small phone, however much mail it's tried on" {
+  set_time_limit(120s)
+  tab = tab_after_reading([
+    "Your chair",
+    "Wire",
+    "Thinking outside the clip",
+    "Bees",
+    "Nine million clips",
+    "Server is warm",
+  ])
+  _ = read(tab, "Small leak")
+  tab.resize(360, 640)
+  try_rule(tab)
+  expect tab.texts(css(".preview"))[0].starts_with("{tried} 14:")
+  tab.scroll_by(css(".verbs"), 0.0, 1000.0)
+  wait(1s)
+  (window, save) = (tab.bounding_box(css("dialog[open]")), tab.bounding_box("Save rule"))
+  expect save.y + save.height <= window.y + window.height
+}

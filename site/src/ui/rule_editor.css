@@ -1,4 +1,8 @@
-dialog { width: min(34rem, 100vw - 1.5rem); padding: 0; overflow: auto; }
+dialog { width: min(34rem, 100vw - 1.5rem); padding: 0; }
+
+/* Other windows clip, but this one grows with the mail that a rule is tried on. */
+dialog.window { overflow: auto; }
+
 form { display: grid; gap: 1rem; margin: 0; padding: 1.1rem 1.25rem; }
 .pair { display: grid; grid-template-columns: minmax(0, 1fr) auto; gap: 1rem; }
 .words { display: grid; gap: 0.35rem; }
