@@ -52,6 +52,11 @@ pub fn Progress.choose(edit self, choice: Choice, seen: Progress) -> Outcome {
     self == old self and if @vacation.place() == :beach { result != :refused }
   }
 
+  // Each week begins with no downloads.
+  claim if @vacation.place() == :desk {
+    every thread: Size { not @vacation.has_downloaded(thread) }
+  }
+
   // Only starting over throws a week away. That and next July put you at your desk, with your
   // rules.
   claim if result == :done and choice is :next_july | :replay_year | :start_over {

@@ -224,3 +224,10 @@ pub proof fn past_days_keep_their_rules(before: Vacation, after: Vacation) {
   require keeps_the_past(before, after)
   claim after.rulebooks().starts_with(before.rulebooks())
 }
+
+// Nothing that you choose in a week takes a download away, or any of its mail.
+pub proof fn downloads_are_kept(before: Vacation, after: Vacation, thread: Size, mail: [Message]) {
+  require keeps_the_past(before, after)
+  claim if before.has_downloaded(thread) { after.has_downloaded(thread) }
+  claim every message in before.downloaded(mail) { after.downloaded(mail).has(message) }
+}

@@ -12,7 +12,12 @@ pub view ThreadRow(thread: Thread, mail: [Message], ...button) {
   main_writer = writers.first_where(it => it.is_colleague) else writers[0]
   is_doubted = game.doubted.has(thread.number)
   is_downloaded = game.trip.has_downloaded(thread.number)
-  <button class="plain thread-row" aria-label="Read “{thread.subject}”" aria-description={if is_downloaded { some("Downloaded") } else { none }} ...>
+  <button
+    class="plain thread-row"
+    aria-label="Read “{thread.subject}”"
+    aria-description={if is_downloaded { some("Downloaded") } else { none }}
+    ...
+  >
     <Face person={main_writer}/>
     <span class="about">
       <span class="top">
@@ -33,7 +38,9 @@ pub view ThreadRow(thread: Thread, mail: [Message], ...button) {
       </span>
       <span class="stamps">
         for at, message in mail key at { <Stamp post={game.post} message={message}/> }
-        if is_downloaded { <small class="downloaded"><Icon name={icons.download}/>"Downloaded"</small> }
+        if is_downloaded {
+          <small class="downloaded"><Icon name={icons.download}/>"Downloaded"</small>
+        }
       </span>
     </span>
   </button>
