@@ -1,5 +1,46 @@
 # Reviews
 
+## 2027-01-09, a second review, of 74ce20f
+
+Three small bugs, each seen in Chromium on the site that `stet release` builds. No mail, score or ending was wrong. The code hasn't changed since the review below, so its two bugs still stand, and they matter more than these.
+
+### Bugs
+
+1. **The inbox's search misses what its rows say under "Handled by".**
+   - Input: play the first year with the starting rules. On the nineteenth, search the inbox for `decline`, and then for `approve`.
+   - Right answer: `decline` finds the six rows stamped "Rule 3 · Decline", and `approve` includes the eight stamped "Approve". The words are on the rows, and `rule 3` and `circle` do find rows by the same stamps.
+   - What it did: `decline` gave "No results", as if nothing had been declined. `approve` gave five rows, and none of them was approved. `stall`, `forward` and `out of office` find nothing either.
+
+2. **A rule that you've picked up turns into another if a second tab reorders the rules.**
+   - Input: at the desk, with the starting rules, click the handle of rule 1, "From Odile", to pick it up. In a second tab, edit rule 5, "From Gus", and save it in place 1. Go back to the first tab, and press Down twice and then Space.
+   - Right answer: Odile's rule moves, or the move is refused with a notice, as it is in the rule editor. README.md says that a choice is passed on with the rule that the page was showing.
+   - What it did: the lifted row became Gus's rule, which was saved in place 3, with Odile's in place 1. There was no notice, and a screen reader is told "Dropped From Odile, 3 of 5".
+
+3. **On a small phone, a message's time breaks between its digits.**
+   - Input: play the first year with the starting rules, 360 pixels wide. On the nineteenth, open "Quick favor".
+   - Right answer: its times read "10:20" and "10:37".
+   - What it did: it showed "10:2" with "0" on the next line, and "10:3" with "7". Of that week's 82 messages, this hits 21 at a width of 320, six at 360, one at 375 and none at 390. At 320 it happens on the beach too.
+
+### For the owner to decide
+
+- **Should a circle on a follow-up undo what has already happened?** Make rule 4 approve, and have rule 1 forward anyone's "golden" or "extinguisher" to Wen. On Thursday Rex writes "They signed!", and the thread ends with "The Ministry admires our paperwork, and buys staples", at −1. Any answer to that message keeps the order, for at least +2. Likewise Wen's fire is never put out, but the office has no fire, and next July "The server is not on fire."
+- **Should a screen reader get the rest of a thread's row?** On the beach, a row's name is just "Read “Wire”", and its description is at most "Downloaded". Its writers, count, rules and state are in neither, and those are what you choose the day's thread by.
+- **Should you keep your place by keyboard on the nineteenth too?** Open Odile's letter, press Previous and then Escape. Nothing has the focus, though closing the letter directly puts it on the verdict. README.md speaks only of the desk and the beach.
+
+### What was tried
+
+This review looked at what the last one didn't list, and found nothing else.
+
+- The nineteenth, in 100 drawn weeks, half of them second years, which reached all twelve endings. The inbox's count, the pile, the headlines, the running totals, Kit's count and the ending were compared with the threads' own mail. The chart had a dot for each report, in order and in bounds.
+- The inbox's filters and sorts, Previous and Next, "Copy my week", and the office's playback, with Skip and Replay.
+- Every drag of one rule to another place, by mouse and by touch, and a move by keyboard and a canceled one.
+- The rule editor by touch and with an input method, and removing or reopening a word while another is half typed.
+- Each screen at five sizes, down to 320 by 220, with the longest name, words and reply. A reply of 60 letters with no space makes the beach's editor scroll sideways. The editor was also seen in high contrast.
+- Double clicks and taps where the second lands on "Use today's signal". A quick one doesn't spend it.
+- Blocked storage, which is announced, the browser's Back button after another tab has played on, and starting over while another tab sleeps.
+- Two years of stalling or forwarding everything, on a processor slowed six times. The nineteenth loads in under two seconds.
+- Both years' plots were read for text that contradicts an earlier outcome.
+
 ## 2027-01-09, of c73c397
 
 Two bugs, both in the rule editor's field "And mentions any of". Each was seen in Chromium, on a first visit with the starting rules.
