@@ -1,4 +1,5 @@
 import test_tabs { BrowserTab, css, open_tab }
+import ../screens/helpers { leave, tab_on }
 
 with test_tabs
 
@@ -144,4 +145,40 @@ test "a suggestion can be picked with the arrow keys" {
   tab.press("enter")
   tab.click("Save rule")
   expect tab.texts(css(".condition"))[4] == "From Gus, mentioning “urgent”"
+}
+
+const field = "And mentions any of"
+
+fn for_anyone() -> BrowserTab {
+  tab = editing(1)
+  tab.type("When mail is from", "Anyone")
+  tab
+}
+
+// Saves rule 1, and reads it back.
+fn save_first(tab: BrowserTab) -> Text {
+  tab.click("Save rule")
+  tab.texts(css(".condition"))[0]
+}
+
+fn stamps_on(tab: BrowserTab, subject: Str) -> List<Text> {
+  tab.texts(css(".thread-row[aria-label='Read “{subject}”'] .stamp"))
+}
+
+test "Enter after a comma or a semicolon adds no other word" {
+  tab = for_anyone()
+  add_word(tab, each("invoice,", "invoice, ", "invoice;"))
+  expect save_first(tab) == "From anyone, mentioning “invoice”"
+  leave(tab)
+  expect stamps_on(tab, "Wire") == ["Rule 1 · Approve"]
+  expect stamps_on(tab, "Quick favor") == ["Rule 3 · Decline"]
+}
+
+test "nor does it on the beach" {
+  tab = tab_on(0)
+  tab.click("Rules 1 to change")
+  tab.click("Edit rule 1")
+  tab.type("When mail is from", "Anyone")
+  add_word(tab, each("invoice,", "invoice, ", "invoice;"))
+  expect save_first(tab) == "From anyone, mentioning “invoice”"
 }
