@@ -182,3 +182,66 @@ test "nor does it on the beach" {
   add_word(tab, each("invoice,", "invoice, ", "invoice;"))
   expect save_first(tab) == "From anyone, mentioning “invoice”"
 }
+
+type Way = enter | comma | semicolon | tab_away | paste | pick_by_mouse | pick_by_keys
+
+// Things to do in the field that ask for no word.
+type Fidget = nothing | click | space | comma | quote | erase | escape
+
+fn put_in(tab: BrowserTab, word: Text, way: Way) {
+  match way {
+    :comma => tab.type(field, "{word},")
+    :semicolon => tab.type(field, "{word}; ")
+    :paste => tab.paste(field, "{word}\n")
+    :tab_away => {
+      tab.type(field, word)
+      tab.press("tab")
+    }
+    :pick_by_mouse if common_words.has(word) => {
+      tab.type(field, " ")
+      tab.click(css("[role=option]", text: word))
+    }
+    :pick_by_keys if common_words.has(word) => {
+      tab.focus(field)
+      while tab.texts(css("[role=option][aria-selected=true]")) != [word] { tab.press("down") }
+      tab.press("enter")
+    }
+    else => add_word(tab, word)
+  }
+}
+
+fn fidget_in(tab: BrowserTab, fidget: Fidget) {
+  match fidget {
+    :nothing => tab.focus(field)
+    :click => tab.click(field)
+    :space => tab.type(field, " ")
+    :comma => tab.type(field, ",")
+    :quote => tab.type(field, `"`)
+    :erase => {
+      tab.type(field, "u")
+      tab.press("backspace")
+    }
+    :escape => {
+      tab.type(field, " ")
+      tab.press("escape")
+    }
+  }
+}
+
+// One of the words begins a suggestion, and the other is one.
+test "a rule gets just the word that you typed or picked, whatever else you do in the field" {
+  set_time_limit(120s)
+  (word, fidget) = (each("urge", "bulk"), Fidget.all[each(0..Fidget.all.size)])
+  tab = for_anyone()
+  for way in Way.all {
+    put_in(tab, word, way)
+    fidget_in(tab, fidget)
+    tab.press("enter")
+
+    // Enter saves the rule if there's nothing to enter, and no list is open.
+    if tab.is_visible("Save rule") { tab.click("Save rule") }
+    expect tab.texts(css(".condition"))[0] == "From anyone, mentioning “{word}”"
+    tab.click("Edit rule 1")
+    tab.click("Remove: {word}")
+  }
+}
