@@ -180,10 +180,18 @@ view WordField(edit words: List<Text>) {
       placeholder={if @words.is_empty() { "Any wording" } else { "" }}
       allows_custom={true}
       chosen={as_options(@words)}
-      options={as_options(suggestions(@search, @words))}
+      options={options_for(@search, @words)}
       on.search={@search = phrase(value)}
       on.change={set(value)}
-    />
+    >
+      view row(option) {
+        if option == no_word {
+          <span class="muted">"Type a word, or pick one"</span>
+        } else {
+          {option.label}
+        }
+      }
+    </MultiSelect>
     if @words.size > max_words {
       <small class="danger" role="alert">
         "A rule has room for {max_words} words or phrases. Remove {@words.size - max_words}."
@@ -197,12 +205,16 @@ view WordField(edit words: List<Text>) {
   </div>
 }
 
-// Enter picks the first of these, so that has to be what was typed. The field leaves a chosen word
-// out of its list, so then nothing is offered.
-fn suggestions(typed: Text, chosen: [Text]) -> List<Text> {
+// A screen reader is told "Added: nothing" if this is picked.
+const no_word = Option { value: "", label: "nothing" }
+
+// Enter picks the first of these, so that has to be what was typed, even if that's nothing. The
+// field leaves a chosen word out of its list, so then nothing is offered.
+fn options_for(typed: Text, chosen: [Text]) -> List<Option> {
   found = common_words.filter(word => word.starts_with(typed))
-  if typed.is_empty() or found.all(word => word == typed) { return found }
-  if chosen.has(typed) { [] } else { [typed] + found }
+  if typed.is_empty() { return [no_word] + as_options(found) }
+  if found.all(word => word == typed) { return as_options(found) }
+  if chosen.has(typed) { [] } else { as_options([typed] + found) }
 }
 
 // The field splits text at a comma or a semicolon, unless it's in quotes. So a phrase that has one
