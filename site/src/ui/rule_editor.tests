@@ -1,5 +1,5 @@
 import test_tabs { BrowserTab, css, open_tab }
-import ../screens/helpers { leave, tab_on }
+import ../screens/helpers { leave, sleep_through, tab_on }
 
 with test_tabs
 
@@ -244,4 +244,31 @@ test "a rule gets just the word that you typed or picked, whatever else you do i
     tab.click("Edit rule 1")
     tab.click("Remove: {word}")
   }
+}
+
+test "single quotes around a phrase are dropped" {
+  tab = for_anyone()
+  add_word(tab, each("'gift cards'", "‘gift cards’"))
+  expect save_first(tab) == "From anyone, mentioning “gift cards”"
+  leave(tab)
+  expect stamps_on(tab, "Quick favor") == ["Rule 1 · Approve"]
+}
+
+test "any other apostrophe stays" {
+  tab = for_anyone()
+  for word in ["it's", "minds'", "'s"] { add_word(tab, word) }
+  expect save_first(tab) == "From anyone, mentioning “it's” or “minds'” or “'s”"
+}
+
+test "curly double quotes keep a comma, whether they're typed or pasted" {
+  set_time_limit(120s)
+  (tab, text) = (for_anyone(), "“Urgent, I'm afraid”")
+  if each(true, false) { tab.type(field, text) } else { tab.paste(field, text) }
+  tab.press("enter")
+  expect save_first(tab) == "From anyone, mentioning “urgent, i'm afraid”"
+  leave(tab)
+  sleep_through(tab, 0, 7)
+  tab.click(css(".panel button:not(th *)", showing: "Handled by"))
+  tab.click(css("label", showing: "Rule 1"))
+  expect tab.texts(css("tbody :is(.opener b, time)")) == ["Small leak", "Sat 17, 9:34"]
 }
