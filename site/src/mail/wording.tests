@@ -11,10 +11,13 @@ table Gap  | text: Str {
   wide     | " \u{3000}"
 }
 
-table Quotes | open: Str | close: Str {
-  bare       | ""        | ""
-  straight   | `"`       | `"`
-  curly      | "“"       | "”"
+table Quotes   | open: Str | close: Str {
+  bare         | ""        | ""
+  straight     | `"`       | `"`
+  curly        | "“"       | "”"
+  single       | "'"       | "'"
+  curly_single | "‘"       | "’"
+  nested       | "“‘"      | "’”"
 }
 
 data Typing { gap: Gap, quotes: Quotes, is_padded: Bool, is_shouted: Bool, curls_apostrophes: Bool }
@@ -48,4 +51,29 @@ test "any words that you see in the mail match it, however they're typed" (
 
 fn without_quotes(text: Str) -> Text {
   text.replace(`"`, "").replace("“", "").replace("”", "").trim().lower_ascii()
+}
+
+type Mark = letter | space | apostrophe | straight | opening | closing
+
+fn spell(marks: [Mark]) -> Text {
+  marks
+    .map(mark => match mark {
+      :letter => "a"
+      :space => " a"
+      :apostrophe => "'"
+      :straight => `"`
+      :opening => "“"
+      :closing => "”"
+    })
+    .join("")
+}
+
+test "only the quotes around a phrase are dropped, and an apostrophe at one end stays" (
+  marks: List<Mark>,
+  quotes: Quotes,
+) {
+  inside = spell(marks)
+  for wanted in ["a{inside}a", "'{inside}a", "a{inside}'"] {
+    expect phrase("{quotes.open}{wanted}{quotes.close}") == wanted
+  }
 }

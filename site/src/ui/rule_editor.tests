@@ -1,5 +1,7 @@
 import test_tabs { BrowserTab, css, open_tab }
-import ../screens/helpers { leave, sleep_through, tab_on }
+import ../mail/helpers as mail_helpers { rule, rulebook }
+import ../screens/helpers { leave, sleep_through, tab_on, tab_with }
+import ../vacation { Vacation }
 
 with test_tabs
 
@@ -271,4 +273,33 @@ test "curly double quotes keep a comma, whether they're typed or pasted" {
   tab.click(css(".panel button:not(th *)", showing: "Handled by"))
   tab.click(css("label", showing: "Rule 1"))
   expect tab.texts(css("tbody :is(.opener b, time)")) == ["Small leak", "Sat 17, 9:34"]
+}
+
+// The first has more than the field's 30 characters in all, and the last has quotes of its own.
+const phrase_lists: List<List<Text>> = [
+  ["9,000 bulbs", "urgent, i'm afraid", "yes; no"],
+  ["bees", "a, b, c"],
+  ["said “no” twice", "a, b"],
+]
+
+test "a list of phrases in double quotes of any shape gives those phrases, typed or pasted" {
+  set_time_limit(120s)
+  (open, close) = (each(`"`, "“"), each(`"`, "”"))
+  (is_typed, gap) = each((true, ", "), (true, ";"), (false, ","), (false, "\n"), (false, "\t"))
+  tab = for_anyone()
+  for phrases in phrase_lists {
+    text = phrases.map(it => "{open}{it}{close}").join(gap)
+    if is_typed { tab.type(field, text) } else { tab.paste(field, text) }
+    expect save_first(tab) == "From anyone, mentioning “{phrases.join("” or “")}”"
+    tab.click("Edit rule 1")
+    for _ in phrases { tab.click(css(":nth-child(1 of .chip) .chip-remove")) }
+  }
+}
+
+// An earlier build let these through.
+test "a saved rule keeps its words, even when you add another" {
+  tab = tab_with(Vacation(rulebook([rule(:approve, words: ["'gift cards'", "‘a, b'"])])))
+  tab.click("Edit rule 1")
+  add_word(tab, "bees")
+  expect save_first(tab) == "From anyone, mentioning “'gift cards'” or “‘a, b'” or “bees”"
 }
