@@ -2,8 +2,6 @@
 import unicode
 import ./promises
 
-const quotes_and_spaces = ascii_set(`" `)
-
 // Cleans up what someone has typed, so that text which looks the same is the same. A page shows any
 // gap as one space, and a phone types a curly apostrophe, which the mail doesn't use.
 pub fn tidy(typed: Str) -> Text {
@@ -19,7 +17,22 @@ pub fn tidy(typed: Str) -> Text {
 // aren't part of it.
 pub fn phrase(typed: Str) -> Text {
   tidied = tidy(typed)
-  tidied.trim_prefix("“").trim_suffix("”").trim_chars(quotes_and_spaces).lower_ascii()
+  trim_double_quotes(trim_single_quotes(trim_double_quotes(tidied))).lower_ascii()
+}
+
+fn trim_double_quotes(text: Str) -> Str {
+  var rest = text
+  loop {
+    size = rest.size
+    for mark in [`"`, "“", "”", " "] { rest = rest.trim_prefix(mark).trim_suffix(mark) }
+    if rest.size == size { return rest }
+  }
+}
+
+// A single quote is an apostrophe, unless there's one at each end. `tidy` has straightened any ’.
+fn trim_single_quotes(text: Str) -> Str {
+  rest = text.strip_prefix("'") else text.strip_prefix("‘") else return text
+  rest.strip_suffix("'") else rest.strip_suffix("‘") else text
 }
 
 fn is_at(text: Str, at: Size, word: Str) -> Bool {

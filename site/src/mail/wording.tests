@@ -50,7 +50,10 @@ test "any words that you see in the mail match it, however they're typed" (
 }
 
 fn without_quotes(text: Str) -> Text {
-  text.replace(`"`, "").replace("“", "").replace("”", "").trim().lower_ascii()
+  bare = text.replace(`"`, "").replace("“", "").replace("”", "").trim().lower_ascii()
+  (opening, closing) = (bare.starts_with("'") or bare.starts_with("‘"), bare.ends_with("'"))
+  if not (opening and closing) { return bare }
+  bare.trim_prefix("‘").trim_prefix("'").trim_suffix("'").trim()
 }
 
 type Mark = letter | space | apostrophe | straight | opening | closing

@@ -8,6 +8,7 @@ import ../mail/rules { Action, Position, Rule, Words, first_match, max_words, ru
 import ../mail/wording { phrase, tidy }
 import ../story/handover { Letter }
 import ../vacation { Change, changed }
+import ./curly_quotes { CurlyQuotes }
 
 table Verb | label: Str | stock_reply: Str {
   approve  | "Approve"  | "Make it so."
@@ -164,34 +165,37 @@ fn short_name(letter: Letter, samples: [Letter]) -> Text {
 view WordField(edit words: List<Text>) {
   var search = ""
 
+  // A word that's already there is left as it is, since an earlier build may have saved its quotes.
   fn set(chosen: [Option]) {
-    @words.clear()
+    had = replace(edit @words, [])
     for option in chosen {
-      word = phrase(option.value)
+      word = if as_options(had).find(option) is some(at) { had[at] } else { phrase(option.value) }
       if not word.is_empty() and not @words.has(word) { @words.push(word) }
     }
   }
 
   <div class="words">
     <label for="words">"And mentions any of"</label>
-    <MultiSelect
-      id="words"
-      maxlength="30"
-      placeholder={if @words.is_empty() { "Any wording" } else { "" }}
-      allows_custom={true}
-      chosen={as_options(@words)}
-      options={options_for(@search, @words)}
-      on.search={@search = phrase(value)}
-      on.change={set(value)}
-    >
-      view row(option) {
-        if option == no_word {
-          <span class="muted">"Type a word, or pick one"</span>
-        } else {
-          {option.label}
+    <CurlyQuotes>
+      <MultiSelect
+        id="words"
+        maxlength="30"
+        placeholder={if @words.is_empty() { "Any wording" } else { "" }}
+        allows_custom={true}
+        chosen={as_options(@words)}
+        options={options_for(@search, @words)}
+        on.search={@search = phrase(value)}
+        on.change={set(value)}
+      >
+        view row(option) {
+          if option == no_word {
+            <span class="muted">"Type a word, or pick one"</span>
+          } else {
+            {option.label}
+          }
         }
-      }
-    </MultiSelect>
+      </MultiSelect>
+    </CurlyQuotes>
     if @words.size > max_words {
       <small class="danger" role="alert">
         "A rule has room for {max_words} words or phrases. Remove {@words.size - max_words}."
@@ -199,7 +203,7 @@ view WordField(edit words: List<Text>) {
     } else {
       <small>
         "Up to {max_words} words or phrases, in the subject or the text. Press Enter after each. "
-        "Put one in quotes if it has a comma."
+        "Put one in double quotes if it has a comma."
       </small>
     }
   </div>
