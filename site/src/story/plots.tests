@@ -377,3 +377,75 @@ test "any first year leads to an orderly second, whose twelve plots are reported
   expect so_far.count(it => it.kind is :report(_) and it.sent.day <= 6) == 12
   expect unfounded(so_far) == []
 }
+
+// By the time of each follow-up, its thread has said that something is so. `things` are the words
+// for that, and `prop` is how the office would show it. The rows go by the follow-up's own words.
+data Standing { asked: Text, things: Text, prop: Prop? = none }
+
+const standings: List<Standing> = [
+  Standing { asked: "discount starts at 400", things: "one chair" },
+  Standing { asked: "Chairs have made us soft", things: "chairs" },
+  Standing { asked: "the entire pension fund", things: "gift cards" },
+  Standing { asked: "Since we have no wire", things: "wire" },
+  Standing { asked: "Phase two: nobody owns", things: "clyp", prop: :new_sign },
+  Standing { asked: "the entire hive indoors", things: "hive bees", prop: :hive },
+  Standing { asked: "slightly on fire", things: "fire", prop: :fire },
+  Standing { asked: "They signed!", things: "order", prop: :statue },
+  Standing { asked: "demands satisfaction", things: "duel" },
+  Standing { asked: "Could we hire him?", things: "douglas", prop: :alpaca },
+  Standing { asked: "declined not to sign", things: "contract", prop: :border },
+  Standing { asked: "As money wasn't approved", things: "unpaid" },
+  Standing { asked: "It's a pond now", things: "pond ducks", prop: :pond },
+  Standing { asked: "each of them a footstool", things: "400 chairs", prop: :chairs },
+  Standing { asked: "Sales are up a third", things: "jingle sales" },
+  Standing { asked: "the deeds of the building", things: "invoice" },
+  Standing { asked: "have balanced the books", things: "bees books", prop: :swarm },
+  Standing { asked: "outgrown the cupboard", things: "fire", prop: :fire },
+  Standing { asked: "loves Cardboard You", things: "cardboard", prop: :cutout },
+  Standing { asked: "duly failed to reject it", things: "merger", prop: :border },
+  Standing { asked: "goes round the block", things: "ducks visitors", prop: :pond },
+  Standing { asked: "humidifier's a triumph", things: "humidifier" },
+  Standing { asked: "left us the dinosaur", things: "dinosaur", prop: :dinosaur },
+]
+
+// The ways in which a headline says that something has gone.
+const departures: List<Text> = [
+  "away", "out", "off", "home", "back", "drops", "cancels", "loses", "recycled",
+]
+
+// A circle leaves only a committee, so the office has just what the plot began with.
+fn is_left_after_a_circle(plot: Plot, prop: Prop) -> Bool {
+  next_july([prop]).has(plot) and not next_july([]).has(plot)
+}
+
+test "a circle's news takes up whatever its thread has said, and says if that has gone" {
+  set_time_limit(120s)
+  plots = all.filter(it => it != weekend.future) + sequels
+  plot = plots[each(0..plots.size)]
+  tellings = if all.has(plot) {
+    every_telling(plot)
+  } else {
+    every_outcome([plot], List.filled(8, List<Rule>()), year: everyone_at(0))
+  }
+
+  for mail in tellings {
+    circle = mail.first_where(it => it.fate == :circled) else continue
+    :report(news) = mail[mail.size - 1].kind else panic("a circle is always news")
+    expect (news.merit, news.prop, news.clears) == (-1, :committee, none)
+
+    // A chaser ends with the request that it repeats.
+    first = mail.first_where(it => it.to == :you) else panic("a circle begins with a request")
+    if circle.body.ends_with(first.body) {
+      expect news.headline == plot.circle
+      continue
+    }
+
+    standing = standings.first_where(it => circle.body.contains(it.asked))
+      else panic("this follow-up needs a row in `standings`: {circle.body}")
+    said = plain_words(news.headline)
+    for thing in standing.things.words() { expect said.contains(" {thing} ") }
+    if standing.prop is some(prop) {
+      expect departures.any(it => said.contains(" {it} ")) != is_left_after_a_circle(plot, prop)
+    }
+  }
+}
