@@ -7,7 +7,7 @@ import ./endings { Response }
 import ./goodwill { Mood, takes_as_yes }
 import ./news { News, Prop }
 import ./review { Verdict }
-import ./script { Request, Step }
+import ./script { Request, Step, has_circle }
 
 // People chase a stalled request with each of these in turn, and then give up.
 const reminders = ["You said “<reply>” I've given it a day.", "This is now urgent."]
@@ -60,6 +60,11 @@ pub fn Mind.decide(self, task: Task) -> Decision {
       and only.then == :respond(matter)
   }
 
+  // Nobody strays into another plot, so a circle can't get another's headline.
+  claim every headline: Text {
+    if leads_to(result, headline) { may_circle(task, headline) }
+  }
+
   // Only Odile's decision is left for the morning that you're back.
   claim if @is_last_day and result is :wait(_, later) { later == :follow(:review) }
 
@@ -84,8 +89,29 @@ pub spec fn tells_odile(decision: Decision, news: News) -> Bool {
   decision is :send([only]) and only.draft.to == :odile and only.draft.kind == :report(news)
 }
 
+// Whether this task can come to a request that has this headline for a circle.
+pub spec fn may_circle(task: Task, headline: Text) -> Bool {
+  match task {
+    :follow(step) => has_circle(step, headline)
+    :respond(matter) | :chase(matter) | :ask_again(matter) =>
+      has_circle(:ask(matter.request), headline)
+    :conclude(_) => false
+  }
+}
+
+pub spec fn leads_to(decision: Decision, headline: Text) -> Bool {
+  match decision {
+    :send(outbox) => any it in outbox { it.then is some(task) and may_circle(task, headline) }
+    :wait(_, task) => may_circle(task, headline)
+  }
+}
+
 fn Mind.follow(self, step: Step) -> Decision {
   claim starts_afresh(result)
+  claim every headline: Text {
+    if leads_to(result, headline) { has_circle(step, headline) }
+  }
+
   claim if step is :report(_, news) { tells_odile(result, news) }
   claim if result is :wait(until, _) { @now < until }
   claim if @is_last_day and result is :wait(_, later) { later == :follow(:review) }

@@ -6,9 +6,9 @@ import ../mail/post { Post }
 import ../mail/promises
 import ../mail/rules { Rulebook }
 import ../mail/week
-import ./habits { Mind, Outgoing, Task }
+import ./habits { Mind, Outgoing, Task, may_circle }
 import ./news { News }
-import ./script { Plot }
+import ./script { Plot, has_circle }
 import ./year { Year }
 
 part proofs/office
@@ -20,6 +20,7 @@ data Job { due: Time, thread: Size, cue: Cue, task: Task }
 
 type Office { plots: [Plot], your_name: Str, year: read Year, post: Post, agenda: List<Job> }
   claim every job in @agenda { has_its_cue(job, @post.messages) }
+  claim every job in @agenda { is_in_plot(job.task, job.thread, @plots) }
 
 // Nobody has anything to do about a message until it has been delivered to them.
 spec fn has_its_cue(job: Job, messages: [Message]) -> Bool {
@@ -90,6 +91,7 @@ fn Office.next_job(edit self, end: Time) -> Job? {
 }
 
 fn Office.work_on(edit self, job: Job) {
+  proved require is_in_plot(job.task, job.thread, @plots)
   proved require has_its_cue(job, @post.messages) and job.due.day < @post.rulebooks.size
 
   // What's decided from one person's inbox goes out in that person's name.
@@ -152,6 +154,7 @@ fn Office.mind_for(self, job: Job) -> Mind {
 fn Office.send(edit self, job: Job, outgoing: Outgoing) {
   proved require has_its_cue(job, @post.messages) and job.due.day < @post.rulebooks.size
   proved require job.cue is :mail(_) or outgoing.draft.kind is not :forward(_)
+  proved require if outgoing.then is some(task) { is_in_plot(task, job.thread, @plots) }
   claim keeps_up(old self, self)
 
   subject = @plots[job.thread].subject
@@ -160,19 +163,20 @@ fn Office.send(edit self, job: Job, outgoing: Outgoing) {
     :mail(cause) => @post.act_on(cause, outgoing.draft, job.due)
   }
 
-  id = waiting else return @announce_circle(job)
+  id = waiting else return @announce_circle(job, outgoing)
   task = outgoing.then else return
   due = after(job.due, minutes_to_act(@post.messages[id].to))
   @agenda.push(Job { due, thread: job.thread, cue: :mail(id), task })
 }
 
 // The mail server tells Odile of each circle that it stops, which makes it part of the story.
-fn Office.announce_circle(edit self, job: Job) {
+fn Office.announce_circle(edit self, job: Job, stopped: Outgoing) {
   body = """
     A message was forwarded until it reached the same person twice, and has been stopped. Under
     company policy, everyone who touched it is now a committee.
     """
-  news = News { headline: @plots[job.thread].circle, merit: -1, prop: :committee }
+  own = if stopped.then is some(:respond(matter)) { matter.request.circle } else { none }
+  news = News { headline: own else @plots[job.thread].circle, merit: -1, prop: :committee }
   task = Task.follow(:report(body, news))
   @agenda.push(Job {
     due: after(job.due, 1),
@@ -193,7 +197,8 @@ table minutes_to_act(person: Person) -> Size {
   else         => 17
 }
 
-// The postmaster's report of a circle is in the same thread, under that plot's headline for one.
+// The postmaster's report of a circle is in the same thread, under one of that plot's headlines for
+// one. It costs a point, and leaves a committee and nothing else.
 spec fn announces(message: Message, circle: Message, plots: [Plot]) -> Bool {
   (message.from, message.to, message.fate) == (:postmaster, :odile, :delivered)
     and message.kind is :report(news)
@@ -203,5 +208,7 @@ spec fn announces(message: Message, circle: Message, plots: [Plot]) -> Bool {
 spec fn is_about(circle: Message, thread: Size, time: Time, news: News, plots: [Plot]) -> Bool {
   thread == circle.thread
     and (time.day, time.minute) == (circle.sent.day, circle.sent.minute + 1)
-    and plots.get(thread)?.circle == some(news.headline)
+    and (news.merit, news.prop, news.clears) == (-1, some(:committee), none)
+    and plots.get(thread) is some(plot)
+    and (plot.circle == news.headline or has_circle(plot.first, news.headline))
 }

@@ -66,8 +66,24 @@ fn check_thread(plot: Plot, mail: [Message]) {
   // A circle is the end of its thread, and is always news.
   if mail.find_where(message => message.fate == :circled) is some(at) {
     expect mail[at + 1..] == news
-    expect news[0].kind is :report(it) and it.headline == plot.circle and not plot.circle.is_empty()
+    headline = circle_for(plot, mail[at])
+    expect news[0].kind is :report(it) and it.headline == headline and not headline.is_empty()
   }
+}
+
+fn requests_in(plot: Plot) -> List<Request> {
+  steps_in(plot.first).filter_map(it => if it is :ask(request) { request } else { none })
+}
+
+// The headline for the request that this message asks, which is known by how it ends.
+fn circle_for(plot: Plot, message: Message) -> Text {
+  asked = requests_in(plot).first_where(request => {
+    message.body.ends_with(
+      request.body.replace("\n", " ").split_text("<reply>").list().last() else ""
+    )
+  })
+
+  (asked else panic("only a request can go in a circle")).circle else plot.circle
 }
 
 test "whatever one answer is given to everything, each plot comes to an end" {
@@ -187,7 +203,8 @@ fn expect_every_headline(plot: Plot, tellings: [List<Message>]) {
     none
   })
 
-  expect Set.of(had) == Set.of(written + [plot.circle])
+  circles = [plot.circle] + requests_in(plot).filter_map(it => it.circle)
+  expect Set.of(had) == Set.of(written + circles)
 }
 
 test "however its mail is treated, each plot ends, and each of its headlines can be had" {

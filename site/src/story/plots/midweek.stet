@@ -55,6 +55,7 @@ const duel = Request {
     "United Staple claims a walkover",
     "<you> insulted the staple and then fell silent. They're calling it a win.",
   ),
+  circle: "United Staple reads your whole forwarding chain, and calls off the duel out of pity",
 }
 
 pub const morale = Plot {
@@ -107,6 +108,7 @@ const hire = Request {
     "Nobody has told Douglas to leave, so he's billing us by the hour. He's worth it!",
     prop: :alpaca,
   ),
+  circle: "Douglas the alpaca goes home, rather than be interviewed by a committee",
 }
 
 pub const contract = Plot {
@@ -174,6 +176,7 @@ const handover = Request {
     "While I awaited word from <you>, they came with tape.",
     prop: :border,
   ),
+  circle: "A subcommittee loses the contract before it's signed, so we keep the east side",
 }
 
 // Odile only knows about the chairs if Gus has written to her about them.

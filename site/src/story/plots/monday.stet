@@ -50,6 +50,7 @@ const many_chairs = Request {
     "A bulk discount expires unused",
     "The chair offer ran out while <you> was thinking. On reflection, we didn't need 400.",
   ),
+  circle: "You get one new chair, and a committee sits on the offer of 400",
 }
 
 const no_chairs = Request {
@@ -77,6 +78,7 @@ const no_chairs = Request {
     "Gus removes half of each chair",
     "Lacking a ruling from <you>, I've compromised and taken off the backs.",
   ),
+  circle: "The chairs stay, as the committee on removing them needs somewhere to sit",
 }
 
 pub const favor = Plot {
@@ -136,6 +138,7 @@ const pension = Request {
       Dear real Odile, the gift cards from <you> were for a garden center. Still, I am keeping them.
       """,
   ),
+  circle: "A fraudster keeps the gift cards, but can't get the pension fund past a committee",
 }
 
 pub const wire = Plot {
@@ -196,6 +199,7 @@ const spaghetti = Request {
     "The factory makes nothing, very efficiently",
     "<you> has chosen no material, so we're shipping the boxes empty. Two customers have noticed.",
   ),
+  circle: "The factory, still without wire, waits for a working group to define “spaghetti”",
 }
 
 pub const rebrand = Plot {
@@ -256,4 +260,5 @@ const subscription = Request {
     "The CLYP sign is up, as <you> wanted. People keep coming in for haircuts.",
     prop: :new_sign,
   ),
+  circle: "The Brand Council shelves phase two, and drops CLYP for the old name",
 }

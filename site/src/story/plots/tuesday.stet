@@ -67,6 +67,7 @@ const bees_indoors = Request {
     "While I waited for <you>, the rain stopped. There's a little honey for everyone.",
     prop: :hive,
   ),
+  circle: "The Bee Steering Group leaves the hive in the rain, and the bees move away",
 }
 
 pub const server = Plot {
@@ -118,6 +119,7 @@ const extinguisher = Request {
     "The fire is on hold until <you> is available. I feed it a little at lunch.",
     prop: :fire,
   ),
+  circle: "The server's fire burns itself out, while a task force debates the extinguisher",
 }
 
 pub const order = Plot {
@@ -187,4 +189,5 @@ const keepsake = Request {
       happy.
       """,
   ),
+  circle: "The Ministry meets our statue committee, and cancels its signed order",
 }

@@ -121,6 +121,7 @@ const pay_in_clips = Request {
     "Nothing from <you>, so nothing for anyone. I'm writing this from the picket line.",
     prop: :picket,
   ),
+  circle: "Pay in paper clips is referred to a committee, which is unpaid like everyone else",
 }
 
 pub const leak = Plot {
@@ -177,6 +178,7 @@ const ducks = Request {
     "No word from <you> on the pond. I've put out a cone.",
     prop: :pond,
   ),
+  circle: "The pond drains away during the Wetland Inquiry, and the ducks fly off",
 }
 
 pub const party = Plot {

@@ -53,6 +53,7 @@ const corner_room = Request {
     "The fire makes its own window",
     "Nothing from <you>, so the fire has shown some initiative.",
   ),
+  circle: "The fire burns on, while a committee looks into windows",
 }
 
 pub const updates = Plot {
@@ -153,6 +154,7 @@ const credit_card = Request {
     "I asked <you>, and then I asked the cutout, and they seem to be of one mind!",
     prop: :cutout,
   ),
+  circle: "Your cardboard double is recycled into agendas for its own credit card committee",
 }
 
 pub const alpaca = Plot {
@@ -337,4 +339,5 @@ const cooling_off = Request {
     "While <you> parsed my question, they moved in. There's a border, and they have the good stapler.",
     prop: :border,
   ),
+  circle: "The Merger Committee splits, and the merger is called off",
 }

@@ -58,6 +58,7 @@ const footstools = Request {
     "Gus keeps the chairs company",
     "With no word from <you>, I'm sitting on each of them in turn. Don't expect any repairs.",
   ),
+  circle: "The 400 chairs stay, and a committee drags its feet on the footstools",
 }
 
 pub const seating = Plot {
@@ -193,6 +194,7 @@ const musical = Request {
     "The jingle sells clips, and then wears thin",
     "No word from <you> on the musical. The jingle did great, until dentists began to use it.",
   ),
+  circle: "A committee on the musical rewrites the jingle, and sales sink to where they were",
 }
 
 pub const yacht = Plot {
@@ -287,6 +289,7 @@ const deeds = Request {
     "A fraudster becomes an approved supplier",
     "Dear real Odile, no deeds from <you>, but I am in your system now. Thank you for the calendar.",
   ),
+  circle: "A fraudster's invoice is paid, but he can't get the deeds past a committee",
 }
 
 pub const bees = Plot {
@@ -348,6 +351,7 @@ const board_seat = Request {
     "The bees work to rule",
     "The queen has had no answer from <you>. The bees still do the books, but they've stopped humming.",
   ),
+  circle: "The bees keep the books, and their queen has to settle for a committee",
 }
 
 pub const rebate = Plot {

@@ -58,6 +58,7 @@ const crocodile = Request {
     "A log is exhibited, to mixed reviews",
     "No word from <you> on the crocodile, so I've floated a log. The ducks still turn a small profit.",
   ),
+  circle: "The ducks stay, but word of a Crocodile Committee scares the visitors",
 }
 
 pub const drought = Plot {
@@ -114,6 +115,7 @@ const waterfall = Request {
     "Gus settles for leaving a tap on",
     "No word from <you> on the waterfall. The humidifier's fine. I just thought there'd be more to life.",
   ),
+  circle: "The humidifier hums on, and the Waterfall Panel dries up",
 }
 
 // Last year she wanted to be told no, and she asks in the same words.
@@ -209,6 +211,7 @@ const museum = Request {
     "With no word from <you>, I've entered it as office equipment. It's newer than the printer.",
     prop: :dinosaur,
   ),
+  circle: "The city takes back the dinosaur, before our committee can fossilize beside it",
 }
 
 pub const birthday = Plot {
