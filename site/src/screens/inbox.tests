@@ -1,9 +1,10 @@
-import test_tabs { css }
+import test_tabs { BrowserTab, css, wait }
 import ../mail/helpers as mail_helpers { rule, rulebook }
+import ../story/handover { first_draft }
 import ../story/office
 import ../story/plots
 import ../vacation { Change, Vacation }
-import ./helpers { tab_with }
+import ./helpers { tab_with, trip_on }
 
 with test_tabs
 
@@ -71,4 +72,22 @@ test "the inbox's filter finds just the mail that shows each stamp" {
     expect tab.texts(css("tbody .stamp")) == stamps.filter(it => it.starts_with(label))
     tab.click(css("label", showing: label))
   }
+}
+
+// The stamps of the rows that a search finds.
+fn search(tab: BrowserTab, words: Str) -> List<Text> {
+  tab.type(css(".panel input[type=search]"), words)
+  wait(1s)
+  tab.texts(css("tbody .stamp"))
+}
+
+test "the inbox's search finds rows by the action on their stamps" {
+  set_time_limit(120s)
+  tab = tab_with(trip_on(7, first_draft))
+  expect tab.count(css("tbody .stamp")) == 27
+  expect search(tab, "decline") == List.filled(6, "Rule 3 · Decline")
+  expect search(tab, "stall") == List.filled(5, "Rule 4 · Stall")
+  approved = search(tab, "approve")
+  expect approved.size == 13 and approved.count(it => it.ends_with("Approve")) == 8
+  expect search(tab, "circle") == List.filled(2, "Circle · Stopped")
 }
