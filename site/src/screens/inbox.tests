@@ -91,3 +91,19 @@ test "the inbox's search finds rows by the action on their stamps" {
   expect approved.size == 13 and approved.count(it => it.ends_with("Approve")) == 8
   expect search(tab, "circle") == List.filled(2, "Circle · Stopped")
 }
+
+test "a search finds just the rows that show its words, for every stamp and each word of one" {
+  set_time_limit(120s)
+  trip = varied_week()
+  (tab, mail) = (tab_with(trip), mail_to_you(trip))
+  stamps = tab.texts(css("tbody .stamp"))
+  words = stamps.flat_map(stamp => stamp.words().list().map(word => "{word}"))
+  for wanted in Set.of(stamps + words + ["Bernard", "leak decline", "spinning"]) {
+    showing = mail.filter(it => {
+      row = "{it.subject} {it.body} {it.from.label} {stamp_for(it)}"
+      wanted.words().list().all(word => row.lower_ascii().contains(word.lower_ascii()))
+    })
+
+    expect (wanted, search(tab, wanted)) == (wanted, showing.map(stamp_for))
+  }
+}
