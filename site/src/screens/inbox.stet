@@ -3,27 +3,31 @@ import fields
 import extra/data_table { DataTable, column }
 import ../art/figures { Face }
 import ../game
-import ../mail/message { Message, MessageId }
+import ../mail/message { MessageId }
+import ../mail/post { Post }
 import ../mail/week { clock, date, weekday }
-import ../ui/parts { Stamp }
+import ../ui/parts { Stamp, stamp_label }
 
-data Row { id: MessageId, from: Text, subject: Text, body: Text, rule: Text }
+// The filter goes by `rule`, and the search by all of `stamp`.
+data Row { id: MessageId, from: Text, subject: Text, body: Text, rule: Text, stamp: Text }
 Row is fields.Fields
 
-fn row_for(id: MessageId, message: Message) -> Row {
+fn row_for(post: Post, id: MessageId) -> Row {
+  message = post.messages[id]
   rule = match message.fate {
     :handled(at) => "Rule {at + 1}"
     :circled => "Circle"
     else => "No rule"
   }
 
-  Row { id, from: message.from.label, subject: message.subject, body: message.body, rule }
+  stamp = stamp_label(post, message)
+  Row { id, from: message.from.label, subject: message.subject, body: message.body, rule, stamp }
 }
 
-fn rows_for(messages: [Message]) -> List<Row> {
+fn rows_for(post: Post) -> List<Row> {
   var rows = List<Row>()
-  for id, message in messages {
-    if message.to == :you { rows.push(row_for(id, message)) }
+  for id, message in post.messages {
+    if message.to == :you { rows.push(row_for(post, id)) }
   }
 
   rows
@@ -31,11 +35,11 @@ fn rows_for(messages: [Message]) -> List<Row> {
 
 // `on.open` is given the number of a thread.
 pub view Inbox(on.open: Size) {
-  live rows = rows_for(game.post.messages)
+  live rows = rows_for(game.post)
   live columns = [
     column("subject", "Subject", also_shows: ["body"]),
     column("from", "From", filter: true, width: 200),
-    column("rule", "Handled by", filter: true, width: 240),
+    column("rule", "Handled by", filter: true, width: 240, also_shows: ["stamp"]),
     column("id", "Arrived", width: 130, searchable: false),
   ]
 

@@ -1,5 +1,6 @@
 import test_tabs { BrowserTab, css, wait }
 import ../mail/helpers as mail_helpers { rule, rulebook }
+import ../mail/message { Message }
 import ../story/handover { first_draft }
 import ../story/office
 import ../story/plots

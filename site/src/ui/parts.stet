@@ -48,12 +48,28 @@ pub fn tone(action: Action) -> Literal {
   }
 }
 
+const no_rule_label = "No rule · Out of office"
+
+fn rule_label(position: Position, action: Action) -> Text {
+  "Rule {position + 1} · {action_label(action)}"
+}
+
+// The words on a message's stamp.
+pub fn stamp_label(post: Post, message: Message) -> Text {
+  match message.fate {
+    :handled(at) => rule_label(at, post.rulebooks[message.sent.day][at].action)
+    :unmatched => no_rule_label
+    :circled => "Circle · Stopped"
+    :delivered => ""
+  }
+}
+
 pub view RuleStamp(position: Position, action: Action) {
-  <span class="stamp {tone(action)}">"Rule {position + 1} · {action_label(action)}"</span>
+  <span class="stamp {tone(action)}">{rule_label(position, action)}</span>
 }
 
 pub view NoRuleStamp() {
-  <span class="stamp">"No rule · Out of office"</span>
+  <span class="stamp">{no_rule_label}</span>
 }
 
 // Shows which rule handled a message, or why none did.
@@ -61,7 +77,7 @@ pub view Stamp(post: Post, message: Message) {
   match message.fate {
     :handled(at) => <RuleStamp position={at} action={post.rulebooks[message.sent.day][at].action}/>
     :unmatched => <NoRuleStamp/>
-    :circled => <span class="stamp circled">"Circle · Stopped"</span>
+    :circled => <span class="stamp circled">{stamp_label(post, message)}</span>
     :delivered => {}
   }
 }
