@@ -376,3 +376,23 @@ test "a rule can be saved on a small phone, however much mail it's tried on" {
   (window, save) = (tab.bounding_box(css("dialog[open]")), tab.bounding_box("Save rule"))
   expect save.y + save.height <= window.y + window.height
 }
+
+// Rule 1 stalls anyone's mail, and one of `subjects` is read each evening from Tuesday.
+fn stalling_tab(subjects: [Text]) -> BrowserTab {
+  tab = tab_with(trip_on(0, rulebook([rule(:stall)] + handover.first_draft[1..])))
+  for day, subject in subjects {
+    sleep_through(tab, day, day + 1)
+    _ = read(tab, subject)
+  }
+
+  tab
+}
+
+test "messages of one thread are named by its subject, and told apart by their day and time" {
+  tab = stalling_tab(["Your chair", "Wire"])
+  try_rule(tab)
+  expect tab.texts(css(".preview")) == [
+    "{tried} 5: “Your chair” (Mon 9:04), “Wire” (Mon 11:56), “Wire” (Tue 11:27), "
+      + "“Your chair” (Tue 11:33), “Wire” (Wed 10:58).",
+  ]
+}

@@ -303,3 +303,8 @@ test "a saved rule keeps its words, even when you add another" {
   add_word(tab, "bees")
   expect save_first(tab) == "From anyone, mentioning “'gift cards'” or “‘a, b'” or “bees”"
 }
+
+test "last week's mail is named by its subjects alone" {
+  expect editing(5).texts(css(".preview"))
+    == ["Of last week's mail, this would get 2: “Hall light”, “Hall lights”."]
+}
