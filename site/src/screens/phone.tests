@@ -2,10 +2,12 @@ import test_tabs { BrowserTab, css, open_tab, wait }
 import ../mail/helpers as mail_helpers { rule, rulebook }
 import ../mail/message { Message }
 import ../mail/rules { Rulebook }
+import ../mail/week { clock, weekday }
 import ../story/handover
 import ../story/helpers as story_helpers { first_year }
 import ../story/office
 import ../story/year { Year }
+import ../vacation { Vacation }
 import ./helpers {
   fall_behind, go_on_to_next_july, leave, next_july_with, read_verdict, sleep_through, tab_on,
   tab_with, trip_on,
@@ -395,4 +397,35 @@ test "messages of one thread are named by its subject, and told apart by their d
     "{tried} 5: “Your chair” (Mon 9:04), “Wire” (Mon 11:56), “Wire” (Tue 11:27), "
       + "“Your chair” (Tue 11:33), “Wire” (Wed 10:58).",
   ]
+}
+
+// Every message has an "e". The other word is in chasers, and so in only part of a thread.
+test "each message that a rule would get has its thread's subject, and a name of its own" {
+  set_time_limit(120s)
+  (week, first, word) = (weeks[each(0, 1, 2)], each(0, 2), each("e", "said"))
+  var trip = Vacation(week.rules)
+  for day in 0..7 {
+    trip.next_day()
+    expect trip.read_thread(first + day)
+  }
+
+  tab = if week.year is :first { tab_with(trip) } else { next_july_with(trip) }
+  tab.click("Rules 1 to change")
+  tab.click("Edit rule 1")
+  tab.type("When mail is from", "Anyone")
+  if tab.is_visible("Remove: please") { tab.click("Remove: please") }
+  tab.paste("And mentions any of", "{word},")
+  samples = trip.downloaded(week.mail()).filter(it => it.to == :you and it.fate != :circled)
+  names = samples.filter(it => "{it.subject} {it.body}".lower_ascii().contains(word)).map(it => {
+    is_alone = samples.count(other => other.thread == it.thread) == 1
+    if is_alone {
+      "“{it.subject}”"
+    } else {
+      "“{it.subject}” ({weekday(it.sent.day)[..3]} {clock(it.sent)})"
+    }
+  })
+
+  expect Set.of(names).size == names.size
+  line = if names.is_empty() { "none" } else { "{names.size}: {names.join(", ")}" }
+  expect tab.texts(css(".preview")) == ["{tried} {line}."]
 }
