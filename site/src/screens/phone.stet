@@ -162,5 +162,5 @@ view RulesApp(samples: [Letter]) {
 fn letters_to_you(mail: [Message]) -> List<Letter> {
   mail
     .filter(it => it.to == :you and it.fate != :circled)
-    .map(it => Letter { from: it.from, subject: it.subject, body: it.body })
+    .map(it => Letter { from: it.from, subject: it.subject, body: it.body, sent: it.sent })
 }

@@ -331,7 +331,7 @@ test "the mail that a rule would get is named oldest first, whichever thread you
   tab = tab_after_reading(["Wire", "Your chair", "Quick favor"])
   try_rule(tab)
   expect tab.texts(css(".preview"))
-    == ["{tried} 4: “Your chair is still…”, “Quick favor”, “Wire”, “I have “Make it…”."]
+    == ["{tried} 4: “Your chair” (Mon 9:04), “Quick favor”, “Wire”, “Your chair” (Tue 11:33)."]
 }
 
 test "a rule isn't tried on mail that has come since a download" {

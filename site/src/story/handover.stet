@@ -1,4 +1,5 @@
 // What's on your desk on the morning that you leave.
+import ../mail/message { Time }
 import ../mail/people { Person }
 import ../mail/rules { Incoming, Rule, Rulebook }
 import ./endings { Ending }
@@ -12,7 +13,8 @@ pub const first_draft: Rulebook = [
   Rule { sender: :gus, action: :approve, reply: "Make it so." },
 ]
 
-pub data Letter { from: Person, subject: Text, body: Text }
+// Last week's letters have no time, and no two of them share a subject.
+pub data Letter { from: Person, subject: Text, body: Text, sent: Time? = none }
 
 pub fn Letter.incoming(self) -> Incoming {
   Incoming { from: @from, subject: @subject, body: @body }
@@ -71,6 +73,10 @@ pub const last_week_next_july: List<Letter> = [
     body: "I'm thinking of having fewer. This isn't a test. Be honest.",
   },
 ]
+
+expect [last_week, last_week_next_july].all(
+  week => Set.of(week.map(it => it.subject)).size == week.size
+)
 
 // Why everyone is back in their old job, a year after this ending.
 pub fn memo(ending: Ending) -> Str {

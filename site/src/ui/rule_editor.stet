@@ -5,6 +5,7 @@ import widgets/toasts
 import ../game
 import ../mail/people { Colleague, Person, colleagues }
 import ../mail/rules { Action, Position, Rule, Words, first_match, max_words, rule_count }
+import ../mail/week { clock, weekday }
 import ../mail/wording { phrase, tidy }
 import ../story/handover { Letter }
 import ../vacation { Change, changed }
@@ -152,14 +153,17 @@ pub view RuleEditor(position: Position, samples: [Letter], samples_label: Str, o
 fn preview(change: Change, samples: [Letter]) -> Text {
   rules = changed(game.rules, change)
   caught = samples.filter(letter => first_match(rules, letter.incoming()) == change.to)
-  names = caught.map(letter => "“{short_name(letter, samples)}”").join(", ")
+  names = caught.map(letter => name_of(letter, samples)).join(", ")
   if caught.is_empty() { "this would get none." } else { "this would get {caught.size}: {names}." }
 }
 
-// The messages of one thread share a subject, so those go by their first words.
-fn short_name(letter: Letter, samples: [Letter]) -> Text {
-  if samples.count(other => other.subject == letter.subject) == 1 { return letter.subject }
-  "{letter.body.words().list().first_items(4).map(word => "{word}").join(" ")}…"
+// The messages of one thread share a subject, so those are told apart by when they were sent.
+fn name_of(letter: Letter, samples: [Letter]) -> Text {
+  if letter.sent is some(sent) and samples.count(other => other.subject == letter.subject) > 1 {
+    return "“{letter.subject}” ({weekday(sent.day)[..3]} {clock(sent)})"
+  }
+
+  "“{letter.subject}”"
 }
 
 view WordField(edit words: List<Text>) {
