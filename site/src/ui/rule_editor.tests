@@ -5,14 +5,22 @@ import ../vacation { Vacation }
 
 with test_tabs
 
+const field = "And mentions any of"
+
 fn editing(number: Int) -> BrowserTab {
   tab = open_tab("/")
   tab.click("Edit rule {number}")
   tab
 }
 
+fn for_anyone() -> BrowserTab {
+  tab = editing(1)
+  tab.type("When mail is from", "Anyone")
+  tab
+}
+
 fn add_word(tab: BrowserTab, word: Str) {
-  tab.type("And mentions any of", word)
+  tab.type(field, word)
   tab.press("enter")
 }
 
@@ -36,7 +44,7 @@ test "a rule's sender, words, action, reply and place can all be changed" {
 
 test "a word that's typed but not entered is still saved" {
   tab = editing(5)
-  tab.type("And mentions any of", "light")
+  tab.type(field, "light")
   tab.click("Save rule")
   expect tab.texts(css(".condition"))[4] == "From Gus, mentioning “light”"
 }
@@ -113,15 +121,13 @@ test "a click beside the dialog doesn't throw away what you've written, but Esca
 }
 
 test "a phrase matches the mail that it looks like, even with a doubled space" {
-  tab = editing(1)
-  tab.type("When mail is from", "Anyone")
+  tab = for_anyone()
   add_word(tab, "tell  no one")
   expect tab.texts(css(".preview")) == ["Of last week's mail, this would get 1: “Hello employee”."]
 }
 
 test "a phrase in quotes matches without them, and keeps its comma when it's corrected" {
-  tab = editing(1)
-  tab.type("When mail is from", "Anyone")
+  tab = for_anyone()
   add_word(tab, `"9,000 bulbs"`)
   expect tab.texts(css(".preview")) == ["Of last week's mail, this would get 1: “Hall lights”."]
   tab.press("backspace")
@@ -142,19 +148,11 @@ test "Enter keeps the word that you typed, even if a suggestion begins with it" 
 
 test "a suggestion can be picked with the arrow keys" {
   tab = editing(5)
-  tab.type("And mentions any of", "urge")
+  tab.type(field, "urge")
   tab.press("down")
   tab.press("enter")
   tab.click("Save rule")
   expect tab.texts(css(".condition"))[4] == "From Gus, mentioning “urgent”"
-}
-
-const field = "And mentions any of"
-
-fn for_anyone() -> BrowserTab {
-  tab = editing(1)
-  tab.type("When mail is from", "Anyone")
-  tab
 }
 
 // Saves rule 1, and reads it back.
