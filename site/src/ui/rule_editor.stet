@@ -172,8 +172,9 @@ view WordField(edit words: List<Text>) {
   // A word that's already there is left as it is, since an earlier build may have saved its quotes.
   fn set(chosen: [Option]) {
     had = replace(edit @words, [])
+    chips = as_options(had)
     for option in chosen {
-      word = if as_options(had).find(option) is some(at) { had[at] } else { phrase(option.value) }
+      word = if chips.find(option) is some(at) { had[at] } else { phrase(option.value) }
       if not word.is_empty() and not @words.has(word) { @words.push(word) }
     }
   }
