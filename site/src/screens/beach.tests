@@ -190,7 +190,7 @@ test "a rule is tried only on the mail to you in the thread that you've read" {
   tab.click("Look at your rules")
   tab.click("Edit rule 5")
   expect tab.texts(css(".preview"))[0]
-    .ends_with("would get 2: “Your chair is still…”, “I have “Make it…”.")
+    .ends_with("would get 2: “Your chair” (Mon 9:04), “Your chair” (Tue 11:33).")
 }
 
 test "a tab that has fallen behind can't read a second thread" {
