@@ -218,7 +218,7 @@ test "however late you answer, no report or headline is wrong about when, or how
   expect Set.of(all.flat_map(every_telling).flat_map(mail => wrong_times(mail))).keys() == []
 }
 
-fn every_review() -> List<List<Message>> {
+fn every_review(year: Year = :first) -> List<List<Message>> {
   done = report(0, "Done", "")
   errand = on_monday(:ask(Request { body: "An errand.", yes: done, no: done, silence: done }))
   days = [[rule(:forward(:kit))]] + List.filled(7, List<Rule>())
@@ -230,7 +230,7 @@ fn every_review() -> List<List<Message>> {
     List.filled(5, errand),
   ]
 
-  weeks.flat_map(earlier => every_outcome(earlier + [weekend.future], days))
+  weeks.flat_map(earlier => every_outcome(earlier + [weekend.future], days, year: year))
 }
 
 test "whatever Odile decides, and however her letter is treated, there's an ending" {
@@ -254,16 +254,16 @@ fn consequences(message: Message) -> Text {
   "{message.sent.day} {message.sent.minute} {message.from.name} {message.to.name} {effect}"
 }
 
-fn fingerprint(plot: Plot) -> Text {
-  outcomes = if plot == weekend.future { every_review() } else { every_telling(plot) }
+fn fingerprint(outcomes: [List<Message>]) -> Text {
   codec.hex(sha256.sha256(outcomes.flat_map(mail => mail.map(consequences)).join("\n")))[..8]
 }
 
 // Only choices are saved, and rules match on wording. So one new word in a request, a chaser or
 // Odile's letter could change the score or the ending of a week that someone has already played.
-test "the same choices have the same consequences as in the weeks that people have saved" {
+test "the same choices have the same consequences as in the first years that people have saved" {
   set_time_limit(120s)
-  expect all.map(fingerprint) == [
+  outcomes = all.map(it => if it == weekend.future { every_review() } else { every_telling(it) })
+  expect outcomes.map(it => fingerprint(it)) == [
     "921618a2", "d8787d06", "1cd53cec", "3cdc88c0", "b6debf79", "61c1b7ea", "f66375f0", "be5ec569",
     "d54461b7", "98e83eef", "38c89f40", "ed36265d", "9c5ff244", "1268351b", "e9c6ff42", "38c31571",
   ]
@@ -274,6 +274,26 @@ const sequels: List<Plot> =
   Set.of(next_july([]) + next_july(Prop.all)).keys().filter(plot => plot != weekend.future)
 
 fn everyone_at(count: Int) -> Year { year_with(Person.all.map(it => (it, count))) }
+
+// At 2 or -2, a mood can begin partway through.
+const starting_counts = [-3, -2, 0, 2, 3]
+
+fn every_sequel_telling(plot: Plot) -> List<List<Message>> {
+  no_rules = List.filled(8, List<Rule>())
+  starting_counts.flat_map(count => every_outcome([plot], no_rules, year: everyone_at(count)))
+}
+
+test "the same choices have the same consequences as in the second years that people have saved" {
+  set_time_limit(120s)
+  expect sequels.map(plot => fingerprint(every_sequel_telling(plot))) == [
+    "77e8639e", "70bf9b9c", "4727bd4b", "17e3cf31", "414facf5", "0b7c83fd", "274ef2d0", "351fa952",
+    "2dab9c20", "15db8c57", "0d9d5e1e", "a48c9008", "29c80ccd", "05a6295f", "aa6ffe21", "af275373",
+    "9a6e595c", "2e54eae9", "10afa7c3", "f8c6a34e",
+  ]
+
+  reviews = starting_counts.flat_map(count => every_review(year: everyone_at(count)))
+  expect fingerprint(reviews) == "23741187"
+}
 
 // The ways of naming each thing that a plot can depend on.
 const topics: List<Text> = [
@@ -302,13 +322,10 @@ fn unfounded(mail: [Message]) -> List<Text> {
   found
 }
 
-// At 2 or -2, a mood can begin partway through.
 test "in any mood, a second-year plot asks you something, and is reported truly and in time" {
   set_time_limit(120s)
   plot = sequels[each(0..sequels.size)]
-  no_rules = List.filled(8, List<Rule>())
-  tellings =
-    [-3, -2, 0, 2, 3].flat_map(at => every_outcome([plot], no_rules, year: everyone_at(at)))
+  tellings = every_sequel_telling(plot)
   expect_every_headline(plot, tellings)
   for mail in tellings {
     expect mail.any(it => it.to == :you)
