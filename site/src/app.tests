@@ -151,6 +151,40 @@ test "the threads that you read under an earlier build count as downloaded" {
   expect tab.count(css(".mail")) == 6 and tab.is_visible("Mail 1 to read")
 }
 
+// An earlier build saved this on the second year's Tuesday. On Monday, "Routine matter" was read
+// and rule 5 was made to decline.
+const old_second_year = [
+  `{"vacation":{"first_rules":[`,
+  `{"sender":"odile","words":[],"action":"approve","reply":"Absolutely. I was thinking the same."},`,
+  `{"words":["invoice","contract"],"action":{"forward":"noor"},"reply":"One for you, I think."},`,
+  `{"words":["urgent"],"action":"decline","reply":"Nothing is as urgent as it seems."},`,
+  `{"sender":"rex","words":[],"action":"stall","reply":"Let me sit with this."},`,
+  `{"sender":"gus","words":[],"action":"approve","reply":"Make it so."}],`,
+  `"evenings":[{"read":2,"change":{"from":4,"to":4,"rule":`,
+  `{"sender":"gus","words":[],"action":"decline","reply":"Not on my watch."}}},{}]},`,
+  `"name":"","knows_ending":false,"endings_found":["resigned"],"last_year":{"first_rules":[`,
+  `{"sender":"odile","words":[],"action":"approve","reply":"Absolutely. I was thinking the same."},`,
+  `{"words":["invoice","contract"],"action":{"forward":"noor"},"reply":"One for you, I think."},`,
+  `{"words":["urgent"],"action":"decline","reply":"Nothing is as urgent as it seems."},`,
+  `{"sender":"rex","words":[],"action":"stall","reply":"Let me sit with this."},`,
+  `{"sender":"gus","words":[],"action":"approve","reply":"Make it so."}],`,
+  `"evenings":[{},{},{},{},{},{},{},{}]}}`,
+].join("")
+
+test "a second year that an earlier build saved still opens, and ends as it did" {
+  set_time_limit(120s)
+  tab = open_blank_tab()
+  tab.store(:local, "nineteenth", old_second_year)
+  tab.visit("/")
+  expect tab.texts(css("h1")) == ["Tuesday the 13th"]
+  expect tab.texts(css(".thread-row:has(.downloaded) .subject")) == ["Routine matter"]
+  sleep_through(tab, 1, 7)
+  expect tab.is_visible("Inbox (18)")
+  read_verdict(tab)
+  expect tab.texts(css(".verdict h3, .score"))
+    == ["Out of office", "Odile scored your week at −6. An offer takes +10."]
+}
+
 test "a saved week that's been damaged starts you at your desk" {
   tab = tab_on(2)
   saved = tab.stored(:local, "nineteenth") else panic("nothing was saved")

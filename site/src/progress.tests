@@ -53,6 +53,23 @@ test "the second year is scored from zero, and its ending offers no further July
   expect not tab.is_visible("Next July") and tab.is_visible("Take another vacation")
 }
 
+test "two years of the starting rules end in your resignation, at −13" {
+  set_time_limit(120s)
+  tab = tab_on(7)
+  read_verdict(tab)
+  go_on_to_next_july(tab)
+  leave(tab)
+  sleep_through(tab, 0, 7)
+  expect tab.is_visible("Inbox (20)")
+  read_verdict(tab)
+  expect tab.texts(css(".verdict h3, .score"))
+    == ["Out of office", "Odile scored your week at −13. An offer takes +10."]
+  expect tab.texts(css(".days .merit")).join(" ") == "−1 −3 −3 0 −1 −1 0 −1 +3 −1 −3 −2"
+  tab.click("Copy my week")
+  expect tab.copied()
+    == "Back on the Nineteenth: “Out of office”. I left five mail rules in charge, and came back to “Position vacant” on my door. Spotted: 5 committees, your chair on a magazine cover, bees, a modest fire, no coffee, a picket line, ducks, plastic balls, a goose, a slide, an airship."
+}
+
 test "a tab that has fallen behind can't go on to next July a second time" {
   set_time_limit(120s)
   (tab, ahead) = (tab_with(trip_on(7, handover.first_draft)), open_tab("/", browser: "ahead"))

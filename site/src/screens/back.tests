@@ -121,3 +121,23 @@ test "the inbox can be narrowed to one rule's mail" {
   tab.click(css("label", showing: "Rule 1"))
   expect tab.texts(css("tbody .opener b")) == ["Fire inspection", "Savings", "Your future"]
 }
+
+test "Odile's letter is the last thread, and has a heading for each of its days" {
+  set_time_limit(120s)
+  tab = tab_on(7)
+  tab.click("Open Odile's letter")
+  expect tab.texts(css("dialog .day")) == ["Sunday the 18th", "Monday the 19th"]
+  expect tab.is_disabled("Next")
+}
+
+test "the list of endings names the one that you've found, and hints at the others" {
+  set_time_limit(120s)
+  tab = tab_on(7)
+  read_verdict(tab)
+  tab.click("Endings (1 of 12)")
+  expect tab.texts(css(".endings b")).join(" ") == "? ? ? ? ? ? ? Out of office ? ? ? ?"
+  notes = tab.texts(css(".endings small"))
+  expect Set.of(notes).size == 12 and notes[7] == "Position vacant"
+  expect notes.first() == "Have a nearly perfect week."
+  expect notes.last() == "Have a bad week, and ask who's really to blame."
+}

@@ -99,6 +99,22 @@ test "a circle is shown where it stopped, and then as news" {
   expect tab.is_visible("A working group is asked to define “wire”")
 }
 
+test "a request that's forwarded to its own writer comes back as a circle" {
+  tab = open_tab("/")
+  tab.click("Edit rule 5")
+  tab.click("Forward")
+  tab.type("Forward it to", "Gus · Facilities")
+  tab.click("Save rule")
+  leave(tab)
+  tab.click("Read “Your chair”")
+  expect tab.texts(css(".route"))[1..4] == ["Gus to you", "Your rules to Gus", "Gus to you"]
+  expect tab.texts(css(".mail .stamp")) == ["Rule 5 · Forward to Gus", "Circle · Stopped"]
+  expect tab.texts(css(".mail:has(.circled) .body"))
+    == ["Forwarded: I think this is my own message?"]
+  expect tab.texts(css(".news > *"))
+    == ["The Standing Committee on Seating is formed, and remains standing", "−1"]
+}
+
 test "only one thread can be read each day, even after a reload or in another tab" {
   tab = tab_on(0)
   other = open_tab("/")

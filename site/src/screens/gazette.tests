@@ -1,5 +1,5 @@
-import test_tabs { css, open_tab }
-import ./helpers { leave, sleep_through, tab_on }
+import test_tabs { css }
+import ./helpers { read_verdict, tab_on }
 
 with test_tabs
 
@@ -14,6 +14,17 @@ test "the story lists each headline with its score, and opens its thread" {
     == ["Still waiting for you", "Tiny gathering"]
   tab.click(css(".headline", showing: "The fire is allowed to stay"))
   expect tab.texts(css("dialog h2")) == ["Server is warm"]
+}
+
+test "a thread that's still waiting for you ends with your rules' stall, and has no news" {
+  set_time_limit(120s)
+  tab = tab_on(7)
+  read_verdict(tab)
+  tab.click(css(".days section:last-child .headline", text: "Tiny gathering"))
+  expect tab.texts(css("dialog .day")).last() == "Sunday the 18th"
+  expect tab.texts(css("dialog li:last-child :is(.route, time, .body)"))
+    == ["Your rules to Rex", "11:34", "Let me sit with this."]
+  expect tab.texts(css("dialog .stamp")) == ["Rule 4 · Stall"] and tab.count(css(".news")) == 0
 }
 
 // The running total goes 2, 1, -1, 0, 3, 1, -2, -2, -3, -6, -2, -4, -6, -5. So the chart runs from

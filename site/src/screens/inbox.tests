@@ -108,3 +108,14 @@ test "a search finds just the rows that show its words, for every stamp and each
     expect (wanted, search(tab, wanted)) == (wanted, showing.map(stamp_for))
   }
 }
+
+test "the inbox can be narrowed to one sender's mail" {
+  set_time_limit(120s)
+  tab = tab_with(trip_on(7, first_draft))
+  tab.click(css(".panel button:not(th *, tbody *)", showing: "From"))
+  tab.click(css("label", showing: "Odile"))
+  expect tab.texts(css("tbody :is(.opener b, time)")) == [
+    "Fire inspection", "Fri 16, 10:12", "Savings", "Fri 16, 11:02", "Your future", "Mon 19, 8:10",
+  ]
+  expect tab.texts(css("tbody .stamp")) == List.filled(3, "Rule 1 · Approve")
+}

@@ -152,3 +152,21 @@ test "stalling for two years still brings twelve reports, and then Odile's lette
     mail.find_where(it => it.to == :you and it.subject == "Your future") else panic("no letter")
   expect [mail[..letter], mail].map(part => part.count(it => it.kind is :report(_))) == [12, 12]
 }
+
+test "after two years of stalls, each colleague has their own way to say that they went ahead" {
+  rules = with_first(Rule { action: :stall, reply: "Let me sit with this." })
+  mail = left_alone(after(rules), rules)
+  expect review.merit(mail) == -17
+  expect mail.last()?.kind is some(:ending(ending)) and ending.title == "Under consideration"
+  openings: List<(Text, Person, Text)> = [
+    ("Form 9B", :bernard, "Sam withheld approval, which I have written off."),
+    ("The border", :noor, "Sam did not consent, and has been overruled."),
+    ("The fire is one", :wen, "Permission from Sam failed to load, so I've bypassed it."),
+    ("Morale, again", :kit, "Sam didn't say yes, and I did it anyway!"),
+  ]
+
+  for (subject, writer, opening) in openings {
+    report = mail.last_where(it => it.subject == subject) else panic("the thread never began")
+    expect report.from == writer and report.kind is :report(_) and report.body.starts_with(opening)
+  }
+}

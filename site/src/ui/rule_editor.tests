@@ -306,3 +306,12 @@ test "last week's mail is named by its subjects alone" {
   expect editing(5).texts(css(".preview"))
     == ["Of last week's mail, this would get 2: “Hall light”, “Hall lights”."]
 }
+
+test "the empty field lists its suggestions under a first row that adds nothing" {
+  tab = for_anyone()
+  tab.click(field)
+  expect tab.texts(css("[role=option]"))
+    == ["Type a word, or pick one", "urgent", "please", "invoice", "repair", "bulk", "exciting"]
+  tab.click(css("[role=option]", text: "Type a word, or pick one"))
+  expect save_first(tab) == "Any mail at all"
+}
