@@ -1,6 +1,6 @@
 import ./mail/helpers { rule, rulebook }
 import ./story/handover
-import ./story/helpers as story_helpers { first_year }
+import ./story/helpers as story_helpers { all_week, play }
 
 fn named(name: Str) -> Rule { rule(:approve, words: [name]) }
 
@@ -70,7 +70,7 @@ type Tap = sleep | open(ThreadNumber) | read(ThreadNumber)
 
 // The model is a phone that keeps a copy of each thread as it's read.
 test "your downloads have just the mail that you spent a day's signal on" (taps: List<Tap>) {
-  mail = first_year(handover.first_draft)
+  mail = play(all_week(handover.first_draft))
   var vacation = on_beach(), kept = Map<Int, List<Message>>(), today = 0, chosen: Int? = none
   for tap in taps {
     match tap {

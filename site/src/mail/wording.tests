@@ -1,5 +1,4 @@
-import ../story/office
-import ../story/plots
+import ../story/helpers as story_helpers { all_week, run_office }
 import ./helpers { rule, rulebook }
 import ./rules { Action, Rule }
 
@@ -38,7 +37,7 @@ test "any words that you see in the mail match it, however they're typed" (
 ) {
   reply = tidy(earlier.type_out(["Let's", "say", "so."]))
   rules = rulebook([Rule { action, reply }])
-  post = office.run(plots.all, tidy(earlier.type_out(["Mary", "Ann"])), List.filled(8, rules)).post
+  post = run_office(all_week(rules), name: tidy(earlier.type_out(["Mary", "Ann"]))).post
   for message in post.messages {
     seen = message.body.replace("\u{a0}", " ").replace("\u{3000}", " ").words().list()
     words = seen[Int(start) % seen.size..].first_items(3)

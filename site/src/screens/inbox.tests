@@ -2,7 +2,7 @@ import test_tabs { BrowserTab, css, wait }
 import ../mail/helpers as mail_helpers { rule, rulebook }
 import ../mail/message { Message }
 import ../story/handover { first_draft }
-import ../story/office
+import ../story/helpers as story_helpers { play }
 import ../story/plots
 import ../vacation { Change, Vacation }
 import ./helpers { tab_with, trip_on }
@@ -47,7 +47,7 @@ fn stamp_for(message: Message) -> Text {
 }
 
 fn mail_to_you(trip: Vacation) -> List<Message> {
-  office.run(plots.all, "Sam", trip.rulebooks()).post.messages.filter(it => it.to == :you)
+  play(trip.rulebooks()).filter(it => it.to == :you)
 }
 
 test "every message to you shows its rule, in the inbox and in its thread" {

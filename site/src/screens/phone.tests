@@ -4,8 +4,7 @@ import ../mail/message { Message }
 import ../mail/rules { Rulebook }
 import ../mail/week { clock, weekday }
 import ../story/handover
-import ../story/helpers as story_helpers { first_year }
-import ../story/office
+import ../story/helpers as story_helpers { all_week, play, starting_with, year_after }
 import ../story/year { Year }
 import ../vacation { Vacation }
 import ./helpers {
@@ -27,12 +26,8 @@ const weeks: List<Week> = [
       rule(:decline),
     ]),
   },
-  Week { rules: handover.first_draft, year: :second(first_year(handover.first_draft)) },
+  Week { rules: handover.first_draft, year: year_after(handover.first_draft) },
 ]
-
-fn Week.mail(self) -> List<Message> {
-  office.run(@year.plots(), "Sam", List.filled(8, @rules), year: @year).post.messages
-}
 
 fn Week.open_on(self, day: Size) -> BrowserTab {
   trip = trip_on(day, @rules)
@@ -59,7 +54,7 @@ fn phrases(text: Str) -> List<Text> {
 // What's said anywhere in the whole week, apart from in the mail that's been read and in the
 // words that you may always see: the subjects and your own replies.
 fn secrets(week: Week, read: [Message]) -> List<Text> {
-  mail = week.mail()
+  mail = play(all_week(week.rules), year: week.year)
   known = read.flat_map(texts_of)
     + week.year.plots().map(plot => plot.subject)
     + week.rules.map(rule => rule.reply)
@@ -98,7 +93,8 @@ test "the beach shows no text of any thread but the one that you chose" {
   // On most days, the last is one of the earlier threads.
   subjects = tab.texts(css(".subject"))
   subject = subjects[each(0, subjects.size - 1)]
-  others = secrets(week, week.mail().filter(it => it.subject == subject))
+  others =
+    secrets(week, play(all_week(week.rules), year: week.year).filter(it => it.subject == subject))
   tab.click("Read “{subject}”")
   expect not shown(tab, unread).is_empty()
   expect shown(tab, others) == []
@@ -120,7 +116,8 @@ test "nor does it show mail that has come since you downloaded its thread" {
     tab.click("Read “{subject}”")
     if tab.is_visible("Use today's signal") { tab.click("Use today's signal") }
     tab.click("All threads")
-    known += week.mail().filter(it => it.subject == subject and it.sent.day <= day)
+    known += play(all_week(week.rules), year: week.year)
+      .filter(it => it.subject == subject and it.sent.day <= day)
     unread = secrets(week, known)
     for download in downloads(tab) {
       tab.click("Read “{download}”")
@@ -140,7 +137,7 @@ test "nor does it show mail that has come since you downloaded its thread" {
 test "the phone lists each thread that has begun, today's first, and no other" {
   set_time_limit(120s)
   (week, day) = (weeks[each(0, 1, 2)], each(0..7))
-  mail = week.mail()
+  mail = play(all_week(week.rules), year: week.year)
   var todays = List<Text>(), earlier = List<Text>()
   for plot in week.year.plots().filter(it => it.opens.day <= day).sorted_by(it => it.opens) {
     so_far = mail.filter(it => it.subject == plot.subject and it.sent.day <= day)
@@ -381,7 +378,7 @@ test "a rule can be saved on a small phone, however much mail it's tried on" {
 
 // Rule 1 stalls anyone's mail, and one of `subjects` is read each evening from Tuesday.
 fn stalling_tab(subjects: [Text]) -> BrowserTab {
-  tab = tab_with(trip_on(0, rulebook([rule(:stall)] + handover.first_draft[1..])))
+  tab = tab_with(trip_on(0, starting_with([rule(:stall)])))
   for day, subject in subjects {
     sleep_through(tab, day, day + 1)
     _ = read(tab, subject)
@@ -415,7 +412,8 @@ test "each message that a rule would get has its thread's subject, and a name of
   tab.type("When mail is from", "Anyone")
   if tab.is_visible("Remove: please") { tab.click("Remove: please") }
   tab.paste("And mentions any of", "{word},")
-  samples = trip.downloaded(week.mail()).filter(it => it.to == :you and it.fate != :circled)
+  samples = trip.downloaded(play(all_week(week.rules), year: week.year))
+    .filter(it => it.to == :you and it.fate != :circled)
   names = samples.filter(it => "{it.subject} {it.body}".lower_ascii().contains(word)).map(it => {
     is_alone = samples.count(other => other.thread == it.thread) == 1
     if is_alone {

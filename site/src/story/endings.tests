@@ -1,7 +1,6 @@
 import ../mail/helpers { rule, rulebook }
 import ../mail/rules { Action, Rule }
-import ./office
-import ./plots
+import ./helpers as story_helpers { all_week, ending_of, play }
 
 // These weeks earn -9, 2, 10 and 30 with Odile.
 const careless: List<Rule> = []
@@ -21,30 +20,28 @@ const brilliant: List<Rule> = [
 ]
 
 // Plays a week by the same rules, with one more on top for Odile's letter.
-fn ending_of(rules: [Rule], last_action: Action) -> Ending? {
-  book = rulebook([rule(last_action, words: ["your future"])] + rules)
-  post = office.run(plots.all, "Sam", List.filled(8, book)).post
-  if post.messages.last()?.kind is some(:ending(it)) { it } else { none }
+fn ending_after(rules: [Rule], last_action: Action) -> Ending? {
+  ending_of(play(all_week(rulebook([rule(last_action, words: ["your future"])] + rules))))
 }
 
 test "an offer is taken, bargained over, turned down or passed on" {
-  expect ending_of(brilliant, :approve) == :corner_office
-  expect ending_of(careful, :approve) == :promoted
-  expect ending_of(careful, :stall) == :negotiated
-  expect ending_of(careful, :decline) == :turned_down
-  expect ending_of(careful, :forward(:odile)) == :turned_down
-  expect ending_of(careful, :forward(:noor)) == :passed_on
+  expect ending_after(brilliant, :approve) == :corner_office
+  expect ending_after(careful, :approve) == :promoted
+  expect ending_after(careful, :stall) == :negotiated
+  expect ending_after(careful, :decline) == :turned_down
+  expect ending_after(careful, :forward(:odile)) == :turned_down
+  expect ending_after(careful, :forward(:noor)) == :passed_on
 }
 
 test "so is a request to resign" {
-  expect ending_of(careless, :approve) == :resigned
-  expect ending_of(careless, :decline) == :refused
-  expect ending_of(careless, :stall) == :pending
-  expect ending_of(careless, :forward(:gus)) == :scapegoat
-  expect ending_of(careless, :forward(:odile)) == :coup
+  expect ending_after(careless, :approve) == :resigned
+  expect ending_after(careless, :decline) == :refused
+  expect ending_after(careless, :stall) == :pending
+  expect ending_after(careless, :forward(:gus)) == :scapegoat
+  expect ending_after(careless, :forward(:odile)) == :coup
 }
 
 test "a middling week changes nothing, and leaving it all to Kit promotes Kit" {
-  expect ending_of(agreeable, :approve) == :unnoticed
-  expect ending_of([rule(:forward(:kit))], :approve) == :outshone
+  expect ending_after(agreeable, :approve) == :unnoticed
+  expect ending_after([rule(:forward(:kit))], :approve) == :outshone
 }

@@ -7,9 +7,10 @@ import ../mail/rules { Action, Position, Rule, Rulebook }
 import ../mail/week { time_on }
 import ../vacation { Change, Vacation }
 import ./endings { Ending }
-import ./helpers as story_helpers { plain_words, wrong_times, year_with }
+import ./helpers as story_helpers {
+  all_week, ending_of, headlines, plain_words, play, run_office, wrong_times, year_with,
+}
 import ./news { Merit, Prop }
-import ./office
 import ./review
 import ./script { Request, Step, report }
 import ./year { Year }
@@ -29,10 +30,6 @@ fn rule_from(choice: Choice) -> Rule {
 fn rules_from(choices: [Choice]) -> Rulebook { rulebook(choices.first_items(5).map(rule_from)) }
 
 const forwards: List<Action> = colleagues().map(it => Action.forward(it))
-
-fn week_with(rules: Rulebook) -> List<Message> {
-  office.run(all, "Sam", List.filled(8, rules)).post.messages
-}
 
 fn check_week(messages: [Message], plots: [Plot] = all) {
   expect messages.is_sorted_by(message => message.sent)
@@ -88,14 +85,14 @@ fn circle_for(plot: Plot, message: Message) -> Text {
 
 test "whatever one answer is given to everything, each plot comes to an end" {
   for action in [Action.approve, :decline] + forwards {
-    messages = week_with(rulebook([rule(action)]))
+    messages = play(all_week(rulebook([rule(action)])))
     check_week(messages)
     expect messages.count(message => message.kind is :report(_) | :ending(_)) == all.size
   }
 }
 
 test "any rules give an orderly week" (choices: List<Choice>) {
-  check_week(week_with(rules_from(choices)))
+  check_week(play(all_week(rules_from(choices))))
 }
 
 data Edit { from: Position, to: Position, choice: Choice }
@@ -107,11 +104,11 @@ test "so do rules that change every evening, and no day's mail is ever rewritten
   set_time_limit(120s)
   var trip = Vacation(rules_from(first))
   trip.next_day()
-  var so_far = office.run(all, "Sam", trip.rulebooks()).post.messages
+  var so_far = play(trip.rulebooks())
   for Edit { from, to, choice } in edits {
     expect trip.change_rule(Change { from, to, rule: rule_from(choice) })
     trip.next_day()
-    messages = office.run(all, "Sam", trip.rulebooks()).post.messages
+    messages = play(trip.rulebooks())
     expect messages.starts_with(so_far)
     expect messages[so_far.size..].all(it => it.sent.day == trip.today())
     so_far = messages
@@ -122,12 +119,12 @@ test "so do rules that change every evening, and no day's mail is ever rewritten
 
 test "tonight's change leaves earlier mail as it was" (before: List<Choice>, after: List<Choice>) {
   days = List.filled(3, rules_from(before))
-  so_far = office.run(all, "Sam", days).post.messages
-  expect office.run(all, "Sam", days + [rules_from(after)]).post.messages.starts_with(so_far)
+  so_far = play(days)
+  expect play(days + [rules_from(after)]).starts_with(so_far)
 }
 
 fn asks_about_chairs(rules: Rulebook) -> Bool {
-  week_with(rules).any(message => message.from == :odile and message.body.contains("400 chairs"))
+  play(all_week(rules)).any(it => it.from == :odile and it.body.contains("400 chairs"))
 }
 
 test "Odile asks about the chairs only if she was told of them" {
@@ -144,7 +141,7 @@ fn every_outcome(
   year: Year = :first,
 ) -> List<List<Message>> {
   thread = plots.size - 1
-  post = office.run(plots, "Sam", days.map(rules => rulebook(rules)), year: year).post
+  post = run_office(days.map(rules => rulebook(rules)), year: year, plots: plots).post
   mail = post.messages.filter(it => it.thread == thread)
   next = post.received_by(:you).filter(it => it.thread == thread).get(settled) else {
     check_thread(plots[thread], mail)
@@ -195,15 +192,15 @@ fn every_telling(plot: Plot) -> List<List<Message>> {
 }
 
 fn expect_every_headline(plot: Plot, tellings: [List<Message>]) {
-  (steps, outcomes) = (steps_in(plot.first), tellings.filter_map(mail => mail.last()))
-  had = outcomes.filter_map(it => if it.kind is :report(news) { news.headline } else { none })
-  written = steps.filter_map(it => if it is :report(_, news) | :go_ahead(_, _, news) {
-    news.headline
-  } else {
-    none
-  })
+  had = tellings.flat_map(mail => headlines(mail))
+  written: List<Text> = steps_in(plot.first)
+    .filter_map(it => if it is :report(_, news) | :go_ahead(_, _, news) {
+      news.headline
+    } else {
+      none
+    })
 
-  circles = [plot.circle] + requests_in(plot).filter_map(it => it.circle)
+  circles: List<Text> = [plot.circle] + requests_in(plot).filter_map(it => it.circle)
   expect Set.of(had) == Set.of(written + circles)
 }
 
@@ -234,8 +231,7 @@ fn every_review(year: Year = :first) -> List<List<Message>> {
 }
 
 test "whatever Odile decides, and however her letter is treated, there's an ending" {
-  outcomes = every_review().filter_map(mail => mail.last())
-  endings = outcomes.filter_map(it => if it.kind is :ending(ending) { ending } else { none })
+  endings = every_review().filter_map(mail => ending_of(mail))
 
   // There are five verdicts, and a letter gets one of four answers or goes to one of seven people.
   expect endings.size == 5 * 11 and Set.of(endings) == Set.of(Ending.all)
@@ -393,12 +389,12 @@ test "any first year leads to an orderly second, whose twelve plots are reported
   edits: [Edit; 7],
 ) {
   set_time_limit(120s)
-  last_year = week_with(rules_from(before))
+  last_year = play(all_week(rules_from(before)))
   year = Year.second(last_year)
   var trip = Vacation(rules_from(first)), so_far = List<Message>()
   for day in 0..8 {
     trip.next_day()
-    messages = office.run(year.plots(), "Sam", trip.rulebooks(), year: year).post.messages
+    messages = play(trip.rulebooks(), year: year)
     expect messages.starts_with(so_far) and messages[so_far.size..].all(it => it.sent.day == day)
     so_far = messages
     if edits.get(day) is some(Edit { from, to, choice }) {

@@ -1,10 +1,9 @@
 import ../mail/helpers { rule, rulebook }
 import ../mail/rules { Rule }
-import ./office
-import ./plots
+import ./helpers as story_helpers { play }
 
 fn scene_on(day: Size, only: Rule) -> Scene {
-  scene_after(office.run(plots.all, "Sam", List.filled(day + 1, rulebook([only]))).post.messages)
+  scene_after(play(List.filled(day + 1, rulebook([only]))))
 }
 
 test "the chairs arrive on Tuesday, and are gone once they're sold on Friday" {

@@ -1,26 +1,17 @@
 import ../mail/helpers { rule, rulebook }
-import ../mail/rules { Position, Rule, Rulebook }
+import ../mail/rules { Rule, Rulebook }
 import ../vacation { Change, Vacation }
 import ./handover { first_draft }
-import ./helpers as story_helpers { first_year, three_rules }
-import ./news { Prop }
-import ./office
-import ./review
-
-fn after(rules: Rulebook) -> Year { :second(first_year(rules)) }
-
-fn play(year: Year, days: List<Rulebook>) -> List<Message> {
-  office.run(year.plots(), "Sam", days, year: year).post.messages
+import ./helpers as story_helpers {
+  all_week, ending_of, play, report_in, starting_with, three_rules, year_after,
 }
-
-fn left_alone(year: Year, rules: Rulebook) -> List<Message> { play(year, List.filled(8, rules)) }
-
-fn with_first(first: Rule) -> Rulebook { rulebook([first] + first_draft[1..]) }
+import ./news { Prop }
+import ./review
 
 fn subjects(year: Year) -> List<Text> { year.plots().map(plot => plot.subject) }
 
 test "the starting rules leave the bees, the fire and the ducks, which get their sequels" {
-  year = after(first_draft)
+  year = year_after(first_draft)
   expect year.scene([]) == Scene {
     props: [:committee, :poster, :swarm, :fire, :no_coffee, :picket, :pond],
     committees: 2,
@@ -52,18 +43,18 @@ test "each of the eight things turns its own plot, and nothing else turns any" {
 }
 
 test "the second year's news adds to what was left, and can clear it" {
-  year = after(first_draft)
-  scene = year.scene(left_alone(year, rulebook([rule(:approve)])))
+  year = year_after(first_draft)
+  scene = year.scene(play(all_week(rulebook([rule(:approve)])), year: year))
   expect scene.description()
     == "Spotted: 2 committees, your chair on a magazine cover, bees, no coffee, a picket line, ducks, plastic balls, a goose, your cardboard double, a slide, a dinosaur, an airship."
 }
 
 test "the three rules that win the first year earn no offer in the second" {
-  year = after(three_rules)
+  year = year_after(three_rules)
   expect eight.filter(prop => year.scene([]).props.has(prop)) == [:swarm, :alpaca]
 
   // In the plots' order, they score -3, -1, -4, -2, -2, -1, -2, 0, -2, -2, -3 and -2.
-  expect review.merit(left_alone(year, three_rules)) == -24
+  expect review.merit(play(all_week(three_rules), year: year)) == -24
 }
 
 test "nor do they after any other first year, and nor does one answer to everything" {
@@ -72,8 +63,7 @@ test "nor do they after any other first year, and nor does one answer to everyth
   var subsets: List<List<Prop>> = [[]]
   for prop in eight { subsets.append(subsets.map(it => it + [prop])) }
   for left in subsets {
-    post = office.run(plots.next_july(left), "Sam", List.filled(8, rules), year: year).post
-    expect review.merit(post.messages) < 10
+    expect review.merit(play(all_week(rules), year: year, plots: plots.next_july(left))) < 10
   }
 }
 
@@ -84,12 +74,12 @@ const common_words: List<Text> = [
 
 test "no turn of phrase gives the bad ideas away, so that one rule could do the evenings' work" {
   set_time_limit(120s)
-  year = after(each(first_draft, three_rules))
+  year = year_after(each(first_draft, three_rules))
   for a, first in common_words {
     for b, second in common_words[..a] {
       for third in common_words[..b] {
         rules = rulebook([rule(:decline, words: [first, second, third]), rule(:approve)])
-        expect review.merit(left_alone(year, rules)) <= 14
+        expect review.merit(play(all_week(rules), year: year)) <= 14
       }
     }
   }
@@ -104,11 +94,11 @@ fn well_played(year: Year, first: Rulebook, warnings: [List<Text>]) -> List<Mess
   }
 
   trip.next_day()
-  play(year, trip.rulebooks())
+  play(trip.rulebooks(), year: year)
 }
 
 test "good play reaches 22 after either of those first years" {
-  year = after(each(first_draft, three_rules))
+  year = year_after(each(first_draft, three_rules))
   first = rulebook([
     rule(:decline, words: ["ball pit", "invoice"]),
     rule(:forward(:gus), words: ["balloon"]),
@@ -120,12 +110,12 @@ test "good play reaches 22 after either of those first years" {
     ["shallow end", "cabinets", "invoice"], ["invoice"], ["invoice"], ["invoice"],
   ])
 
-  expect review.merit(mail) >= 22 and mail.last()?.kind == :ending(:corner_office)
+  expect review.merit(mail) >= 22 and ending_of(mail) == :corner_office
 }
 
 test "Rex, who is fed up, never chases, and takes each stall as a yes" {
-  year = after(first_draft)
-  mail = left_alone(year, with_first(rule(:stall, from: :rex)))
+  year = year_after(first_draft)
+  mail = play(all_week(starting_with([rule(:stall, from: :rex)])), year: year)
   expect mail.filter(it => it.from == :rex and it.to == :you).map(it => it.body[..12])
     == ["Exciting one", "Sales are up", "No party thi"]
   expect mail
@@ -136,28 +126,28 @@ test "Rex, who is fed up, never chases, and takes each stall as a yes" {
 }
 
 test "after a year of doing your job, Kit sends it all back" {
-  rules = with_first(rule(:forward(:kit)))
-  last_year = first_year(rules)
-  expect review.merit(last_year) == 25 and last_year.last()?.kind == :ending(:outshone)
-  mail = left_alone(:second(last_year), rules)
+  rules = starting_with([rule(:forward(:kit))])
+  last_year = play(all_week(rules))
+  expect review.merit(last_year) == 25 and ending_of(last_year) == :outshone
+  mail = play(all_week(rules), year: :second(last_year))
   expect mail.count(it => it.fate == :circled) == 12 and review.merit(mail) == -12
   expect review.boasts(mail) == 0
   expect (mail.last()?.from, mail.last()?.kind) == (some(:kit), some(:ending(:scapegoat)))
 }
 
 test "stalling for two years still brings twelve reports, and then Odile's letter" {
-  rules = with_first(rule(:stall))
-  mail = left_alone(after(rules), rules)
+  rules = starting_with([rule(:stall)])
+  mail = play(all_week(rules), year: year_after(rules))
   letter =
     mail.find_where(it => it.to == :you and it.subject == "Your future") else panic("no letter")
   expect [mail[..letter], mail].map(part => part.count(it => it.kind is :report(_))) == [12, 12]
 }
 
 test "after two years of stalls, each colleague has their own way to say that they went ahead" {
-  rules = with_first(Rule { action: :stall, reply: "Let me sit with this." })
-  mail = left_alone(after(rules), rules)
+  rules = starting_with([Rule { action: :stall, reply: "Let me sit with this." }])
+  mail = play(all_week(rules), year: year_after(rules))
   expect review.merit(mail) == -17
-  expect mail.last()?.kind is some(:ending(ending)) and ending.title == "Under consideration"
+  expect ending_of(mail)?.title == "Under consideration"
   openings: List<(Text, Person, Text)> = [
     ("Form 9B", :bernard, "Sam withheld approval, which I have written off."),
     ("The border", :noor, "Sam did not consent, and has been overruled."),
@@ -166,7 +156,7 @@ test "after two years of stalls, each colleague has their own way to say that th
   ]
 
   for (subject, writer, opening) in openings {
-    report = mail.last_where(it => it.subject == subject) else panic("the thread never began")
-    expect report.from == writer and report.kind is :report(_) and report.body.starts_with(opening)
+    report = report_in(subject, mail)
+    expect report.from == writer and report.body.starts_with(opening)
   }
 }

@@ -3,12 +3,13 @@ import ../mail/helpers as mail_helpers { rule, rulebook }
 import ../mail/rules { Rule }
 import ../screens/helpers { next_july_with, sleep_through, tab_on, trip_on }
 import ../story/handover { first_draft }
+import ../story/helpers as story_helpers { starting_with }
 
 with test_tabs
 
 // After a first year by the starting rules, in which Gus ends at +3 and Rex at -3.
 fn second_monday(first_rule: Rule = first_draft[0]) -> BrowserTab {
-  next_july_with(trip_on(0, rulebook([first_rule] + first_draft[1..])))
+  next_july_with(trip_on(0, starting_with([first_rule])))
 }
 
 fn gus_count(tab: BrowserTab) -> Text {
