@@ -1,7 +1,8 @@
-import test_tabs { BrowserTab, css, open_blank_tab, open_tab, wait }
+import test_tabs { BrowserTab, css, open_tab, wait }
 import ./mail/rules { Position }
 import ./screens/helpers {
-  go_on_to_next_july, leave, next_july_with, read_verdict, sleep_through, tab_on, trip_on,
+  go_on_to_next_july, leave, next_july_with, open_save, put_save, read_verdict, save_in,
+  sleep_through, tab_on, trip_on,
 }
 import ./story/handover { first_draft }
 import ./vacation { Vacation }
@@ -125,9 +126,7 @@ const old_save = [
 
 test "a week that an earlier build saved still opens, and ends as it did" {
   set_time_limit(120s)
-  tab = open_blank_tab()
-  tab.store(:local, "nineteenth", old_save)
-  tab.visit("/")
+  tab = open_save(old_save)
   expect tab.texts(css("h1, .toolbar h2")) == ["Tuesday the 13th", "Bees"]
   sleep_through(tab, 1, 7)
   tab.click("Open Odile's letter")
@@ -140,9 +139,7 @@ test "a week that an earlier build saved still opens, and ends as it did" {
 
 test "the threads that you read under an earlier build count as downloaded" {
   (first_rules, _) = old_save.cut_text(`"evenings"`)
-  tab = open_blank_tab()
-  tab.store(:local, "nineteenth", first_rules + `"evenings":[{"read":1},{"read":2},{}]}}`)
-  tab.visit("/")
+  tab = open_save(first_rules + `"evenings":[{"read":1},{"read":2},{}]}}`)
   expect tab.texts(css(".thread-row:has(.downloaded) .subject")) == ["Quick favor", "Wire"]
   tab.click("Read “Quick favor”")
   expect tab.count(css(".mail")) == 3
@@ -173,9 +170,7 @@ const old_second_year = [
 
 test "a second year that an earlier build saved still opens, and ends as it did" {
   set_time_limit(120s)
-  tab = open_blank_tab()
-  tab.store(:local, "nineteenth", old_second_year)
-  tab.visit("/")
+  tab = open_save(old_second_year)
   expect tab.texts(css("h1")) == ["Tuesday the 13th"]
   expect tab.texts(css(".thread-row:has(.downloaded) .subject")) == ["Routine matter"]
   sleep_through(tab, 1, 7)
@@ -187,8 +182,8 @@ test "a second year that an earlier build saved still opens, and ends as it did"
 
 test "a saved week that's been damaged starts you at your desk" {
   tab = tab_on(2)
-  saved = tab.stored(:local, "nineteenth") else panic("nothing was saved")
-  tab.store(:local, "nineteenth", saved.replace(`"noor"`, `"you"`))
+  saved = save_in(tab)
+  put_save(tab, saved.replace(`"noor"`, `"you"`))
   tab.reload()
   expect tab.texts(css("h1")) == ["Back on the Nineteenth"]
   expect tab.is_visible("Your saved week couldn't be read, so you're starting afresh.")

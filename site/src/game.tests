@@ -1,5 +1,5 @@
-import test_tabs { BrowserTab, css, open_blank_tab, open_tab, wait }
-import ./screens/helpers { fall_behind, leave, sleep_through, tab_on }
+import test_tabs { BrowserTab, css, open_tab, wait }
+import ./screens/helpers { fall_behind, leave, open_save, put_save, save_in, sleep_through, tab_on }
 
 with test_tabs
 
@@ -111,9 +111,7 @@ test "a week can still be played when nothing can be saved" {
 const damage_notice = "Your saved week couldn't be read, so you're starting afresh."
 
 fn damaged_tab(saved: Str = `{"vacation":`) -> BrowserTab {
-  tab = open_blank_tab()
-  tab.store(:local, "nineteenth", saved)
-  tab.visit("/")
+  tab = open_save(saved)
   expect tab.is_visible(damage_notice)
   tab
 }
@@ -124,8 +122,8 @@ test "a week that's been cut off starts you afresh with a notice, until you leav
   move_last_rule_first(tab)
   leave(tab)
   sleep_through(tab, 0, 2)
-  saved = tab.stored(:local, "nineteenth") else panic("nothing was saved")
-  tab.store(:local, "nineteenth", saved.first_bytes(saved.size / 2), is_heard: false)
+  saved = save_in(tab)
+  put_save(tab, saved.first_bytes(saved.size / 2), is_heard: false)
   tab.reload()
   expect tab.is_visible(damage_notice) and tab.texts(css(".wording")) == starting_rules
   leave(tab)

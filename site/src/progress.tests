@@ -1,8 +1,8 @@
-import test_tabs { css, open_blank_tab, open_tab }
+import test_tabs { css, open_tab }
 import ./mail/helpers as mail_helpers { rule, rulebook }
 import ./screens/helpers {
-  fall_behind, go_on_to_next_july, leave, next_july_with, read_verdict, sleep_through, tab_on,
-  tab_with, trip_on,
+  fall_behind, go_on_to_next_july, leave, next_july_with, open_save, put_save, read_verdict,
+  save_in, save_of, sleep_through, tab_on, tab_with, trip_on,
 }
 
 with test_tabs
@@ -74,7 +74,7 @@ test "a tab that has fallen behind can't go on to next July a second time" {
   set_time_limit(120s)
   (tab, ahead) = (tab_with(trip_on(7, handover.first_draft)), open_tab("/", browser: "ahead"))
   read_verdict(tab)
-  ahead.store(:local, "nineteenth", tab.stored(:local, "nineteenth"))
+  put_save(ahead, save_in(tab))
   go_on_to_next_july(ahead)
   leave(ahead)
   fall_behind(tab, ahead)
@@ -83,9 +83,7 @@ test "a tab that has fallen behind can't go on to next July a second time" {
 }
 
 test "a second year whose first wasn't finished is a damaged save" {
-  week = json.encode(trip_on(3, handover.first_draft))
-  tab = open_blank_tab()
-  tab.store(:local, "nineteenth", "\{\"vacation\":{week},\"last_year\":{week}}")
-  tab.visit("/")
+  week = trip_on(3, handover.first_draft)
+  tab = open_save(save_of(week, last_year: week))
   expect tab.is_visible("Your saved week couldn't be read, so you're starting afresh.")
 }

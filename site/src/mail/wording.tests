@@ -1,5 +1,5 @@
 import ../story/helpers as story_helpers { all_week, run_office }
-import ./helpers { rule, rulebook }
+import ./helpers { rulebook }
 import ./rules { Action, Rule }
 
 // Ways of typing the same words.

@@ -1,8 +1,9 @@
+// How every test opens the page and gets about in it.
 import json
 import test_tabs { BrowserTab, open_blank_tab, open_tab, wait }
 import ../mail/rules { Rulebook }
-import ../mail/week { weekday }
-import ../story/handover
+import ../mail/week { days_away, weekday }
+import ../story/handover { first_draft }
 import ../vacation { Vacation }
 
 pub fn leave(tab: BrowserTab) {
@@ -26,29 +27,6 @@ pub fn tab_on(day: Size) -> BrowserTab {
   tab
 }
 
-// Opens the page on a week that's been saved.
-pub fn tab_with(trip: Vacation) -> BrowserTab {
-  tab = open_blank_tab()
-  tab.store(:local, "nineteenth", "\{\"vacation\":{json.encode(trip)}}")
-  tab.visit("/")
-  tab
-}
-
-pub fn trip_on(day: Size, rules: Rulebook) -> Vacation {
-  var trip = Vacation(rules)
-  for _ in 0..=day { trip.next_day() }
-  trip
-}
-
-// Opens the page on a second year, after a first that was played by the same rules throughout.
-pub fn next_july_with(trip: Vacation, last_rules: Rulebook = handover.first_draft) -> BrowserTab {
-  tab = open_blank_tab()
-  last_year = json.encode(trip_on(7, last_rules))
-  tab.store(:local, "nineteenth", "\{\"vacation\":{json.encode(trip)},\"last_year\":{last_year}}")
-  tab.visit("/")
-  tab
-}
-
 pub fn read_verdict(tab: BrowserTab) {
   tab.click("Open Odile's letter")
   tab.click("Close")
@@ -59,7 +37,47 @@ pub fn go_on_to_next_july(tab: BrowserTab) {
   wait(1s)
 }
 
+// A week that has got to this day, with the same rules throughout and nothing read.
+pub fn trip_on(day: Size, rules: Rulebook) -> Vacation {
+  var trip = Vacation(rules)
+  for _ in 0..=day { trip.next_day() }
+  trip
+}
+
+// This is written out again, since changing the game's own would lose everyone's week.
+const save_key = "nineteenth"
+
+pub fn save_in(tab: BrowserTab) -> Text {
+  tab.stored(:local, save_key) else panic("nothing was saved")
+}
+
+// The page takes this for another tab's save, if it hears of it.
+pub fn put_save(tab: BrowserTab, saved: Str, is_heard: Bool = true) {
+  tab.store(:local, save_key, saved, is_heard: is_heard)
+}
+
 // A tab that's frozen in the background doesn't hear what the others save.
 pub fn fall_behind(tab: BrowserTab, ahead: BrowserTab) {
-  tab.store(:local, "nineteenth", ahead.stored(:local, "nineteenth"), is_heard: false)
+  put_save(tab, save_in(ahead), is_heard: false)
+}
+
+// Opens the page on this text, which needn't be a sound save.
+pub fn open_save(saved: Str) -> BrowserTab {
+  tab = open_blank_tab()
+  put_save(tab, saved)
+  tab.visit("/")
+  tab
+}
+
+pub fn save_of(trip: Vacation, last_year: Vacation? = none) -> Text {
+  earlier: Text = if last_year is some(it) { ",\"last_year\":{json.encode(it)}" } else { "" }
+  "\{\"vacation\":{json.encode(trip)}{earlier}}"
+}
+
+// Opens the page on a first year.
+pub fn tab_with(trip: Vacation) -> BrowserTab { open_save(save_of(trip)) }
+
+// Opens the page on a second year, after a first that was played by the same rules throughout.
+pub fn next_july_with(trip: Vacation, last_rules: Rulebook = first_draft) -> BrowserTab {
+  open_save(save_of(trip, last_year: trip_on(days_away, last_rules)))
 }

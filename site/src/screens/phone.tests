@@ -8,8 +8,8 @@ import ../story/helpers as story_helpers { all_week, play, starting_with, year_a
 import ../story/year { Year }
 import ../vacation { Vacation }
 import ./helpers {
-  fall_behind, go_on_to_next_july, leave, next_july_with, read_verdict, sleep_through, tab_on,
-  tab_with, trip_on,
+  fall_behind, go_on_to_next_july, leave, next_july_with, put_save, read_verdict, save_in,
+  sleep_through, tab_on, tab_with, trip_on,
 }
 
 with test_tabs
@@ -284,7 +284,7 @@ test "a download's newer mail can't be a second thread of the day, even from ano
 test "a tab that has fallen behind can't get newer mail with signal that's been used" {
   (tab, ahead) = (tab_after_reading(["Your chair"]), open_tab("/", browser: "ahead"))
   tab.click("Read “Your chair”")
-  ahead.store(:local, "nineteenth", tab.stored(:local, "nineteenth"))
+  put_save(ahead, save_in(tab))
   _ = read(ahead, "Bees")
   fall_behind(tab, ahead)
   tab.click("Use today's signal")
@@ -297,7 +297,7 @@ test "an open download closes if another tab replays the week without it" {
   other = open_tab("/", browser: "other")
   leave(other)
   sleep_through(other, 0, 1)
-  tab.store(:local, "nineteenth", other.stored(:local, "nineteenth"))
+  put_save(tab, save_in(other))
   expect tab.count(css(".toolbar")) == 0 and downloads(tab) == []
 }
 

@@ -1,6 +1,6 @@
 import test_tabs { BrowserTab, css, open_tab }
 import ../mail/helpers as mail_helpers { rule, rulebook }
-import ../screens/helpers { next_july_with, tab_with, trip_on }
+import ../screens/helpers { next_july_with, save_in, tab_with, trip_on }
 import ../story/handover { first_draft }
 import ../vacation { Vacation }
 
@@ -18,11 +18,11 @@ test "at next July's desk, Who's who gives each count but Odile's, and names the
 // On Monday, Gus and Rex are each refused once.
 test "the phone has the counts after today's mail, and looking uses up nothing" {
   tab = next_july_with(trip_on(0, rulebook([rule(:decline)])))
-  saved = tab.stored(:local, "nineteenth")
+  saved = save_in(tab)
   tab.click("Who's who")
   expect counts(tab) == "Bernard 0 Noor −2 Gus +2 Wen −2 Rex −3 Fed up Kit 0"
   expect tab.texts(css(".allowance")) == ["1 to read", "1 to change"]
-  expect tab.stored(:local, "nineteenth") == saved
+  expect save_in(tab) == saved
 }
 
 // Bernard and Kit have three approvals each, Noor and Wen two and one, and Rex three.

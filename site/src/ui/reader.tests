@@ -1,7 +1,7 @@
-import test_tabs { BrowserTab, css, wait }
+import test_tabs { BrowserTab, css }
 import ../mail/helpers as mail_helpers { rule, rulebook }
 import ../mail/rules { Rule }
-import ../screens/helpers { next_july_with, sleep_through, tab_on, trip_on }
+import ../screens/helpers { next_july_with, put_save, save_in, sleep_through, tab_on, trip_on }
 import ../story/handover { first_draft }
 import ../story/helpers as story_helpers { starting_with }
 
@@ -82,12 +82,8 @@ test "the first year's threads say nothing of goodwill" {
 test "a thread that's open follows another tab's replay of the same evening" {
   tab = second_monday(rule(:decline, from: :rex))
   tab.click("Read “Sonic identity”")
-  saved = tab.stored(:local, "nineteenth") else panic("nothing was saved")
-  tab.store(
-    :local,
-    "nineteenth",
-    saved.replace(`"decline","reply":"Noted."`, `"approve","reply":"Noted."`),
-  )
+  saved = save_in(tab)
+  put_save(tab, saved.replace(`"decline","reply":"Noted."`, `"approve","reply":"Noted."`))
   expect tab.texts(css(".automatic .shift")) == ["Rex: −3 to −2"]
   expect tab.count(css(".overruled")) == 0
 }
