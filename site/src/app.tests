@@ -1,7 +1,7 @@
 import test_tabs { BrowserTab, css, open_tab, wait }
 import ./mail/rules { Position }
 import ./screens/helpers {
-  go_on_to_next_july, leave, next_july_with, open_save, put_save, read_verdict, save_in,
+  go_on_to_next_july, leave, next_july_with, open_rules, open_save, put_save, read_verdict, save_in,
   sleep_through, tab_on, trip_on,
 }
 import ./story/handover { first_draft }
@@ -91,7 +91,7 @@ test "whatever you press, you keep your place, and the focus follows a rule that
   set_time_limit(120s)
   tab = open_tab("/")
   if start != :desk { leave(tab) }
-  if start == :rules { tab.click("Rules 1 to change") }
+  if start == :rules { open_rules(tab) }
   tab.focus(if start == :mail { "Read “Your chair”" } else { "Edit rule 1" })
   for Keys { tabs, place } in presses {
     for _ in 0..tabs { tab.press("tab") }

@@ -1,5 +1,7 @@
 import test_tabs { BrowserTab, css, open_tab, wait }
-import ./screens/helpers { fall_behind, leave, open_save, put_save, save_in, sleep_through, tab_on }
+import ./screens/helpers {
+  edit_rule, fall_behind, leave, open_save, put_save, save_in, save_rule, sleep_through, tab_on,
+}
 
 with test_tabs
 
@@ -9,12 +11,6 @@ fn ahead_on(day: Size) -> BrowserTab {
   leave(ahead)
   sleep_through(ahead, 0, day)
   ahead
-}
-
-fn move_last_rule_first(tab: BrowserTab) {
-  tab.click("Edit rule 5")
-  tab.type("Place in the list", "1")
-  tab.click("Save rule")
 }
 
 fn start_again(tab: BrowserTab) {
@@ -39,9 +35,11 @@ test "a tab that has fallen behind doesn't spend today's reading on another day'
 
 test "a tab that has fallen behind doesn't write over a rule that has moved" {
   (tab, ahead) = (open_tab("/"), open_tab("/", browser: "ahead"))
-  move_last_rule_first(ahead)
+  edit_rule(ahead, 5, place: 1)
+  save_rule(ahead)
   fall_behind(tab, ahead)
-  move_last_rule_first(tab)
+  edit_rule(tab, 5, place: 1)
+  save_rule(tab)
   expect tab.texts(css(".effect b"))
     == ["Approve", "Approve", "Forward to Noor", "Decline", "Stall"]
 }
@@ -50,10 +48,10 @@ test "a rule that's written in a tab that had fallen behind can be saved at the 
   (tab, ahead) = (open_tab("/"), open_tab("/", browser: "ahead"))
   ahead.type("Your name", "Ada")
   fall_behind(tab, ahead)
-  tab.click("Edit rule 1")
+  edit_rule(tab, 1)
   tab.type("With the reply", "By all means.")
-  tab.click("Save rule")
-  tab.click("Save rule")
+  save_rule(tab)
+  save_rule(tab)
   expect tab.texts(css(".effect"))[0] == "Approve By all means."
   expect tab.value("Your name") == "Ada"
 }
@@ -79,9 +77,10 @@ test "agreeing to throw away one week doesn't throw away the next" {
 
 test "a rule that's open while another tab moves it doesn't write over a different one" {
   (tab, other) = (open_tab("/"), open_tab("/"))
-  tab.click("Edit rule 1")
-  move_last_rule_first(other)
-  tab.click("Save rule")
+  edit_rule(tab, 1)
+  edit_rule(other, 5, place: 1)
+  save_rule(other)
+  save_rule(tab)
   expect other.texts(css(".condition"))[..2] == ["From Gus", "From Odile"]
   expect tab.is_visible("That rule has been moved or changed in another tab.")
   expect tab.value("With the reply") == "Absolutely. I was thinking the same."
@@ -89,12 +88,10 @@ test "a rule that's open while another tab moves it doesn't write over a differe
 
 test "two tabs at the desk can each rewrite a different rule at once" {
   (tab, other) = (open_tab("/"), open_tab("/"))
-  tab.click("Edit rule 1")
-  other.click("Edit rule 5")
-  tab.click("Stall")
-  other.click("Decline")
-  other.click("Save rule")
-  tab.click("Save rule")
+  edit_rule(tab, 1, verb: "Stall")
+  edit_rule(other, 5, verb: "Decline")
+  save_rule(other)
+  save_rule(tab)
   expect other.texts(css(".effect b"))
     == ["Stall", "Forward to Noor", "Decline", "Stall", "Decline"]
 }
@@ -119,7 +116,8 @@ fn damaged_tab(saved: Str = `{"vacation":`) -> BrowserTab {
 test "a week that's been cut off starts you afresh with a notice, until you leave" {
   tab = open_tab("/")
   starting_rules = tab.texts(css(".wording"))
-  move_last_rule_first(tab)
+  edit_rule(tab, 5, place: 1)
+  save_rule(tab)
   leave(tab)
   sleep_through(tab, 0, 2)
   saved = save_in(tab)
@@ -144,7 +142,7 @@ test "the notice outlasts time, a reload and a rule that isn't saved, whatever t
   wait(1h)
   expect tab.is_visible(damage_notice)
   tab.reload()
-  tab.click("Edit rule 1")
+  edit_rule(tab, 1)
   tab.click("Cancel")
   expect tab.is_visible(damage_notice)
 }

@@ -1,8 +1,8 @@
 import test_tabs { css, open_tab }
 import ./mail/helpers as mail_helpers { rule, rulebook }
 import ./screens/helpers {
-  fall_behind, go_on_to_next_july, leave, next_july_with, open_save, put_save, read_verdict,
-  save_in, save_of, sleep_through, tab_on, tab_with, trip_on,
+  edit_rule, fall_behind, go_on_to_next_july, leave, next_july_with, open_rules, open_save,
+  put_save, read_verdict, save_in, save_of, save_rule, sleep_through, tab_on, tab_with, trip_on,
 }
 
 with test_tabs
@@ -12,10 +12,9 @@ const case_one_office = "Spotted: 2 committees, your chair on a magazine cover, 
 test "next July comes after Odile's letter, with your rules, your name and what was left" {
   set_time_limit(120s)
   tab = tab_on(6)
-  tab.click("Rules 1 to change")
-  tab.click("Edit rule 5")
-  tab.click("Stall")
-  tab.click("Save rule")
+  open_rules(tab)
+  edit_rule(tab, 5, verb: "Stall")
+  save_rule(tab)
   sleep_through(tab, 6, 7)
   expect not tab.is_visible("Next July")
   read_verdict(tab)

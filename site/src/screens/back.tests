@@ -1,5 +1,5 @@
-import test_tabs { BrowserTab, css, open_tab, wait }
-import ./helpers { leave, read_verdict, sleep_through, tab_on }
+import test_tabs { css, open_tab, wait }
+import ./helpers { edit_rule, leave, open_rules, read_verdict, save_rule, sleep_through, tab_on }
 
 with test_tabs
 
@@ -23,11 +23,9 @@ test "the rules that you start with approve your own resignation" {
 test "the last evening's change decides what becomes of Odile's letter" {
   set_time_limit(120s)
   tab = tab_on(6)
-  tab.click(css("[role=tab]:last-child"))
-  tab.click("Edit rule 1")
-  tab.click("Forward")
-  tab.type("Forward it to", "Odile · Managing Director")
-  tab.click("Save rule")
+  open_rules(tab)
+  edit_rule(tab, 1, verb: "Forward", to: "Odile · Managing Director")
+  save_rule(tab)
   sleep_through(tab, 6, 7)
   read_verdict(tab)
   expect tab.texts(css(".result")) == ["Promoted"]
@@ -66,29 +64,19 @@ test "an ending is kept, and counted once, and the next verdict is sealed again"
   expect tab.texts(css(".found b")) == ["Out of office"]
 }
 
-// Rewrites a rule at the desk, to take mail from anyone.
-fn rewrite(tab: BrowserTab, rule: Int, verb: Str, words: [Text]) {
-  tab.click("Edit rule {rule}")
-  tab.type("When mail is from", "Anyone")
-  for word in words {
-    tab.type("And mentions any of", word)
-    tab.press("enter")
-  }
-
-  tab.click(verb)
-  if verb == "Forward" { tab.type("Forward it to", "Kit · Intern") }
-  tab.click("Save rule")
-}
-
 test "good rules win a promotion, even if Kit helps once" {
   set_time_limit(120s)
   tab = open_tab("/")
   tab.type("Your name", "Ada")
-  rewrite(tab, 1, "Decline", ["tell no one", "be honest", "entire"])
-  rewrite(tab, 2, "Approve", [])
-  rewrite(tab, 3, "Approve", [])
-  rewrite(tab, 4, "Forward", ["400"])
-  rewrite(tab, 5, "Approve", [])
+  edit_rule(tab, 1, from: "Anyone", words: ["tell no one", "be honest", "entire"], verb: "Decline")
+  save_rule(tab)
+  edit_rule(tab, 4, from: "Anyone", words: ["400"], verb: "Forward", to: "Kit · Intern")
+  save_rule(tab)
+  for number in [2, 3, 5] {
+    edit_rule(tab, number, from: "Anyone", verb: "Approve")
+    save_rule(tab)
+  }
+
   leave(tab)
   sleep_through(tab, 0, 7)
   expect tab.texts(css("h1")) == ["Welcome back, Ada"]

@@ -1,15 +1,9 @@
 import test_tabs { BrowserTab, css, open_tab, wait }
-import ./helpers { fall_behind, leave, sleep_through, tab_on }
+import ./helpers {
+  edit_rule, fall_behind, leave, open_mail, open_rules, save_rule, sleep_through, tab_on,
+}
 
 with test_tabs
-
-fn open_rules(tab: BrowserTab) { tab.click(css("[role=tab]:last-child")) }
-
-fn decline_with(tab: BrowserTab, rule: Int) {
-  tab.click("Edit rule {rule}")
-  tab.click("Decline")
-  tab.click("Save rule")
-}
 
 test "the phone lists the day's threads, and which rules ran in each" {
   tab = tab_on(0)
@@ -70,7 +64,7 @@ test "a rule is tried on an earlier thread that you've read" {
   tab = tab_on(2)
   tab.click("Read “Wire”")
   tab.click("Look at your rules")
-  tab.click("Edit rule 2")
+  edit_rule(tab, 2)
   expect tab.texts(css(".preview"))[0].ends_with("this would get 1: “Wire”.")
 }
 
@@ -101,10 +95,8 @@ test "a circle is shown where it stopped, and then as news" {
 
 test "a request that's forwarded to its own writer comes back as a circle" {
   tab = open_tab("/")
-  tab.click("Edit rule 5")
-  tab.click("Forward")
-  tab.type("Forward it to", "Gus · Facilities")
-  tab.click("Save rule")
+  edit_rule(tab, 5, verb: "Forward", to: "Gus · Facilities")
+  save_rule(tab)
   leave(tab)
   tab.click("Read “Your chair”")
   expect tab.texts(css(".route"))[1..4] == ["Gus to you", "Your rules to Gus", "Gus to you"]
@@ -129,8 +121,10 @@ test "only one thread can be read each day, even after a reload or in another ta
 
 test "one rule can be changed each day, and Undo frees the change" {
   tab = tab_on(0)
+  expect tab.is_visible("Rules 1 to change")
   open_rules(tab)
-  decline_with(tab, 5)
+  edit_rule(tab, 5, verb: "Decline")
+  save_rule(tab)
   expect tab.is_visible("Rule 5 is today's change, and starts tomorrow.")
   expect tab.is_disabled("Edit rule 1") and not tab.is_disabled("Edit rule 5")
   tab.click("Undo")
@@ -141,7 +135,8 @@ test "one rule can be changed each day, and Undo frees the change" {
 test "a change handles tomorrow's mail, and yesterday's still shows the old rule" {
   tab = tab_on(0)
   open_rules(tab)
-  decline_with(tab, 5)
+  edit_rule(tab, 5, verb: "Decline")
+  save_rule(tab)
   sleep_through(tab, 0, 1)
   tab.click("Read “Your chair”")
   expect tab.texts(css(".mail .stamp")) == ["Rule 5 · Approve", "Rule 5 · Decline"]
@@ -153,10 +148,10 @@ test "two tabs that are both editing get one change between them" {
   other = open_tab("/")
   open_rules(tab)
   open_rules(other)
-  other.click("Edit rule 1")
-  other.click("Stall")
-  decline_with(tab, 5)
-  other.click("Save rule")
+  edit_rule(other, 1, verb: "Stall")
+  edit_rule(tab, 5, verb: "Decline")
+  save_rule(tab)
+  save_rule(other)
   expect other.is_visible("That rule can't be changed today.")
   expect other.texts(css(".effect b"))
     == ["Approve", "Forward to Noor", "Decline", "Stall", "Decline"]
@@ -173,7 +168,8 @@ test "an impatient second click doesn't skip a day" {
 test "starting over asks first, and keeps the rules as they stand" {
   tab = tab_on(1)
   open_rules(tab)
-  decline_with(tab, 5)
+  edit_rule(tab, 5, verb: "Decline")
+  save_rule(tab)
   tab.click("Start over")
   tab.click("Cancel")
   expect tab.texts(css("h1")) == ["Tuesday the 13th"]
@@ -186,9 +182,8 @@ test "starting over asks first, and keeps the rules as they stand" {
 test "a message is explained by the rule that had its place on that day" {
   tab = tab_on(0)
   open_rules(tab)
-  tab.click("Edit rule 5")
-  tab.type("Place in the list", "1")
-  tab.click("Save rule")
+  edit_rule(tab, 5, place: 1)
+  save_rule(tab)
   sleep_through(tab, 0, 1)
   tab.click("Read “Your chair”")
   expect tab.texts(css(".mail footer > *"))
@@ -198,13 +193,13 @@ test "a message is explained by the rule that had its place on that day" {
 test "a rule is tried only on the mail to you in the thread that you've read" {
   tab = tab_on(1)
   open_rules(tab)
-  tab.click("Edit rule 5")
+  edit_rule(tab, 5)
   expect tab.count(css(".preview")) == 0
   tab.click("Cancel")
-  tab.click(css("[role=tab]:first-child"))
+  open_mail(tab)
   tab.click("Read “Your chair”")
   tab.click("Look at your rules")
-  tab.click("Edit rule 5")
+  edit_rule(tab, 5)
   expect tab.texts(css(".preview"))[0]
     .ends_with("would get 2: “Your chair” (Mon 9:04), “Your chair” (Tue 11:33).")
 }
@@ -231,13 +226,10 @@ test "a tab that's been left at the desk can't change the name in mail that has 
 test "each day's mail is stamped by the rules that the phone showed the night before" {
   tab = tab_on(0)
   open_rules(tab)
-  tab.click("Edit rule 5")
-  tab.type("When mail is from", "Anyone")
-  tab.type("Place in the list", "1")
-  tab.click("Save rule")
-  tab.click("Edit rule 1")
-  tab.click("Stall")
-  tab.click("Save rule")
+  edit_rule(tab, 5, from: "Anyone", place: 1)
+  save_rule(tab)
+  edit_rule(tab, 1, verb: "Stall")
+  save_rule(tab)
   shown = tab.texts(css(".wording"))
   expect tab.texts(css(".effect b")) == ["Stall", "Approve", "Forward to Noor", "Decline", "Stall"]
   tab.reload()

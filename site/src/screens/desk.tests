@@ -3,7 +3,7 @@ import ../mail/helpers as mail_helpers { rule, rulebook }
 import ../story/endings { Ending }
 import ../story/handover { first_draft }
 import ../vacation { Vacation }
-import ./helpers { next_july_with }
+import ./helpers { edit_rule, next_july_with }
 
 with test_tabs
 
@@ -43,7 +43,7 @@ test "next July's desk has a memo about your ending, and new mail to try your ru
     "Bernard: Envelopes", "Gus: Hinge", "Gus: Hinges", "Rex: Idea", "Wen: Mice",
     "0dile (personal): Kind regards", "Odile: Meetings",
   ]
-  tab.click("Edit rule 5")
+  edit_rule(tab, 5)
   expect tab.texts(css(".preview")) == ["Of last week's mail, this would get 2: “Hinge”, “Hinges”."]
 }
 

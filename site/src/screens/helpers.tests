@@ -1,6 +1,6 @@
 // How every test opens the page and gets about in it.
 import json
-import test_tabs { BrowserTab, open_blank_tab, open_tab, wait }
+import test_tabs { BrowserTab, css, open_blank_tab, open_tab, wait }
 import ../mail/rules { Rulebook }
 import ../mail/week { days_away, weekday }
 import ../story/handover { first_draft }
@@ -81,3 +81,35 @@ pub fn tab_with(trip: Vacation) -> BrowserTab { open_save(save_of(trip)) }
 pub fn next_july_with(trip: Vacation, last_rules: Rulebook = first_draft) -> BrowserTab {
   open_save(save_of(trip, last_year: trip_on(days_away, last_rules)))
 }
+
+// The phone's tabs, whatever is left of the day's allowances.
+pub fn open_mail(tab: BrowserTab) { tab.click(css("[role=tab]", showing: "Mail")) }
+pub fn open_rules(tab: BrowserTab) { tab.click(css("[role=tab]", showing: "Rules")) }
+
+pub const word_field = "And mentions any of"
+
+pub fn add_word(tab: BrowserTab, word: Str) {
+  tab.type(word_field, word)
+  tab.press("enter")
+}
+
+// Opens a rule, by its number on the page, and changes just what it's given. `words` are added to
+// the rule's own, and `to` is who gets a forward. The editor is left open.
+pub fn edit_rule(
+  tab: BrowserTab,
+  number: Int,
+  from: Str? = none,
+  words: [Text] = [],
+  verb: Str? = none,
+  to: Str? = none,
+  place: Int? = none,
+) {
+  tab.click("Edit rule {number}")
+  if from is some(sender) { tab.type("When mail is from", sender) }
+  for word in words { add_word(tab, word) }
+  if verb is some(label) { tab.click(label) }
+  if to is some(colleague) { tab.type("Forward it to", colleague) }
+  if place is some(at) { tab.type("Place in the list", "{at}") }
+}
+
+pub fn save_rule(tab: BrowserTab) { tab.click("Save rule") }

@@ -8,8 +8,8 @@ import ../story/helpers as story_helpers { all_week, play, starting_with, year_a
 import ../story/year { Year }
 import ../vacation { Vacation }
 import ./helpers {
-  fall_behind, go_on_to_next_july, leave, next_july_with, put_save, read_verdict, save_in,
-  sleep_through, tab_on, tab_with, trip_on,
+  edit_rule, fall_behind, go_on_to_next_july, leave, next_july_with, open_mail, open_rules,
+  put_save, read_verdict, save_in, save_rule, sleep_through, tab_on, tab_with, trip_on, word_field,
 }
 
 with test_tabs
@@ -84,11 +84,11 @@ test "the beach shows no text of any thread but the one that you chose" {
   }
 
   expect shown(tab, unread) == []
-  tab.click(css("[role=tab]:nth-child(2)"))
-  tab.click("Edit rule 1")
+  open_rules(tab)
+  edit_rule(tab, 1)
   expect shown(tab, unread) == []
   tab.click("Cancel")
-  tab.click(css("[role=tab]:first-child"))
+  open_mail(tab)
 
   // On most days, the last is one of the earlier threads.
   subjects = tab.texts(css(".subject"))
@@ -100,8 +100,8 @@ test "the beach shows no text of any thread but the one that you chose" {
   expect shown(tab, others) == []
   tab.click("All threads")
   expect shown(tab, others) == []
-  tab.click(css("[role=tab]:nth-child(2)"))
-  tab.click("Edit rule 1")
+  open_rules(tab)
+  edit_rule(tab, 1)
   expect shown(tab, others) == []
 }
 
@@ -125,8 +125,8 @@ test "nor does it show mail that has come since you downloaded its thread" {
       tab.click("All threads")
     }
 
-    tab.click(css("[role=tab]:nth-child(2)"))
-    tab.click("Edit rule 1")
+    open_rules(tab)
+    edit_rule(tab, 1)
     expect shown(tab, unread) == []
     tab.click("Cancel")
     if day < 6 { sleep_through(tab, day, day + 1) }
@@ -202,10 +202,9 @@ test "once the signal is used, you can go back and forth between downloads, and 
   expect allowances(tab) == ["done", "1 to change"] and downloads(tab) == ["Quick favor", "Wire"]
   expect tab.is_disabled("Read “Bees”")
   expect tab.texts(css(".phone .hint"))[0].ends_with("tomorrow. Downloads are free to open.")
-  tab.click("Rules 1 to change")
-  tab.click("Edit rule 5")
-  tab.click("Stall")
-  tab.click("Save rule")
+  open_rules(tab)
+  edit_rule(tab, 5, verb: "Stall")
+  save_rule(tab)
   expect allowances(tab) == ["done", "done"]
 }
 
@@ -214,7 +213,8 @@ test "coming back from your rules shows the download that you were reading" {
   _ = read(tab, "Wire")
   tab.click("Read “Quick favor”")
   tab.click("Look at your rules")
-  tab.click("Mail done")
+  expect tab.is_visible("Mail done")
+  open_mail(tab)
   expect tab.texts(css(".toolbar h2")) == ["Quick favor"]
 }
 
@@ -301,23 +301,12 @@ test "an open download closes if another tab replays the week without it" {
   expect tab.count(css(".toolbar")) == 0 and downloads(tab) == []
 }
 
-// Opens rule 1, and has it take anyone's mail.
-fn try_rule(tab: BrowserTab) {
-  tab.click("Rules 1 to change")
-  tab.click("Edit rule 1")
-  tab.type("When mail is from", "Anyone")
-}
-
 const tried = "Of the mail to you that you've downloaded, this would get"
 
 test "a rule is tried on all of your downloads, on an evening when you've read nothing" {
   tab = tab_after_reading(["Quick favor", "Wire"])
-  try_rule(tab)
-  for word in ["gift cards", "invoice"] {
-    tab.type("And mentions any of", word)
-    tab.press("enter")
-  }
-
+  open_rules(tab)
+  edit_rule(tab, 1, from: "Anyone", words: ["gift cards", "invoice"])
   expect tab.texts(css(".preview")) == ["{tried} 2: “Quick favor”, “Wire”."]
   tab.type("Place in the list", "4")
   expect tab.texts(css(".preview")) == ["{tried} none."]
@@ -326,21 +315,24 @@ test "a rule is tried on all of your downloads, on an evening when you've read n
 // Gus's two messages about your chair came before and after the other two.
 test "the mail that a rule would get is named oldest first, whichever thread you read first" {
   tab = tab_after_reading(["Wire", "Your chair", "Quick favor"])
-  try_rule(tab)
+  open_rules(tab)
+  edit_rule(tab, 1, from: "Anyone")
   expect tab.texts(css(".preview"))
     == ["{tried} 4: “Your chair” (Mon 9:04), “Quick favor”, “Wire”, “Your chair” (Tue 11:33)."]
 }
 
 test "a rule isn't tried on mail that has come since a download" {
   tab = tab_after_reading(["Your chair"])
-  try_rule(tab)
+  open_rules(tab)
+  edit_rule(tab, 1, from: "Anyone")
   expect tab.texts(css(".preview")) == ["{tried} 1: “Your chair”."]
 }
 
 // Gus doesn't write to you about the bees until Tuesday.
 test "there's no line about trying a rule until you've downloaded some mail to you" {
   tab = if each(true, false) { tab_on(0) } else { tab_after_reading(["Bees"]) }
-  try_rule(tab)
+  open_rules(tab)
+  edit_rule(tab, 1, from: "Anyone")
   expect tab.count(css(".preview")) == 0
 }
 
@@ -368,7 +360,8 @@ test "a rule can be saved on a small phone, however much mail it's tried on" {
   ])
   _ = read(tab, "Small leak")
   tab.resize(360, 640)
-  try_rule(tab)
+  open_rules(tab)
+  edit_rule(tab, 1, from: "Anyone")
   expect tab.texts(css(".preview"))[0].starts_with("{tried} 14:")
   tab.scroll_by(css(".verbs"), 0.0, 1000.0)
   wait(1s)
@@ -389,7 +382,8 @@ fn stalling_tab(subjects: [Text]) -> BrowserTab {
 
 test "messages of one thread are named by its subject, and told apart by their day and time" {
   tab = stalling_tab(["Your chair", "Wire"])
-  try_rule(tab)
+  open_rules(tab)
+  edit_rule(tab, 1, from: "Anyone")
   expect tab.texts(css(".preview")) == [
     "{tried} 5: “Your chair” (Mon 9:04), “Wire” (Mon 11:56), “Wire” (Tue 11:27), "
       + "“Your chair” (Tue 11:33), “Wire” (Wed 10:58).",
@@ -407,11 +401,10 @@ test "each message that a rule would get has its thread's subject, and a name of
   }
 
   tab = if week.year is :first { tab_with(trip) } else { next_july_with(trip) }
-  tab.click("Rules 1 to change")
-  tab.click("Edit rule 1")
-  tab.type("When mail is from", "Anyone")
+  open_rules(tab)
+  edit_rule(tab, 1, from: "Anyone")
   if tab.is_visible("Remove: please") { tab.click("Remove: please") }
-  tab.paste("And mentions any of", "{word},")
+  tab.paste(word_field, "{word},")
   samples = trip.downloaded(play(all_week(week.rules), year: week.year))
     .filter(it => it.to == :you and it.fate != :circled)
   names = samples.filter(it => "{it.subject} {it.body}".lower_ascii().contains(word)).map(it => {

@@ -1,7 +1,10 @@
 import test_tabs { BrowserTab, css }
 import ../mail/helpers as mail_helpers { rule, rulebook }
 import ../mail/rules { Rule }
-import ../screens/helpers { next_july_with, put_save, save_in, sleep_through, tab_on, trip_on }
+import ../screens/helpers {
+  edit_rule, next_july_with, open_rules, put_save, save_in, save_rule, sleep_through, tab_on,
+  trip_on,
+}
 import ../story/handover { first_draft }
 import ../story/helpers as story_helpers { starting_with }
 
@@ -20,10 +23,9 @@ fn gus_count(tab: BrowserTab) -> Text {
 test "Gus has doubts about the worse answer, and follows the rule that you change" {
   tab = second_monday()
   expect tab.texts(css(".progress")) == ["Having doubts", "More to come", "Settled", "More to come"]
-  tab.click("Rules 1 to change")
-  tab.click("Edit rule 5")
-  tab.click("Decline")
-  tab.click("Save rule")
+  open_rules(tab)
+  edit_rule(tab, 5, verb: "Decline")
+  save_rule(tab)
   sleep_through(tab, 0, 1)
   expect tab.texts(css(".progress"))[0] == "Settled" and not tab.is_visible("Having doubts")
   tab.click("Read “Seating audit”")

@@ -1,6 +1,7 @@
 import test_tabs { BrowserTab, css, open_tab }
 import ../screens/helpers {
-  go_on_to_next_july, leave, next_july_with, read_verdict, sleep_through, tab_with, trip_on,
+  edit_rule, go_on_to_next_july, leave, next_july_with, open_rules, read_verdict, save_rule,
+  sleep_through, tab_with, trip_on,
 }
 import ../story/handover { first_draft }
 
@@ -13,10 +14,9 @@ fn second_wednesday() -> BrowserTab {
   go_on_to_next_july(tab)
   leave(tab)
   sleep_through(tab, 0, 2)
-  tab.click("Rules 1 to change")
-  tab.click("Edit rule 5")
-  tab.click("Stall")
-  tab.click("Save rule")
+  open_rules(tab)
+  edit_rule(tab, 5, verb: "Stall")
+  save_rule(tab)
   tab.click("Start over")
   tab
 }
