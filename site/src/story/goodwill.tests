@@ -3,6 +3,7 @@ import ../mail/rules { Rulebook }
 import ./handover
 import ./helpers as story_helpers { all_week, play, three_rules }
 import ./review
+import ./year { Year }
 
 // Bernard, Noor, Gus, Wen, Rex and Kit.
 fn counts(mail: [Message]) -> List<Int> {
@@ -37,4 +38,38 @@ test "a forward costs you with whoever gets it, and an answer on your behalf cou
 test "stalling wears everyone out, and the out-of-office reply nobody" {
   expect counts(play(all_week(rulebook([rule(:stall)])))) == List.filled(6, -3)
   expect counts(play(all_week(rulebook([])))) == List.filled(6, 0)
+}
+
+// A model of goodwill, written from README.md's rule and apart from the code.
+fn expected_count(person: Person, both_years: [Message]) -> Int {
+  var count = 0
+  for message in both_years.filter(it => it.from == :you and it.to == person) {
+    if message.kind == :answer(:yes) and count < 3 { count += 1 }
+    if message.kind is :answer(:no | :later) | :forward(_) and count > -3 { count -= 1 }
+  }
+
+  count
+}
+
+// What each colleague did about each message from your rules fits the count that they had before
+// it.
+pub fn check_moods(last_year: List<Message>, mail: [Message]) {
+  year = Year.second(last_year)
+  for id, reply in mail {
+    if reply.from != :you or not reply.to.is_colleague or reply.to == :odile { continue }
+    count = expected_count(reply.to, last_year + mail[..id])
+    expect year.goodwill(reply.to, mail[..id]) == count
+    next = mail.first_where(it => it.cause == id) else panic("nothing came of an answer")
+    is_chaser = next.body.contains("given it a day") or next.body.starts_with("This is now urgent")
+    if next.body.starts_with("Are you sure?") {
+      expect count == 3
+        and reply.kind is :answer(:yes | :no)
+        and next.sent.day == reply.sent.day + 1
+    }
+
+    if reply.kind == :answer(:later) and count == -3 { expect not is_chaser }
+    if reply.kind is :forward(_) and count == -3 and reply.subject != "Your future" {
+      expect (next.to, next.fate) == (:you, :circled)
+    }
+  }
 }

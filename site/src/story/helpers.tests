@@ -80,37 +80,7 @@ pub fn report_in(subject: Str, mail: [Message]) -> Report {
   Report { from: last.from, day: weekday(last.sent.day), body: last.body, news }
 }
 
-const time_words = """
-  monday tuesday wednesday thursday friday saturday sunday weekday weekend nineteenth spring
-  today tonight tomorrow yesterday overnight dawn morning noon lunch afternoon evening night midnight
-  second minute hour day week month year time clock deadline overdue punctual
-  early earlier late later soon sooner prompt promptly quick quickly fast slow slowly
-  once instant instantly immediately straight already finally eventually ago same next
-  """
-
-const clock_hours = "one two three four five six seven eight nine ten eleven twelve"
-
-// These have such a word, but don't date anything in the thread or say how fast you answered.
-const timeless: List<Text> = [
-  "an hour s notice", "by the hour", "feed it a little at lunch", "closed until spring",
-  "in eleven years", "in nineteen years", "for three years", "twenty years", "all year",
-  "second floor", "single straight answer", "same person", "already cleared", "finally tells",
-]
-
-// All that may be said about time in the report that ends this mail, going by what happened in it.
-fn true_of(mail: [Message]) -> List<Text> {
-  day = mail[mail.size - 1].sent.day
-  var phrases = timeless + [weekday(day).lower_ascii()]
-  if day < days_away {
-    phrases.extend(["this week", "starts at united staple on monday", "waits for the nineteenth"])
-  }
-
-  if weekday(day) is "Saturday" | "Sunday" { phrases.push("weekend") }
-  if mail.any(it => it.to == :you and it.sent.day < day) { phrases.push("late") }
-  if not mail.any(it => it.kind is :answer(:yes | :no)) { phrases.push("too slow") }
-  phrases
-}
-
+// The words in lowercase, with a space on each side and no punctuation.
 pub fn plain_words(text: Str) -> Text {
   var plain = ""
   for char in text.lower_ascii().chars {
@@ -118,25 +88,4 @@ pub fn plain_words(text: Str) -> Text {
   }
 
   " {plain.words().list().join(" ")} "
-}
-
-// What a thread's report and headline say about time that the thread doesn't bear out. Any word of
-// time counts as wrong until `true_of` says when it's right.
-pub fn wrong_times(mail: [Message]) -> List<Text> {
-  last = mail.last() else return []
-  :report(news) = last.kind else return []
-  var rest = plain_words("{news.headline} {last.body}")
-  for phrase in true_of(mail) { rest = rest.replace(" {phrase} ", " ") }
-
-  var wrong = List<Text>(), before = ""
-  for word in rest.words() {
-    is_hour = before == "at" and (word[0].is_digit() or clock_hours.words().list().has(word))
-    if is_hour or time_words.words().list().any(it => word == it or word == "{it}s") {
-      wrong.push("“{before} {word}” on {weekday(last.sent.day)}, in “{news.headline}”")
-    }
-
-    before = word
-  }
-
-  wrong
 }

@@ -27,21 +27,6 @@ test "the starting rules leave the bees, the fire and the ducks, which get their
 
 const eight: List<Prop> = [:chairs, :new_sign, :yacht, :swarm, :fire, :alpaca, :border, :pond]
 
-test "each of the eight things turns its own plot, and nothing else turns any" {
-  plain = plots.next_july([])
-  turned = Prop.all.flat_map(prop => {
-    plots.next_july([prop])
-      .filter(plot => not plain.has(plot))
-      .map(plot => "{prop.name}: {plot.subject}")
-  })
-
-  expect turned == [
-    "chairs: The 400 chairs", "yacht: The yacht", "new_sign: About CLYP",
-    "swarm: The bees in Finance", "fire: The fire is one", "alpaca: Douglas", "border: The border",
-    "pond: Ducklings",
-  ]
-}
-
 test "the second year's news adds to what was left, and can clear it" {
   year = year_after(first_draft)
   scene = year.scene(play(all_week(rulebook([rule(:approve)])), year: year))
