@@ -44,6 +44,16 @@ test "a tab that has fallen behind doesn't write over a rule that has moved" {
     == ["Approve", "Approve", "Forward to Noor", "Decline", "Stall"]
 }
 
+test "a tab that's been left at the desk can't change the name in mail that has been sent" {
+  (tab, ahead) = (open_tab("/"), open_tab("/", browser: "ahead"))
+  leave(ahead)
+  ahead.click("Read “Quick favor”")
+  fall_behind(tab, ahead)
+  tab.paste("Your name", "Ada")
+  tab.reload()
+  expect tab.texts(css(".body"))[2].ends_with("Thank Sam for me.")
+}
+
 test "a rule that's written in a tab that had fallen behind can be saved at the second try" {
   (tab, ahead) = (open_tab("/"), open_tab("/", browser: "ahead"))
   ahead.type("Your name", "Ada")

@@ -1,4 +1,4 @@
-import test_tabs { css, open_tab, wait }
+import test_tabs { css, open_tab }
 import ./helpers { edit_rule, leave, open_rules, read_verdict, save_rule, sleep_through, tab_on }
 
 with test_tabs
@@ -33,19 +33,6 @@ test "the last evening's change decides what becomes of Odile's letter" {
   tab.click("Take another vacation")
   tab.click("Start again")
   expect tab.texts(css(".effect b"))[0] == "Forward to Odile"
-}
-
-test "the inbox lists each message with its rule, and opens its thread" {
-  set_time_limit(120s)
-  tab = tab_on(7)
-  expect tab.texts(css("tbody .opener b"))[..4] == ["Your chair", "Quick favor", "Wire", "Wire"]
-  expect tab.texts(css("tbody .stamp"))[..4]
-    == ["Rule 5 · Approve", "Rule 3 · Decline", "Rule 2 · Forward to Noor", "Circle · Stopped"]
-  expect tab.texts(css("tbody time"))[..2] == ["Mon 12, 9:04", "Mon 12, 10:20"]
-  tab.click(css("tbody .opener", showing: "May I please order one replacement?"))
-  expect tab.is_visible("Four hundred chairs are delivered") and tab.is_disabled("Previous")
-  tab.click("Next")
-  expect tab.texts(css("dialog h2")) == ["Quick favor"]
 }
 
 test "an ending is kept, and counted once, and the next verdict is sealed again" {
@@ -91,23 +78,12 @@ test "good rules win a promotion, even if Kit helps once" {
   expect tab.count(css("[data-prop=alpaca], [data-prop=statue], [data-prop=hive]")) == 3
 }
 
-test "the counts and the pile on your desk agree with the inbox, which can be searched" {
+test "the counts and the pile on your desk agree with the inbox" {
   set_time_limit(120s)
   tab = tab_on(7)
   expect tab.is_visible("Inbox (27)") and tab.count(css(".sheet")) == 27
   expect tab.texts(css("[data-prop=committee] text")) == ["2"]
   expect tab.texts(css(".building text")).count(text => text == "zZ") == 7
-  tab.type(css("input[type=search]"), "extinguisher")
-  wait(1s)
-  expect tab.texts(css("tbody .opener b")) == ["Server is warm"]
-}
-
-test "the inbox can be narrowed to one rule's mail" {
-  set_time_limit(120s)
-  tab = tab_on(7)
-  tab.click(css(".panel button:not(th *)", showing: "Handled by"))
-  tab.click(css("label", showing: "Rule 1"))
-  expect tab.texts(css("tbody .opener b")) == ["Fire inspection", "Savings", "Your future"]
 }
 
 test "Odile's letter is the last thread, and has a heading for each of its days" {

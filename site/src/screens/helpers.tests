@@ -1,9 +1,12 @@
 // How every test opens the page and gets about in it.
 import json
 import test_tabs { BrowserTab, css, open_blank_tab, open_tab, wait }
+import ../mail/helpers { rule, rulebook }
 import ../mail/rules { Rulebook }
 import ../mail/week { days_away, weekday }
 import ../story/handover { first_draft }
+import ../story/helpers as story_helpers { year_after }
+import ../story/year { Year }
 import ../vacation { Vacation }
 
 pub fn leave(tab: BrowserTab) {
@@ -113,3 +116,54 @@ pub fn edit_rule(
 }
 
 pub fn save_rule(tab: BrowserTab) { tab.click("Save rule") }
+
+pub fn downloads(tab: BrowserTab) -> List<Text> {
+  tab.texts(css(".thread-row:has(.downloaded) .subject"))
+}
+
+pub fn allowances(tab: BrowserTab) -> List<Text> { tab.texts(css(".allowance")) }
+
+// Opens a thread from the list, counts its messages, and goes back.
+pub fn read_thread(tab: BrowserTab, subject: Str) -> Int {
+  tab.click("Read “{subject}”")
+  expect tab.texts(css(".toolbar h2")) == [subject]
+  count = tab.count(css(".mail"))
+  tab.click("All threads")
+  count
+}
+
+// Reads one of these each evening from Monday, and ends on the morning after the last.
+pub fn tab_after_reading(subjects: [Text]) -> BrowserTab {
+  tab = tab_on(0)
+  for day, subject in subjects {
+    _ = read_thread(tab, subject)
+    sleep_through(tab, day, day + 1)
+  }
+
+  tab
+}
+
+pub data Week { rules: Rulebook, year: Year = :first }
+
+// Between them, these get every kind of answer, forwards, boasts, circles and both moods.
+pub const varied_weeks: List<Week> = [
+  Week { rules: first_draft },
+  Week {
+    rules: rulebook([
+      rule(:forward(:kit), words: ["please"]),
+      rule(:forward(:gus), from: :rex),
+      rule(:decline),
+    ]),
+  },
+  Week { rules: first_draft, year: year_after(first_draft) },
+]
+
+// Opens the page on `trip`, in this week's year.
+pub fn Week.open(self, trip: Vacation) -> BrowserTab {
+  if @year is :first { tab_with(trip) } else { next_july_with(trip) }
+}
+
+// Opens the inbox's filter for one of its columns.
+pub fn open_filter(tab: BrowserTab, column: Str) {
+  tab.click(css(".panel button:not(th *, tbody *)", showing: column))
+}

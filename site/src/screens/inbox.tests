@@ -5,9 +5,22 @@ import ../story/handover { first_draft }
 import ../story/helpers as story_helpers { play }
 import ../story/plots
 import ../vacation { Change, Vacation }
-import ./helpers { tab_with, trip_on }
+import ./helpers { open_filter, tab_on, tab_with, trip_on }
 
 with test_tabs
+
+test "the inbox lists each message with its rule, and opens its thread" {
+  set_time_limit(120s)
+  tab = tab_on(7)
+  expect tab.texts(css("tbody .opener b"))[..4] == ["Your chair", "Quick favor", "Wire", "Wire"]
+  expect tab.texts(css("tbody .stamp"))[..4]
+    == ["Rule 5 · Approve", "Rule 3 · Decline", "Rule 2 · Forward to Noor", "Circle · Stopped"]
+  expect tab.texts(css("tbody time"))[..2] == ["Mon 12, 9:04", "Mon 12, 10:20"]
+  tab.click(css("tbody .opener", showing: "May I please order one replacement?"))
+  expect tab.is_visible("Four hundred chairs are delivered") and tab.is_disabled("Previous")
+  tab.click("Next")
+  expect tab.texts(css("dialog h2")) == ["Quick favor"]
+}
 
 // The last rule is moved to the top on Wednesday evening, so that every rule has two numbers.
 fn varied_week() -> Vacation {
@@ -67,7 +80,7 @@ test "the inbox's filter finds just the mail that shows each stamp" {
   set_time_limit(120s)
   trip = varied_week()
   (tab, stamps) = (tab_with(trip), mail_to_you(trip).map(stamp_for))
-  tab.click(css(".panel button:not(th *)", showing: "Handled by"))
+  open_filter(tab, "Handled by")
   for label in ["Rule 1", "Rule 2", "Rule 3", "Rule 4", "Rule 5", "No rule", "Circle"] {
     tab.click(css("label", showing: label))
     expect tab.texts(css("tbody .stamp")) == stamps.filter(it => it.starts_with(label))
@@ -75,11 +88,37 @@ test "the inbox's filter finds just the mail that shows each stamp" {
   }
 }
 
+test "the inbox can be narrowed to one rule's mail" {
+  set_time_limit(120s)
+  tab = tab_on(7)
+  open_filter(tab, "Handled by")
+  tab.click(css("label", showing: "Rule 1"))
+  expect tab.texts(css("tbody .opener b")) == ["Fire inspection", "Savings", "Your future"]
+}
+
+test "the inbox can be narrowed to one sender's mail" {
+  set_time_limit(120s)
+  tab = tab_with(trip_on(7, first_draft))
+  open_filter(tab, "From")
+  tab.click(css("label", showing: "Odile"))
+  expect tab.texts(css("tbody :is(.opener b, time)")) == [
+    "Fire inspection", "Fri 16, 10:12", "Savings", "Fri 16, 11:02", "Your future", "Mon 19, 8:10",
+  ]
+  expect tab.texts(css("tbody .stamp")) == List.filled(3, "Rule 1 · Approve")
+}
+
 // The stamps of the rows that a search finds.
 fn search(tab: BrowserTab, words: Str) -> List<Text> {
   tab.type(css(".panel input[type=search]"), words)
   wait(1s)
   tab.texts(css("tbody .stamp"))
+}
+
+test "the inbox's search finds a row by its text" {
+  set_time_limit(120s)
+  tab = tab_with(trip_on(7, first_draft))
+  _ = search(tab, "extinguisher")
+  expect tab.texts(css("tbody .opener b")) == ["Server is warm"]
 }
 
 test "the inbox's search finds rows by the action on their stamps" {
@@ -107,15 +146,4 @@ test "a search finds just the rows that show its words, for every stamp and each
 
     expect (wanted, search(tab, wanted)) == (wanted, showing.map(stamp_for))
   }
-}
-
-test "the inbox can be narrowed to one sender's mail" {
-  set_time_limit(120s)
-  tab = tab_with(trip_on(7, first_draft))
-  tab.click(css(".panel button:not(th *, tbody *)", showing: "From"))
-  tab.click(css("label", showing: "Odile"))
-  expect tab.texts(css("tbody :is(.opener b, time)")) == [
-    "Fire inspection", "Fri 16, 10:12", "Savings", "Fri 16, 11:02", "Your future", "Mon 19, 8:10",
-  ]
-  expect tab.texts(css("tbody .stamp")) == List.filled(3, "Rule 1 · Approve")
 }

@@ -1,14 +1,64 @@
-import test_tabs { BrowserTab, css }
+import test_tabs { BrowserTab, css, open_tab }
 import ../mail/helpers as mail_helpers { rule, rulebook }
 import ../mail/rules { Rule }
 import ../screens/helpers {
-  edit_rule, next_july_with, open_rules, put_save, save_in, save_rule, sleep_through, tab_on,
+  edit_rule, leave, next_july_with, open_rules, put_save, save_in, save_rule, sleep_through, tab_on,
   trip_on,
 }
 import ../story/handover { first_draft }
 import ../story/helpers as story_helpers { starting_with }
 
 with test_tabs
+
+test "a thread shows each message, its rule and the word that set the rule off" {
+  tab = open_tab("/")
+  tab.type("Your name", " Ada ")
+  leave(tab)
+  tab.click("Read “Quick favor”")
+  expect tab.texts(css(".route"))
+    == ["0dile (personal) to you", "Your rules to 0dile (personal)", "0dile (personal) to Odile"]
+  expect tab.texts(css(".mail time")) == ["10:20", "10:20", "10:37"]
+  expect tab.texts(css(".mail .stamp")) == ["Rule 3 · Decline"]
+  expect tab.texts(css("mark")) == ["Urgent"]
+  expect tab.texts(css(".body"))[2].ends_with(
+    "“Nothing is as urgent as it seems.” I am going back to dentistry. Thank Ada for me."
+  )
+  expect tab.texts(css(".news .merit")) == ["+2"]
+}
+
+test "a message is explained by the rule that had its place on that day" {
+  tab = tab_on(0)
+  open_rules(tab)
+  edit_rule(tab, 5, place: 1)
+  save_rule(tab)
+  sleep_through(tab, 0, 1)
+  tab.click("Read “Your chair”")
+  expect tab.texts(css(".mail footer > *"))
+    == ["Rule 5 · Approve", "From Gus", "Rule 1 · Approve", "From Gus"]
+}
+
+test "a circle is shown where it stopped, and then as news" {
+  tab = tab_on(0)
+  tab.click("Read “Wire”")
+  expect tab.texts(css(".route"))[2..]
+    == ["Your rules to Noor", "Noor to Bernard", "Bernard to you", "Postmaster to Odile"]
+  expect tab.is_visible("You had already had this message.")
+  expect tab.is_visible("A working group is asked to define “wire”")
+}
+
+test "a request that's forwarded to its own writer comes back as a circle" {
+  tab = open_tab("/")
+  edit_rule(tab, 5, verb: "Forward", to: "Gus · Facilities")
+  save_rule(tab)
+  leave(tab)
+  tab.click("Read “Your chair”")
+  expect tab.texts(css(".route"))[1..4] == ["Gus to you", "Your rules to Gus", "Gus to you"]
+  expect tab.texts(css(".mail .stamp")) == ["Rule 5 · Forward to Gus", "Circle · Stopped"]
+  expect tab.texts(css(".mail:has(.circled) .body"))
+    == ["Forwarded: I think this is my own message?"]
+  expect tab.texts(css(".news > *"))
+    == ["The Standing Committee on Seating is formed, and remains standing", "−1"]
+}
 
 // After a first year by the starting rules, in which Gus ends at +3 and Rex at -3.
 fn second_monday(first_rule: Rule = first_draft[0]) -> BrowserTab {

@@ -1,11 +1,25 @@
 import test_tabs { BrowserTab, css, open_tab }
 import ../screens/helpers {
   edit_rule, go_on_to_next_july, leave, next_july_with, open_rules, read_verdict, save_rule,
-  sleep_through, tab_with, trip_on,
+  sleep_through, tab_on, tab_with, trip_on,
 }
 import ../story/handover { first_draft }
 
 with test_tabs
+
+test "starting over asks first, and keeps the rules as they stand" {
+  tab = tab_on(1)
+  open_rules(tab)
+  edit_rule(tab, 5, verb: "Decline")
+  save_rule(tab)
+  tab.click("Start over")
+  tab.click("Cancel")
+  expect tab.texts(css("h1")) == ["Tuesday the 13th"]
+  tab.click("Start over")
+  tab.click("Start again")
+  expect tab.is_visible("Leave for the beach")
+  expect tab.texts(css(".effect b"))[4] == "Decline"
+}
 
 // Goes on from the starting rules to the second year's Wednesday, and has rule 5 stall.
 fn second_wednesday() -> BrowserTab {

@@ -1,7 +1,8 @@
 import test_tabs { BrowserTab, css, open_tab }
 import ../mail/helpers as mail_helpers { rule, rulebook }
 import ../screens/helpers {
-  add_word, edit_rule, leave, open_rules, save_rule, sleep_through, tab_on, tab_with, word_field,
+  add_word, edit_rule, leave, open_filter, open_rules, save_rule, sleep_through, tab_on, tab_with,
+  word_field,
 }
 import ../vacation { Vacation }
 
@@ -262,7 +263,7 @@ test "curly double quotes keep a comma, whether they're typed or pasted" {
   expect save_first(tab) == "From anyone, mentioning “urgent, i'm afraid”"
   leave(tab)
   sleep_through(tab, 0, 7)
-  tab.click(css(".panel button:not(th *)", showing: "Handled by"))
+  open_filter(tab, "Handled by")
   tab.click(css("label", showing: "Rule 1"))
   expect tab.texts(css("tbody :is(.opener b, time)")) == ["Small leak", "Sat 17, 9:34"]
 }
@@ -295,13 +296,6 @@ test "a saved rule keeps its words, even when you add another" {
   edit_rule(tab, 1)
   add_word(tab, "bees")
   expect save_first(tab) == "From anyone, mentioning “'gift cards'” or “‘a, b'” or “bees”"
-}
-
-test "last week's mail is named by its subjects alone" {
-  tab = open_tab("/")
-  edit_rule(tab, 5)
-  expect tab.texts(css(".preview"))
-    == ["Of last week's mail, this would get 2: “Hall light”, “Hall lights”."]
 }
 
 test "the empty field lists its suggestions under a first row that adds nothing" {
