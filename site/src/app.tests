@@ -1,8 +1,8 @@
+// What holds on every screen.
 import test_tabs { BrowserTab, css, open_tab, wait }
 import ./mail/rules { Position }
 import ./screens/helpers {
-  go_on_to_next_july, leave, next_july_with, open_rules, open_save, put_save, read_verdict, save_in,
-  sleep_through, tab_on, trip_on,
+  leave, next_july_with, open_rules, read_verdict, sleep_through, tab_on, trip_on,
 }
 import ./story/handover { first_draft }
 import ./vacation { Vacation }
@@ -109,84 +109,6 @@ test "whatever you press, you keep your place, and the focus follows a rule that
 
     expect tab.count(css(":focus:not(:disabled)")) == 1
   }
-}
-
-// An earlier build saved this on a Tuesday evening, and went on to the score and ending below.
-const old_save = [
-  `{"vacation":{"first_rules":[`,
-  `{"sender":"odile","words":[],"action":"approve","reply":"Absolutely. I was thinking the same."},`,
-  `{"words":["invoice","contract"],"action":{"forward":"noor"},"reply":"One for you, I think."},`,
-  `{"words":["urgent"],"action":"decline","reply":"Nothing is as urgent as it seems."},`,
-  `{"sender":"rex","words":[],"action":"stall","reply":"Let me sit with this."},`,
-  `{"sender":"gus","words":[],"action":"approve","reply":"Make it so."}],`,
-  `"evenings":[{"read":2,"change":{"from":4,"to":0,"rule":`,
-  `{"sender":"gus","words":[],"action":"stall","reply":"Let me sit with this."}}},{"read":4}]},`,
-  `"name":"Ada","knows_ending":false,"endings_found":[]}`,
-].join("")
-
-test "a week that an earlier build saved still opens, and ends as it did" {
-  set_time_limit(120s)
-  tab = open_save(old_save)
-  expect tab.texts(css("h1, .toolbar h2")) == ["Tuesday the 13th", "Bees"]
-  sleep_through(tab, 1, 7)
-  tab.click("Open Odile's letter")
-  tab.click("Close")
-  expect tab.texts(css(".verdict h3, .score"))
-    == ["Out of office", "Odile scored your week at −4. An offer takes +10."]
-  go_on_to_next_july(tab)
-  expect tab.value("Your name") == "Ada" and tab.is_disabled("Your name")
-}
-
-test "the threads that you read under an earlier build count as downloaded" {
-  (first_rules, _) = old_save.cut_text(`"evenings"`)
-  tab = open_save(first_rules + `"evenings":[{"read":1},{"read":2},{}]}}`)
-  expect tab.texts(css(".thread-row:has(.downloaded) .subject")) == ["Quick favor", "Wire"]
-  tab.click("Read “Quick favor”")
-  expect tab.count(css(".mail")) == 3
-  tab.click("All threads")
-  tab.click("Read “Wire”")
-  expect tab.count(css(".mail")) == 6 and tab.is_visible("Mail 1 to read")
-}
-
-// An earlier build saved this on the second year's Tuesday. On Monday, "Routine matter" was read
-// and rule 5 was made to decline.
-const old_second_year = [
-  `{"vacation":{"first_rules":[`,
-  `{"sender":"odile","words":[],"action":"approve","reply":"Absolutely. I was thinking the same."},`,
-  `{"words":["invoice","contract"],"action":{"forward":"noor"},"reply":"One for you, I think."},`,
-  `{"words":["urgent"],"action":"decline","reply":"Nothing is as urgent as it seems."},`,
-  `{"sender":"rex","words":[],"action":"stall","reply":"Let me sit with this."},`,
-  `{"sender":"gus","words":[],"action":"approve","reply":"Make it so."}],`,
-  `"evenings":[{"read":2,"change":{"from":4,"to":4,"rule":`,
-  `{"sender":"gus","words":[],"action":"decline","reply":"Not on my watch."}}},{}]},`,
-  `"name":"","knows_ending":false,"endings_found":["resigned"],"last_year":{"first_rules":[`,
-  `{"sender":"odile","words":[],"action":"approve","reply":"Absolutely. I was thinking the same."},`,
-  `{"words":["invoice","contract"],"action":{"forward":"noor"},"reply":"One for you, I think."},`,
-  `{"words":["urgent"],"action":"decline","reply":"Nothing is as urgent as it seems."},`,
-  `{"sender":"rex","words":[],"action":"stall","reply":"Let me sit with this."},`,
-  `{"sender":"gus","words":[],"action":"approve","reply":"Make it so."}],`,
-  `"evenings":[{},{},{},{},{},{},{},{}]}}`,
-].join("")
-
-test "a second year that an earlier build saved still opens, and ends as it did" {
-  set_time_limit(120s)
-  tab = open_save(old_second_year)
-  expect tab.texts(css("h1")) == ["Tuesday the 13th"]
-  expect tab.texts(css(".thread-row:has(.downloaded) .subject")) == ["Routine matter"]
-  sleep_through(tab, 1, 7)
-  expect tab.is_visible("Inbox (18)")
-  read_verdict(tab)
-  expect tab.texts(css(".verdict h3, .score"))
-    == ["Out of office", "Odile scored your week at −6. An offer takes +10."]
-}
-
-test "a saved week that's been damaged starts you at your desk" {
-  tab = tab_on(2)
-  saved = save_in(tab)
-  put_save(tab, saved.replace(`"noor"`, `"you"`))
-  tab.reload()
-  expect tab.texts(css("h1")) == ["Back on the Nineteenth"]
-  expect tab.is_visible("Your saved week couldn't be read, so you're starting afresh.")
 }
 
 test "clicking about at random breaks nothing" {

@@ -1,17 +1,10 @@
-import test_tabs { BrowserTab, css, open_tab, wait }
+// Two tabs on one saved week.
+import test_tabs { BrowserTab, css, open_tab }
 import ./screens/helpers {
-  edit_rule, fall_behind, leave, open_save, put_save, save_in, save_rule, sleep_through, tab_on,
+  ahead_on, edit_rule, fall_behind, leave, save_rule, sleep_through, tab_on,
 }
 
 with test_tabs
-
-// A tab in another browser, which has been played up to the evening of this day.
-fn ahead_on(day: Size) -> BrowserTab {
-  ahead = open_tab("/", browser: "ahead")
-  leave(ahead)
-  sleep_through(ahead, 0, day)
-  ahead
-}
 
 fn start_again(tab: BrowserTab) {
   tab.click("Start over")
@@ -104,89 +97,4 @@ test "two tabs at the desk can each rewrite a different rule at once" {
   save_rule(tab)
   expect other.texts(css(".effect b"))
     == ["Stall", "Forward to Noor", "Decline", "Stall", "Decline"]
-}
-
-test "a week can still be played when nothing can be saved" {
-  tab = open_tab("/")
-  tab.set_storage_full(true)
-  leave(tab)
-  sleep_through(tab, 0, 1)
-  expect tab.texts(css("h1")) == ["Tuesday the 13th"]
-  expect tab.is_visible("Your changes couldn't be saved on this device.")
-}
-
-const damage_notice = "Your saved week couldn't be read, so you're starting afresh."
-
-fn damaged_tab(saved: Str = `{"vacation":`) -> BrowserTab {
-  tab = open_save(saved)
-  expect tab.is_visible(damage_notice)
-  tab
-}
-
-test "a week that's been cut off starts you afresh with a notice, until you leave" {
-  tab = open_tab("/")
-  starting_rules = tab.texts(css(".wording"))
-  edit_rule(tab, 5, place: 1)
-  save_rule(tab)
-  leave(tab)
-  sleep_through(tab, 0, 2)
-  saved = save_in(tab)
-  put_save(tab, saved.first_bytes(saved.size / 2), is_heard: false)
-  tab.reload()
-  expect tab.is_visible(damage_notice) and tab.texts(css(".wording")) == starting_rules
-  leave(tab)
-  expect not tab.is_visible(damage_notice)
-  tab.reload()
-  expect tab.texts(css("h1")) == ["Monday the 12th"] and not tab.is_visible(damage_notice)
-}
-
-test "a first visit has no notice" {
-  tab = open_tab("/")
-  expect not tab.is_visible(damage_notice)
-  tab.reload()
-  expect not tab.is_visible(damage_notice)
-}
-
-test "the notice outlasts time, a reload and a rule that isn't saved, whatever the damage" {
-  tab = damaged_tab(each("", "null", `{}`, `{"vacation":{"first_rules":[],"evenings":[]}}`))
-  wait(1h)
-  expect tab.is_visible(damage_notice)
-  tab.reload()
-  edit_rule(tab, 1)
-  tab.click("Cancel")
-  expect tab.is_visible(damage_notice)
-}
-
-test "a notice that you've dismissed doesn't come back" {
-  tab = damaged_tab()
-  tab.click(each("OK", "Dismiss"))
-  wait(1s)
-  expect not tab.is_visible(damage_notice)
-  tab.reload()
-  expect not tab.is_visible(damage_notice) and tab.is_visible("Leave for the beach")
-}
-
-test "the notice goes when another tab saves" {
-  (tab, other) = (damaged_tab(), open_tab("/"))
-  other.type("Your name", "Ada")
-  wait(1s)
-  expect not tab.is_visible(damage_notice) and not other.is_visible(damage_notice)
-}
-
-test "dismissing the notice in a tab that has fallen behind doesn't throw away a newer week" {
-  tab = damaged_tab()
-  fall_behind(tab, ahead_on(1))
-  tab.click("OK")
-  tab.reload()
-  expect tab.texts(css("h1")) == ["Tuesday the 13th"]
-}
-
-test "when nothing can be saved, the notice stays until it's dismissed" {
-  tab = damaged_tab()
-  tab.set_storage_full(true)
-  leave(tab)
-  expect tab.is_visible(damage_notice)
-  tab.click("OK")
-  wait(1s)
-  expect not tab.is_visible(damage_notice) and tab.texts(css("h1")) == ["Monday the 12th"]
 }

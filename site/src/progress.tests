@@ -1,8 +1,9 @@
+// Going on from the first year to the second.
 import test_tabs { css, open_tab }
 import ./mail/helpers as mail_helpers { rule, rulebook }
 import ./screens/helpers {
-  edit_rule, fall_behind, go_on_to_next_july, leave, next_july_with, open_rules, open_save,
-  put_save, read_verdict, save_in, save_of, save_rule, sleep_through, tab_on, tab_with, trip_on,
+  edit_rule, fall_behind, go_on_to_next_july, leave, next_july_with, open_rules, put_save,
+  read_verdict, save_in, save_rule, sleep_through, tab_on, tab_with, trip_on,
 }
 
 with test_tabs
@@ -79,10 +80,4 @@ test "a tab that has fallen behind can't go on to next July a second time" {
   fall_behind(tab, ahead)
   go_on_to_next_july(tab)
   expect tab.texts(css("h1")) == ["Monday the 12th"] and tab.is_visible("Read “Seating audit”")
-}
-
-test "a second year whose first wasn't finished is a damaged save" {
-  week = trip_on(3, handover.first_draft)
-  tab = open_save(save_of(week, last_year: week))
-  expect tab.is_visible("Your saved week couldn't be read, so you're starting afresh.")
 }

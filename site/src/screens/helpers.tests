@@ -64,6 +64,14 @@ pub fn fall_behind(tab: BrowserTab, ahead: BrowserTab) {
   put_save(tab, save_in(ahead), is_heard: false)
 }
 
+// A tab in another browser, which has been played up to the evening of this day.
+pub fn ahead_on(day: Size) -> BrowserTab {
+  ahead = open_tab("/", browser: "ahead")
+  leave(ahead)
+  sleep_through(ahead, 0, day)
+  ahead
+}
+
 // Opens the page on this text, which needn't be a sound save.
 pub fn open_save(saved: Str) -> BrowserTab {
   tab = open_blank_tab()
