@@ -9,7 +9,7 @@ import ./vacation { Vacation }
 
 with test_tabs
 
-test "every screen fits a phone" {
+test "every screen of the first year fits a phone" {
   set_time_limit(120s)
   tab = open_tab("/")
   tab.resize(360, 740)
@@ -32,7 +32,7 @@ test "every screen fits a phone" {
   expect not tab.overflows_horizontally(css("html"))
 }
 
-test "so does every screen of the second year, with all of its tabs in view" {
+test "every screen of the second year fits a phone, with all of its tabs in view" {
   set_time_limit(120s)
   tab = next_july_with(Vacation(first_draft))
   tab.resize(360, 740)
@@ -111,12 +111,12 @@ test "whatever you press, you keep your place, and the focus follows a rule that
   }
 }
 
-test "clicking about at random breaks nothing" {
+test "clicking about at random breaks nothing in the first year" {
   set_time_limit(120s)
   tab_on(each(1, 7)).run_random_steps(40)
 }
 
-test "nor does it in the second year" {
+test "clicking about at random breaks nothing in the second year" {
   set_time_limit(120s)
   next_july_with(trip_on(each(1, 7), first_draft)).run_random_steps(40)
 }

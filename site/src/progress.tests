@@ -8,7 +8,7 @@ import ./screens/helpers {
 
 with test_tabs
 
-const case_one_office = "Spotted: 2 committees, your chair on a magazine cover, bees, a modest fire, no coffee, a picket line, ducks."
+const left_by_the_starting_rules = "Spotted: 2 committees, your chair on a magazine cover, bees, a modest fire, no coffee, a picket line, ducks."
 
 test "next July comes after Odile's letter, with your rules, your name and what was left" {
   set_time_limit(120s)
@@ -22,14 +22,14 @@ test "next July comes after Odile's letter, with your rules, your name and what 
   go_on_to_next_july(tab)
   expect tab.texts(css(".effect b")) == ["Approve", "Forward to Noor", "Decline", "Stall", "Stall"]
   expect tab.value("Your name") == "Sam" and tab.is_disabled("Your name")
-  expect tab.is_visible(case_one_office) and tab.count(css(".sheet")) == 0
+  expect tab.is_visible(left_by_the_starting_rules) and tab.count(css(".sheet")) == 0
   expect tab.count(css(".prop")) == 7 and tab.is_focused(css("h1"))
   desk = tab.screen()
   tab.reload()
   expect tab.screen() == desk
 }
 
-test "the phone has only this year's mail, and the office starts as it was left" {
+test "next July's phone has only that year's mail, and the office starts as it was left" {
   tab = next_july_with(trip_on(0, handover.first_draft))
   expect tab.texts(css("h1")) == ["Monday the 12th"]
   expect tab.texts(css(".subject"))
@@ -38,7 +38,7 @@ test "the phone has only this year's mail, and the office starts as it was left"
 
   // Rule 2 sends the fraudster's invoice in a circle.
   tab.click("Skip")
-  expect tab.is_visible(case_one_office.replace("2 committees", "3 committees"))
+  expect tab.is_visible(left_by_the_starting_rules.replace("2 committees", "3 committees"))
 }
 
 test "the second year is scored from zero, and its ending offers no further July" {

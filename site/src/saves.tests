@@ -125,14 +125,14 @@ test "a week that's been cut off starts you afresh with a notice, until you leav
   expect tab.texts(css("h1")) == ["Monday the 12th"] and not tab.is_visible(damage_notice)
 }
 
-test "a first visit has no notice" {
+test "a first visit has no notice of a damaged save" {
   tab = open_tab("/")
   expect not tab.is_visible(damage_notice)
   tab.reload()
   expect not tab.is_visible(damage_notice)
 }
 
-test "the notice outlasts time, a reload and a rule that isn't saved, whatever the damage" {
+test "the notice of a damaged save outlasts time, a reload and a rule that isn't saved" {
   tab = damaged_tab(each("", "null", `{}`, `{"vacation":{"first_rules":[],"evenings":[]}}`))
   wait(1h)
   expect tab.is_visible(damage_notice)
@@ -142,7 +142,7 @@ test "the notice outlasts time, a reload and a rule that isn't saved, whatever t
   expect tab.is_visible(damage_notice)
 }
 
-test "a notice that you've dismissed doesn't come back" {
+test "the notice of a damaged save doesn't come back once you've dismissed it" {
   tab = damaged_tab()
   tab.click(each("OK", "Dismiss"))
   wait(1s)
@@ -151,14 +151,14 @@ test "a notice that you've dismissed doesn't come back" {
   expect not tab.is_visible(damage_notice) and tab.is_visible("Leave for the beach")
 }
 
-test "the notice goes when another tab saves" {
+test "the notice of a damaged save goes when another tab saves" {
   (tab, other) = (damaged_tab(), open_tab("/"))
   other.type("Your name", "Ada")
   wait(1s)
   expect not tab.is_visible(damage_notice) and not other.is_visible(damage_notice)
 }
 
-test "dismissing the notice in a tab that has fallen behind doesn't throw away a newer week" {
+test "dismissing a damaged save in a tab that has fallen behind doesn't throw away a newer week" {
   tab = damaged_tab()
   fall_behind(tab, ahead_on(1))
   tab.click("OK")
@@ -166,7 +166,7 @@ test "dismissing the notice in a tab that has fallen behind doesn't throw away a
   expect tab.texts(css("h1")) == ["Tuesday the 13th"]
 }
 
-test "when nothing can be saved, the notice stays until it's dismissed" {
+test "when nothing can be saved, the notice of a damaged save stays until it's dismissed" {
   tab = damaged_tab()
   tab.set_storage_full(true)
   leave(tab)

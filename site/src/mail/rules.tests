@@ -48,12 +48,12 @@ test "a longer word or phrase is hidden by a shorter one, but not the other way 
   expect warnings([rule(:approve, words: ["café"]), rule(:stall, words: ["CAFÉS"])]) == [none, none]
 }
 
-test "there's no warning if two earlier rules share out the mail" {
+test "a rule isn't said to be hidden if two earlier rules share out its mail" {
   (chair, bee) = (rule(:approve, words: ["chair"]), rule(:approve, words: ["bee"]))
   expect warnings([chair, bee, rule(:decline, words: ["chairs", "bees"])]) == [none, none, none]
 }
 
-test "the warning doesn't name a rule that never runs itself" {
+test "the warning that a rule never runs doesn't name another that never runs" {
   chairs = rule(:decline, words: ["chairs"])
   expect warnings([rule(:approve, words: ["chair"]), chairs, chairs]) == [none, 0, 0]
 }

@@ -24,7 +24,7 @@ fn ending_after(rules: [Rule], last_action: Action) -> Ending? {
   ending_of(play(all_week(rulebook([rule(last_action, words: ["your future"])] + rules))))
 }
 
-test "an offer is taken, bargained over, turned down or passed on" {
+test "an offer of promotion is taken, bargained over, turned down or passed on" {
   expect ending_after(brilliant, :approve) == :corner_office
   expect ending_after(careful, :approve) == :promoted
   expect ending_after(careful, :stall) == :negotiated
@@ -33,7 +33,7 @@ test "an offer is taken, bargained over, turned down or passed on" {
   expect ending_after(careful, :forward(:noor)) == :passed_on
 }
 
-test "so is a request to resign" {
+test "a request to resign is accepted, refused, put off, passed on or sent back" {
   expect ending_after(careless, :approve) == :resigned
   expect ending_after(careless, :decline) == :refused
   expect ending_after(careless, :stall) == :pending

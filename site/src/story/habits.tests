@@ -42,11 +42,11 @@ test "someone who is fed up takes a refusal or a stall as a yes, and gives you n
   expect mail.last()?.body == "I didn't get a yes from Sam, so I made one in the workshop. It's up."
 }
 
-test "they still give you the credit for a real yes" {
+test "someone who is fed up still gives you the credit for a real yes" {
   expect answer([gus_asks(:monday)], gus_at(-3), [:approve]).last()?.body == "Sam agreed. It's up."
 }
 
-test "they take the out-of-office reply, or a no on your behalf, as anyone would" {
+test "someone who is fed up takes the out-of-office reply, or a no on your behalf, as usual" {
   expect story(answer([gus_asks(:monday)], gus_at(-3), [:forward(:bernard)])) == "0 No"
   expect story(play([rulebook([])], year: gus_at(-3), plots: [gus_asks(:monday)])) == "0 Silence"
 }
@@ -67,12 +67,12 @@ test "a forward to someone who is fed up comes straight back, even if it's their
   expect mail.map(it => it.to) == [:gus, :you, to, :you, :odile] and story(mail) == "0 Circle"
 }
 
-test "they still deal with what a colleague forwards" {
+test "someone who is fed up still deals with what a colleague forwards" {
   expect story(answer([gus_asks(:monday)], year_with([(:bernard, -3)]), [:forward(:noor)]))
     == "0 No"
 }
 
-test "they still take Odile's letter personally" {
+test "someone who is fed up still takes Odile's letter personally" {
   mail = answer([gus_asks(:monday), weekend.future], year_with([(:kit, -3)]), [:forward(:kit)])
   expect mail.last()?.from == :kit and mail.last()?.kind == :ending(:scapegoat)
 }
@@ -88,7 +88,7 @@ test "a request that's stalled on the second year's Sunday goes ahead without yo
   expect story(answer([gus_asks(:sunday)], :first, [:stall])) == "6"
 }
 
-test "and a follow-up doesn't wait for Monday" {
+test "a follow-up on the second year's Sunday doesn't wait for Monday" {
   plot = gus_asks(:sunday, request: Request { ..ladder, yes: :tomorrow(:ask(ladder)) })
   expect story(answer([plot], gus_at(0), [:approve])) == "6 6 Yes"
 }
@@ -100,12 +100,12 @@ test "someone loyal asks again next morning after the worse answer, and follows 
   expect mail[3].sent < time_on(:tuesday, 12, 0)
 }
 
-test "they don't ask a third time, or question the better answer" {
+test "someone loyal doesn't ask a third time, or question the better answer" {
   expect story(answer([gus_asks(:monday)], gus_at(3), [:approve])) == "0 1 Yes"
   expect story(answer([gus_asks(:monday)], gus_at(3), [:decline])) == "0 No"
 }
 
-test "they have doubts only on the evening between" {
+test "someone loyal has doubts only on the evening before they ask again" {
   days = each(0..4)
   rulebooks = List.filled(days, rulebook([rule(:approve)]))
   played = run_office(rulebooks, year: gus_at(3), plots: [gus_asks(:friday), gus_asks(:tuesday)])
@@ -114,16 +114,16 @@ test "they have doubts only on the evening between" {
 
 const needed = Request { ..ladder, yes: report(2, "Yes", "") }
 
-test "the refusal that costs their loyalty is still questioned, and both answers count" {
+test "the refusal that costs someone's loyalty is still questioned, and both answers count" {
   mail = answer([gus_asks(:monday, request: needed)], gus_at(3), [:decline])
   expect story(mail) == "0 1 No" and gus_at(3).goodwill(:gus, mail) == 1
 }
 
-test "the approval that wins their loyalty isn't questioned" {
+test "the approval that wins someone's loyalty isn't questioned" {
   expect story(answer([gus_asks(:monday)], gus_at(2), [:approve])) == "0 Yes"
 }
 
-test "nor is a tie, an answer on your behalf, or Sunday's answer" {
+test "someone loyal doesn't question a tie, an answer on your behalf, or Sunday's answer" {
   tie = Request { ..ladder, yes: report(1, "Yes", "") }
   expect story(answer([gus_asks(:monday, request: tie)], gus_at(3), [:approve])) == "0 Yes"
   expect story(answer([gus_asks(:monday, request: tie)], gus_at(3), [:decline])) == "0 No"
@@ -132,17 +132,17 @@ test "nor is a tie, an answer on your behalf, or Sunday's answer" {
   expect story(answer([gus_asks(:sunday)], gus_at(3), [:approve])) == "6 Yes"
 }
 
-test "a follow-up is a new request, which can be questioned too" {
+test "a follow-up is a new request, whose answer someone loyal can question too" {
   plot = gus_asks(:monday, request: Request { ..ladder, yes: :ask(ladder), no: report(2, "", "") })
   expect story(answer([plot], gus_at(3), [:approve])) == "0 1 1 2 Yes"
 }
 
-test "an answer could score more even if its follow-up would have to go unanswered" {
+test "an answer is the better one even if its follow-up would have to go unanswered to score more" {
   quiet = Request { ..ladder, silence: report(3, "Silence", "") }
   plot = gus_asks(:monday, request: Request { ..ladder, yes: :ask(quiet) })
   expect story(answer([plot], gus_at(3), [:decline])) == "0 1 No"
 }
 
-test "a second asking that's stalled is chased like any other" {
+test "a request that's asked again and then stalled is chased like any other" {
   expect story(answer([gus_asks(:monday)], gus_at(3), [:approve, :stall])) == "0 1 2 3 Silence"
 }

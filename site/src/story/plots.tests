@@ -41,7 +41,7 @@ pub fn unfounded(mail: [Message]) -> List<Text> {
   found
 }
 
-test "each of the eight things turns its own plot, and nothing else turns any" {
+test "each of eight things left in the office turns one of next July's plots, and no other does" {
   plain = next_july([])
   turned = Prop.all.flat_map(prop => {
     next_july([prop]).filter(plot => not plain.has(plot)).map(plot => "{prop.name}: {plot.subject}")

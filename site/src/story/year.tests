@@ -42,7 +42,7 @@ test "the three rules that win the first year earn no offer in the second" {
   expect review.merit(play(all_week(three_rules), year: year)) == -24
 }
 
-test "nor do they after any other first year, and nor does one answer to everything" {
+test "whatever the first year left, four simple sets of rules earn no offer in the second" {
   rules = each(three_rules, first_draft, rulebook([rule(:approve)]), rulebook([rule(:decline)]))
   year = Year.second([])
   var subsets: List<List<Prop>> = [[]]
@@ -82,7 +82,7 @@ fn well_played(year: Year, first: Rulebook, warnings: [List<Text>]) -> List<Mess
   play(trip.rulebooks(), year: year)
 }
 
-test "good play reaches 22 after either of those first years" {
+test "good play reaches 22 in the second year, after a first that was won or lost" {
   year = year_after(each(first_draft, three_rules))
   first = rulebook([
     rule(:decline, words: ["ball pit", "invoice"]),

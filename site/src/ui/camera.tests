@@ -44,6 +44,6 @@ test "in the second year, faces show both moods, and change as the mail lands" {
     .ends_with("ducks. Noor looks fed up. Gus looks loyal. Rex looks fed up.")
 }
 
-test "in the first year they don't, whatever your rules have done" {
+test "in the first year, faces show no moods, whatever your rules have done" {
   expect moody_faces(tab_on(6)) == [0, 0]
 }

@@ -16,7 +16,7 @@ test "at next July's desk, Who's who gives each count but Odile's, and names the
 }
 
 // On Monday, Gus and Rex are each refused once.
-test "the phone has the counts after today's mail, and looking uses up nothing" {
+test "the phone's Who's who has the counts after today's mail, and looking uses up nothing" {
   tab = next_july_with(trip_on(0, rulebook([rule(:decline)])))
   saved = save_in(tab)
   tab.click("Who's who")
@@ -26,7 +26,7 @@ test "the phone has the counts after today's mail, and looking uses up nothing" 
 }
 
 // Bernard and Kit have three approvals each, Noor and Wen two and one, and Rex three.
-test "the counts are there on the nineteenth too" {
+test "Who's who has the counts on the second nineteenth" {
   set_time_limit(120s)
   tab = next_july_with(trip_on(7, rulebook([rule(:approve)])))
   tab.click("Who's who")
@@ -40,7 +40,7 @@ test "the first year shows no goodwill" {
   expect not tab_with(trip_on(each(6, 7), first_draft)).is_visible("Who's who")
 }
 
-test "the notes on Gus and Wen aren't left as they were, now that those would mislead" {
+test "next July has new notes on Gus and Wen, since the old ones would mislead" {
   notes = next_july_with(Vacation(first_draft)).texts(css(".directory p"))
   expect notes[1].ends_with("Sound on money. Forwards anything else to Noor.")
   expect notes[3].ends_with("not always in that order.") and notes[4].contains("Has found out")

@@ -85,7 +85,7 @@ test "Gus has doubts about the worse answer, and follows the rule that you chang
   expect tab.texts(css(".mail .shift")) == ["Gus: +3 to +2"] and gus_count(tab) == "+2"
 }
 
-test "if you leave the rule alone, he follows the worse answer, and doesn't ask a third time" {
+test "Gus follows the worse answer if your rule gives it again, and doesn't ask a third time" {
   tab = second_monday()
   sleep_through(tab, 0, 2)
   tab.click("Read “Seating audit”")
@@ -94,7 +94,7 @@ test "if you leave the rule alone, he follows the worse answer, and doesn't ask 
   expect tab.count(css(".mail .shift")) == 0 and gus_count(tab) == "+3 Loyal"
 }
 
-test "both answers say what they did to his count" {
+test "when Gus asks twice, both answers say what they did to his count" {
   tab = next_july_with(trip_on(4, rulebook([rule(:decline, words: ["ducklings"])])))
   tab.click("Read “Ducklings”")
   expect tab.texts(css(".automatic .shift")) == ["Gus: +3 to +2", "Gus: +2 to +1"]
@@ -110,7 +110,7 @@ test "the thread shows that Rex took a stall as a yes, and his report doesn't sa
   expect tab.count(css(".mail .shift")) == 0
 }
 
-test "an approval says that it moved his count, in the thread and as it flies" {
+test "an approval says that it moved Rex's count, in the thread and as it flies" {
   tab = second_monday(rule(:approve, from: :rex))
   expect test_tabs.becomes_true(20s, () => tab.texts(css(".caption .shift")) == ["Rex: −3 to −2"])
   tab.click("Read “Sonic identity”")

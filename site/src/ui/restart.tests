@@ -53,7 +53,7 @@ test "replaying the second year starts from what the first one left" {
   expect_rules_and_endings(tab)
 }
 
-test "beginning again from the first year forgets both" {
+test "beginning again from the first year forgets both years" {
   set_time_limit(120s)
   tab = second_wednesday()
   tab.click("Begin again from the first year")
@@ -63,7 +63,7 @@ test "beginning again from the first year forgets both" {
   expect_rules_and_endings(tab)
 }
 
-test "canceling changes nothing, even after an earlier answer" {
+test "canceling a second year's Start over changes nothing, even after an earlier answer" {
   tab = next_july_with(trip_on(2, first_draft))
   tab.click("Start over")
   tab.click("Replay this year")
@@ -73,7 +73,7 @@ test "canceling changes nothing, even after an earlier answer" {
   expect tab.texts(css("h1")) == ["Monday the 12th"] and tab.is_focused("Start over")
 }
 
-test "an answer about one week doesn't throw away another tab's next" {
+test "starting a second year over doesn't throw away another tab's next week" {
   (tab, other) = (next_july_with(trip_on(2, first_draft)), open_tab("/"))
   tab.click("Start over")
   other.click("Start over")

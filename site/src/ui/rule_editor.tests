@@ -82,7 +82,7 @@ fn warnings_with(words: [Text]) -> List<Text> {
   tab.texts(css(".caution"))
 }
 
-test "so does one whose words all contain an earlier rule's" {
+test "a rule whose words all contain an earlier rule's says that it never runs" {
   expect warnings_with(["urgently"]) == ["This never runs, since rule 3 gets its mail first."]
   expect warnings_with(["urgently", "bees"]) == []
   expect warnings_with(["urge"]) == []
@@ -166,7 +166,7 @@ test "Enter after a comma or a semicolon adds no other word" {
   expect stamps_on(tab, "Quick favor") == ["Rule 3 · Decline"]
 }
 
-test "nor does it on the beach" {
+test "on the beach, Enter after a comma or a semicolon adds no other word" {
   tab = tab_on(0)
   open_rules(tab)
   edit_rule(tab, 1, from: "Anyone")
@@ -247,7 +247,7 @@ test "single quotes around a phrase are dropped" {
   expect stamps_on(tab, "Quick favor") == ["Rule 1 · Approve"]
 }
 
-test "any other apostrophe stays" {
+test "an apostrophe stays in a word, unless it's one of a pair of quotes around it" {
   tab = open_tab("/")
   edit_rule(tab, 1, from: "Anyone", words: ["it's", "minds'", "'s"])
   expect save_first(tab) == "From anyone, mentioning “it's” or “minds'” or “'s”"
