@@ -22,7 +22,7 @@ pub fn circle_for(plot: Plot, message: Message) -> Text {
     )
   })
 
-  (asked else panic("only a request can go in a circle")).circle else plot.circle
+  (asked else panic("only a request can go in a circle")).circle
 }
 
 // The headline of a thread that has to have ended in a circle.
@@ -120,7 +120,7 @@ test "a circle's news takes up whatever its thread has said, and says if that ha
     // A chaser ends with the request that it repeats.
     first = mail.first_where(it => it.to == :you) else panic("a circle begins with a request")
     if circle.body.ends_with(first.body) {
-      expect news.headline == plot.circle
+      expect news.headline == circle_for(plot, first)
       continue
     }
 

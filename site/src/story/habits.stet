@@ -6,8 +6,9 @@ import ../mail/week { days_away }
 import ./endings { Response }
 import ./goodwill { Mood, takes_as_yes }
 import ./news { News, Prop }
+import ./proofs/circles { is_within, stays_within, tells_odile }
 import ./review { Verdict }
-import ./script { Request, Step, has_circle }
+import ./script { Request, Step }
 
 // People chase a stalled request with each of these in turn, and then give up.
 const reminders = ["You said “<reply>” I've given it a day.", "This is now urgent."]
@@ -30,10 +31,14 @@ pub type Task =
   | ask_again(Matter)
   | conclude(Verdict)
 
-// A message to send, and the task for whoever ends up with it.
-pub data Outgoing { draft: Draft, then: Task? = none }
+// A new message, and the task for whoever ends up with it.
+pub data Outgoing { draft: Draft, then: Task? = none } where draft.kind is not :forward(_)
 
-pub type Decision = send(List<Outgoing>) | wait(until: Time, task: Task)
+// Only a request is ever forwarded, so whatever goes in a circle has a headline for it.
+pub type Decision =
+  | send(List<Outgoing>)
+  | pass_on(to: Person, note: Text, matter: Matter)
+  | wait(until: Time, task: Task)
 
 // All that a person knows. `reading` is the message that they're acting on, and `mood` is how
 // they felt just before it arrived. Nothing can be put off on the last day.
@@ -48,7 +53,8 @@ pub data Mind {
 } where inbox.all(message => message.to == who and message.fate != :circled)
 
 pub fn Mind.decide(self, task: Task) -> Decision {
-  claim if task is :follow(_) { starts_afresh(result) }
+  // Someone who is following a plot has nothing to forward.
+  claim if task is :follow(_) { result is :send(_) | :wait(_, :follow(_)) }
   claim if task is :follow(:report(_, news)) { tells_odile(result, news) }
   claim if result is :wait(until, _) { @now < until }
   claim if task is :respond(matter) { result == @respond(matter) }
@@ -61,8 +67,8 @@ pub fn Mind.decide(self, task: Task) -> Decision {
   }
 
   // Nobody strays into another plot, so a circle can't get another's headline.
-  claim every headline: Text {
-    if leads_to(result, headline) { may_circle(task, headline) }
+  claim every start: Step {
+    if is_within(task, start) { stays_within(result, start) }
   }
 
   // Only Odile's decision is left for the morning that you're back.
@@ -77,41 +83,9 @@ pub fn Mind.decide(self, task: Task) -> Decision {
   }
 }
 
-// Someone who is following a plot has nothing to forward.
-pub spec fn starts_afresh(decision: Decision) -> Bool {
-  match decision {
-    :send(outbox) => every outgoing in outbox { outgoing.draft.kind is not :forward(_) }
-    :wait(_, task) => task is :follow(_)
-  }
-}
-
-pub spec fn tells_odile(decision: Decision, news: News) -> Bool {
-  decision is :send([only]) and only.draft.to == :odile and only.draft.kind == :report(news)
-}
-
-// Whether this task can come to a request that has this headline for a circle.
-pub spec fn may_circle(task: Task, headline: Text) -> Bool {
-  match task {
-    :follow(step) => has_circle(step, headline)
-    :respond(matter) | :chase(matter) | :ask_again(matter) =>
-      has_circle(:ask(matter.request), headline)
-    :conclude(_) => false
-  }
-}
-
-pub spec fn leads_to(decision: Decision, headline: Text) -> Bool {
-  match decision {
-    :send(outbox) => any it in outbox { it.then is some(task) and may_circle(task, headline) }
-    :wait(_, task) => may_circle(task, headline)
-  }
-}
-
 fn Mind.follow(self, step: Step) -> Decision {
-  claim starts_afresh(result)
-  claim every headline: Text {
-    if leads_to(result, headline) { has_circle(step, headline) }
-  }
-
+  claim result is :send(_) | :wait(_, :follow(_))
+  claim stays_within(result, step)
   claim if step is :report(_, news) { tells_odile(result, news) }
   claim if result is :wait(until, _) { @now < until }
   claim if @is_last_day and result is :wait(_, later) { later == :follow(:review) }
@@ -159,9 +133,7 @@ fn Mind.respond(self, matter: Matter) -> Decision {
     result == @follow(request.yes)
   }
 
-  claim if @mood == :fed_up and from_rules is some(:forward(_)) {
-    result is :send([only]) and only.draft.to == :you and only.draft.kind is :forward(_)
-  }
+  claim if @mood == :fed_up and from_rules is some(:forward(_)) { result is :pass_on(:you, _, _) }
 
   // Apart from those, every yes and every no is followed.
   claim if @reading?.kind == :answer(:no) and (@mood != :fed_up or from_rules is none) {
@@ -218,11 +190,11 @@ table defiance(person: Person) -> Str {
 
 fn Mind.handle_forward(self, matter: Matter) -> Decision {
   if @mood == :fed_up and @reading?.from == :you {
-    return pass_on(matter, :you, "No. One for you, I think.")
+    return :pass_on(:you, "No. One for you, I think.", matter)
   }
 
   if @who == matter.asker {
-    return pass_on(matter, :you, "I think this is my own message?")
+    return :pass_on(:you, "I think this is my own message?", matter)
   }
 
   if @who == matter.request.desk {
@@ -232,11 +204,11 @@ fn Mind.handle_forward(self, matter: Matter) -> Decision {
   match @who {
     :rex => :send([@answer_for_you(matter, :yes)])
     :kit => :send([@answer_for_you(matter, @best_answer(matter.request)), @boast()])
-    :bernard => pass_on(matter, :noor, "Not a Finance matter. Legal?")
-    :noor => pass_on(matter, :bernard, "Without prejudice, this looks like money.")
-    :gus => pass_on(matter, :wen, "This came on the computer, so it's yours.")
-    :wen => pass_on(matter, :you, "Ticket reassigned to the person who opened it.")
-    else => pass_on(matter, :you, "This is what I pay you for.")
+    :bernard => :pass_on(:noor, "Not a Finance matter. Legal?", matter)
+    :noor => :pass_on(:bernard, "Without prejudice, this looks like money.", matter)
+    :gus => :pass_on(:wen, "This came on the computer, so it's yours.", matter)
+    :wen => :pass_on(:you, "Ticket reassigned to the person who opened it.", matter)
+    else => :pass_on(:you, "This is what I pay you for.", matter)
   }
 }
 
@@ -302,10 +274,6 @@ fn Mind.fill(self, text: Str) -> Text {
   one_line = text.replace("\n", " ")
   parts = one_line.split_text("<reply>").list().map(part => part.replace("<you>", @your_name))
   parts.join(@reading?.body else "")
-}
-
-fn pass_on(matter: Matter, to: Person, note: Str) -> Decision {
-  send(Draft { to, kind: :forward(note), body: "" }, then: :respond(matter))
 }
 
 fn send(take draft: Draft, take then: Task? = none) -> Decision {

@@ -13,11 +13,12 @@ const ladder = Request {
   yes: go_ahead(-1, "Yes", "<you> agreed.", "It's up."),
   no: report(1, "No", "It's not."),
   silence: report(0, "Silence", "Oh well."),
+  circle: "Circle",
 }
 
 fn gus_asks(day: Day, request: Request = ladder, minute: Size = 0) -> Plot {
   first = Step.tell(:gus, "Ask.", :ask(request))
-  Plot { subject: "Ladder", opens: time_on(day, 9, minute), from: :city, first, circle: "Circle" }
+  Plot { subject: "Ladder", opens: time_on(day, 9, minute), from: :city, first }
 }
 
 // Each day has one rule for all mail, and the last of `actions` stays for the rest of the week.

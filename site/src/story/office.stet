@@ -1,14 +1,15 @@
 // Runs the office while you're away. Nothing here is random, so the same rules always give the
 // same week.
-import ../mail/message { Message, MessageId, Time }
+import ../mail/message { Draft, Message, MessageId, Time }
 import ../mail/people { Outsider, Person }
 import ../mail/post { Post }
 import ../mail/promises
 import ../mail/rules { Rulebook }
 import ../mail/week
-import ./habits { Mind, Outgoing, Task, may_circle }
+import ./habits { Matter, Mind, Outgoing, Task }
 import ./news { News }
-import ./script { Plot, has_circle }
+import ./proofs/circles { announces, is_about, is_in_plot }
+import ./script { Plot, Request }
 import ./year { Year }
 
 part proofs/office
@@ -105,6 +106,7 @@ fn Office.work_on(edit self, job: Job) {
 
   match @mind_for(job).decide(job.task) {
     :wait(due, task) => @agenda.push(Job { ..job, due, task })
+    :pass_on(to, note, matter) => @pass_on(job, to, note, matter)
     :send(outbox) => for at, outgoing in outbox {
       invariant keeps_up(old self, self)
       invariant every circle in old @post.messages {
@@ -153,7 +155,6 @@ fn Office.mind_for(self, job: Job) -> Mind {
 
 fn Office.send(edit self, job: Job, outgoing: Outgoing) {
   proved require has_its_cue(job, @post.messages) and job.due.day < @post.rulebooks.size
-  proved require job.cue is :mail(_) or outgoing.draft.kind is not :forward(_)
   proved require if outgoing.then is some(task) { is_in_plot(task, job.thread, @plots) }
   claim keeps_up(old self, self)
 
@@ -163,20 +164,37 @@ fn Office.send(edit self, job: Job, outgoing: Outgoing) {
     :mail(cause) => @post.act_on(cause, outgoing.draft, job.due)
   }
 
-  id = waiting else return @announce_circle(job, outgoing)
-  task = outgoing.then else return
+  prove waiting is not none
+  id = waiting else panic("a new message can't have gone in a circle")
+  if outgoing.then is some(task) { @agenda.push(@job_after(job, id, task)) }
+}
+
+fn Office.pass_on(edit self, job: Job, to: Person, note: Text, matter: Matter) {
+  proved require has_its_cue(job, @post.messages) and job.due.day < @post.rulebooks.size
+  proved require job.cue is :mail(_) and is_in_plot(:respond(matter), job.thread, @plots)
+  claim keeps_up(old self, self)
+
+  :mail(cause) = job.cue else panic("an outsider has nothing to forward")
+  forward = Draft { to, kind: :forward(note), body: "" }
+  id = @post.act_on(cause, forward, job.due) else return @announce_circle(job, matter.request)
+  @agenda.push(@job_after(job, id, :respond(matter)))
+}
+
+// Whoever got message `id` does the task, once they've had time to read it.
+fn Office.job_after(self, job: Job, id: MessageId, task: Task) -> Job {
   due = after(job.due, minutes_to_act(@post.messages[id].to))
-  @agenda.push(Job { due, thread: job.thread, cue: :mail(id), task })
+  Job { due, thread: job.thread, cue: :mail(id), task }
 }
 
 // The mail server tells Odile of each circle that it stops, which makes it part of the story.
-fn Office.announce_circle(edit self, job: Job, stopped: Outgoing) {
+fn Office.announce_circle(edit self, job: Job, stopped: Request) {
+  proved require job.thread < @plots.size
+
   body = """
     A message was forwarded until it reached the same person twice, and has been stopped. Under
     company policy, everyone who touched it is now a committee.
     """
-  own = if stopped.then is some(:respond(matter)) { matter.request.circle } else { none }
-  news = News { headline: own else @plots[job.thread].circle, merit: -1, prop: :committee }
+  news = News { headline: stopped.circle, merit: -1, prop: :committee }
   task = Task.follow(:report(body, news))
   @agenda.push(Job {
     due: after(job.due, 1),
@@ -195,20 +213,4 @@ table minutes_to_act(person: Person) -> Size {
   :noor        => 41
   :bernard     => 26
   else         => 17
-}
-
-// The postmaster's report of a circle is in the same thread, under one of that plot's headlines for
-// one. It costs a point, and leaves a committee and nothing else.
-spec fn announces(message: Message, circle: Message, plots: [Plot]) -> Bool {
-  (message.from, message.to, message.fate) == (:postmaster, :odile, :delivered)
-    and message.kind is :report(news)
-    and is_about(circle, message.thread, message.sent, news, plots)
-}
-
-spec fn is_about(circle: Message, thread: Size, time: Time, news: News, plots: [Plot]) -> Bool {
-  thread == circle.thread
-    and (time.day, time.minute) == (circle.sent.day, circle.sent.minute + 1)
-    and (news.merit, news.prop, news.clears) == (-1, some(:committee), none)
-    and plots.get(thread) is some(plot)
-    and (plot.circle == news.headline or has_circle(plot.first, news.headline))
 }

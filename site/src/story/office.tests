@@ -71,7 +71,7 @@ test "a circle stops, and becomes news" {
   mail = chair_plot([rule(:forward(to))])
   expect route(mail) == "building>gus gus>you you>{to.name} {to.name}>you postmaster>odile"
   expect mail[3].fate == :circled
-  expect headlines(mail) == [monday.chair.circle]
+  expect headlines(mail) == ["The Standing Committee on Seating is formed, and remains standing"]
 }
 
 test "only the person who was sent some news can act on it" {

@@ -88,7 +88,7 @@ pub fn every_outcome(
 
 // These stand in for the rest of the week, which only reaches a plot through Odile's inbox.
 fn on_monday(first: Step) -> Plot {
-  Plot { subject: "Earlier", opens: time_on(:monday, 8, 0), from: :city, first, circle: "Circle" }
+  Plot { subject: "Earlier", opens: time_on(:monday, 8, 0), from: :city, first }
 }
 
 fn news_of(merit: Merit, prop: Prop? = none) -> Plot {
@@ -122,14 +122,14 @@ pub fn every_sequel_telling(plot: Plot) -> List<List<Message>> {
 // Every outcome of Odile's letter, for each of her verdicts.
 pub fn every_review(year: Year = :first) -> List<List<Message>> {
   done = report(0, "Done", "")
-  errand = on_monday(:ask(Request { body: "An errand.", yes: done, no: done, silence: done }))
+  request = Request { body: "An errand.", yes: done, no: done, silence: done, circle: "Circle" }
   days = [[rule(:forward(:kit))]] + List.filled(7, List<Rule>())
   weeks: List<List<Plot>> = [
     [news_of(-1)],
     [],
     List.filled(5, news_of(2)),
     List.filled(11, news_of(2)),
-    List.filled(5, errand),
+    List.filled(5, on_monday(:ask(request))),
   ]
 
   weeks.flat_map(earlier => every_outcome(earlier + [weekend.future], days, year: year))
@@ -144,7 +144,7 @@ fn expect_every_headline(plot: Plot, tellings: [List<Message>]) {
       none
     })
 
-  circles: List<Text> = [plot.circle] + requests_in(plot).filter_map(it => it.circle)
+  circles: List<Text> = requests_in(plot).map(it => it.circle)
   expect Set.of(had) == Set.of(written + circles)
 }
 

@@ -4,9 +4,8 @@ import ../mail/message { Time }
 import ../mail/people { Colleague, Outsider }
 import ./news { Merit, News, Prop }
 
-// Each plot is one thread, and is begun by an outsider. `circle` is the headline if its first
-// request is forwarded in a circle.
-pub data Plot { subject: Text, opens: Time, from: Outsider, first: Step, circle: Text }
+// Each plot is one thread, and is begun by an outsider.
+pub data Plot { subject: Text, opens: Time, from: Outsider, first: Step }
 
 // What a person does next.
 pub type Step =
@@ -27,22 +26,9 @@ pub data Request {
   no: Step,
   silence: Step,
 
-  // A follow-up's own headline for a circle. A circle leaves only a committee, so this has to say
-  // what became of anything else that the thread said was there.
-  circle: Text? = none,
-}
-
-// Whether a request that can follow from `step` has this as its own headline for a circle.
-pub spec fn has_circle(step: Step, headline: Text) -> Bool {
-  match step {
-    :tell(_, _, next) | :tomorrow(next) => has_circle(next, headline)
-    :if_told(_, then, otherwise) => has_circle(then, headline) or has_circle(otherwise, headline)
-    :ask(request) => request.circle == some(headline)
-      or has_circle(request.yes, headline)
-      or has_circle(request.no, headline)
-      or has_circle(request.silence, headline)
-    else => false
-  }
+  // The headline if this request is forwarded in a circle. A circle leaves only a committee, so
+  // this has to say what became of anything else that the thread said was there.
+  circle: Text,
 }
 
 // An answer may come after two chasers, so the wording has to be true on any day that it's sent.

@@ -8,7 +8,6 @@ pub const interview = Plot {
   opens: time_on(:wednesday, 10, 5),
   from: :press,
   first: :ask(quote),
-  circle: "Fastener Weekly prints your whole forwarding chain",
 }
 
 const quote = Request {
@@ -32,6 +31,7 @@ const quote = Request {
       """,
     prop: :poster,
   ),
+  circle: "Fastener Weekly prints your whole forwarding chain",
 }
 
 const duel = Request {
@@ -63,7 +63,6 @@ pub const morale = Plot {
   opens: time_on(:wednesday, 13, 40),
   from: :calendar,
   first: :tell(:kit, "Reminder: your internship project is to raise morale.", :ask(visit)),
-  circle: "Morale is referred to a committee, and falls",
 }
 
 const visit = Request {
@@ -83,6 +82,7 @@ const visit = Request {
     "Kit raises morale with a poster",
     "I didn't want to bother <you> again, so I've put up a picture of an alpaca instead.",
   ),
+  circle: "Morale is referred to a committee, and falls",
 }
 
 const hire = Request {
@@ -123,7 +123,6 @@ pub const contract = Plot {
       """,
     :tomorrow(:ask(refusal)),
   ),
-  circle: "A subcommittee begins reading clause 1",
 }
 
 const refusal = Request {
@@ -149,6 +148,7 @@ const refusal = Request {
       """,
     prop: :border,
   ),
+  circle: "A subcommittee begins reading clause 1",
 }
 
 const handover = Request {
@@ -189,8 +189,10 @@ pub const inspection = Plot {
     "Our inspector will call tomorrow, and would like to be able to find the exit.",
     :tomorrow(:if_told(:chairs, :ask(sell_chairs), :ask(alarms))),
   ),
-  circle: "The Safety Panel convenes, in front of the exit",
 }
+
+// Whichever she asks about, a circle has the same headline.
+const safety_panel = "The Safety Panel convenes, in front of the exit"
 
 const sell_chairs = Request {
   body: """
@@ -218,6 +220,7 @@ const sell_chairs = Request {
     "The inspector can't get in",
     "Note to self: nothing from <you>. We've been fined through the letter slot.",
   ),
+  circle: safety_panel,
 }
 
 const alarms = Request {
@@ -240,4 +243,5 @@ const alarms = Request {
     "Kit is asked to beep",
     "Note to self: nothing from <you>. Had Kit stand on a desk and beep. It was a small fine.",
   ),
+  circle: safety_panel,
 }

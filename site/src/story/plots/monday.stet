@@ -7,7 +7,6 @@ pub const chair = Plot {
   opens: time_on(:monday, 9, 0),
   from: :building,
   first: :tell(:gus, "Chair 14 is rotating with nobody in it.", :ask(one_chair)),
-  circle: "The Standing Committee on Seating is formed, and remains standing",
 }
 
 const one_chair = Request {
@@ -23,6 +22,7 @@ const one_chair = Request {
     "Your chair is wired to a dynamo",
     "With no word from <you>, I've let the chair spin. It now powers one small lamp.",
   ),
+  circle: "The Standing Committee on Seating is formed, and remains standing",
 }
 
 const many_chairs = Request {
@@ -86,7 +86,6 @@ pub const favor = Plot {
   opens: time_on(:monday, 10, 20),
   from: :impostor,
   first: :ask(gift_cards),
-  circle: "A fraudster is kept waiting by a committee, and complains",
 }
 
 const gift_cards = Request {
@@ -109,6 +108,7 @@ const gift_cards = Request {
     "A fraudster gives up waiting",
     "Dear real Odile, I have been trying to rob you, but your staff are never in.",
   ),
+  circle: "A fraudster is kept waiting by a committee, and complains",
 }
 
 const pension = Request {
@@ -150,7 +150,6 @@ pub const wire = Plot {
     "Your wire is on the truck, and will stay there until we're paid.",
     :ask(invoice),
   ),
-  circle: "A working group is asked to define “wire”",
 }
 
 const invoice = Request {
@@ -169,6 +168,7 @@ const invoice = Request {
   ),
   no: :tomorrow(:ask(spaghetti)),
   silence: :tomorrow(:ask(spaghetti)),
+  circle: "A working group is asked to define “wire”",
 }
 
 const spaghetti = Request {
@@ -211,7 +211,6 @@ pub const rebrand = Plot {
     "Our research shows that vowels are over. Our bill is attached.",
     :ask(new_name),
   ),
-  circle: "The Brand Council meets, and can't agree on its own name",
 }
 
 const new_name = Request {
@@ -231,6 +230,7 @@ const new_name = Request {
     "Rex forgets an idea",
     "I was waiting on <you> for something huge, and now I can't think what. Probably for the best.",
   ),
+  circle: "The Brand Council meets, and can't agree on its own name",
 }
 
 const subscription = Request {

@@ -15,7 +15,6 @@ pub const bees = Plot {
       """,
     :tomorrow(:ask(hive)),
   ),
-  circle: "The Bee Steering Group fails to steer any bees",
 }
 
 const hive = Request {
@@ -35,6 +34,7 @@ const hive = Request {
     "The bees make other arrangements",
     "I couldn't get an answer from <you>, and the bees had other offers.",
   ),
+  circle: "The Bee Steering Group fails to steer any bees",
 }
 
 const bees_indoors = Request {
@@ -75,7 +75,6 @@ pub const server = Plot {
   opens: time_on(:tuesday, 11, 15),
   from: :building,
   first: :tell(:wen, "The server cupboard is at 61 degrees, which is ideal for salmon.", :ask(fan)),
-  circle: "The Cooling Task Force has a heated first meeting",
 }
 
 const fan = Request {
@@ -94,6 +93,7 @@ const fan = Request {
   ),
   no: :tomorrow(:ask(extinguisher)),
   silence: :tomorrow(:ask(extinguisher)),
+  circle: "The Cooling Task Force has a heated first meeting",
 }
 
 const extinguisher = Request {
@@ -134,7 +134,6 @@ pub const order = Plot {
       """,
     :tomorrow(:ask(big_order)),
   ),
-  circle: "The Ministry admires our paperwork, and buys staples",
 }
 
 const big_order = Request {
@@ -157,6 +156,7 @@ const big_order = Request {
     "The Ministry runs out of patience",
     "We've lost the Ministry. They said that <you> was too slow, and they're the government.",
   ),
+  circle: "The Ministry admires our paperwork, and buys staples",
 }
 
 const keepsake = Request {

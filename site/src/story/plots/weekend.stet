@@ -12,8 +12,10 @@ pub const savings = Plot {
     "Tomorrow: propose a terrible cut to <you>, and see if anyone here has a spine.",
     :tomorrow(:if_told(:alpaca, :ask(cut_douglas), :ask(cut_coffee))),
   ),
-  circle: "A Savings Commission is set up, at great expense",
 }
+
+// Whichever cut she proposes, a circle has the same headline.
+const savings_commission = "A Savings Commission is set up, at great expense"
 
 const cut_coffee = Request {
   body: """
@@ -36,6 +38,7 @@ const cut_coffee = Request {
     "Odile's test goes unanswered",
     "Note to self: couldn't establish whether <you> has a spine. Or a desk.",
   ),
+  circle: savings_commission,
 }
 
 const cut_douglas = Request {
@@ -65,6 +68,7 @@ const cut_douglas = Request {
       all year.
       """,
   ),
+  circle: savings_commission,
 }
 
 pub const payday = Plot {
@@ -76,7 +80,6 @@ pub const payday = Plot {
     "This month's wages are ready, and need a manager's approval.",
     :ask(wages),
   ),
-  circle: "Wages are referred to a committee, which is unpaid",
 }
 
 const wages = Request {
@@ -94,6 +97,7 @@ const wages = Request {
   ),
   no: :tomorrow(:ask(pay_in_clips)),
   silence: :tomorrow(:ask(pay_in_clips)),
+  circle: "Wages are referred to a committee, which is unpaid",
 }
 
 const pay_in_clips = Request {
@@ -133,7 +137,6 @@ pub const leak = Plot {
     "Humidity on the second floor is 100%, to a depth of one inch.",
     :ask(plumber),
   ),
-  circle: "The Leak Inquiry is leaked",
 }
 
 const plumber = Request {
@@ -152,6 +155,7 @@ const plumber = Request {
   ),
   no: :tomorrow(:ask(ducks)),
   silence: :tomorrow(:ask(ducks)),
+  circle: "The Leak Inquiry is leaked",
 }
 
 const ducks = Request {
@@ -190,7 +194,6 @@ pub const party = Plot {
     "Tomorrow is your birthday. You have invited 600 people, and booked nowhere.",
     :tomorrow(:ask(borrow_office)),
   ),
-  circle: "A Party Planning Committee is formed, and the party is canceled",
 }
 
 const borrow_office = Request {
@@ -222,6 +225,7 @@ const borrow_office = Request {
       """,
     prop: :party,
   ),
+  circle: "A Party Planning Committee is formed, and the party is canceled",
 }
 
 // Her letter can't go in a circle, since whoever gets it takes it personally.
@@ -237,5 +241,4 @@ pub const future = Plot {
       """,
     :review,
   ),
-  circle: "",
 }

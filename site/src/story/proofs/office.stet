@@ -25,12 +25,3 @@ spec fn keeps_up(before: Office, after: Office) -> Bool {
       circle.fate != :circled or any job in after.agenda { will_announce(job, circle, after.plots) }
     }
 }
-
-// Any headline that this task could give a circle is one of its own thread's.
-spec fn is_in_plot(task: Task, thread: Size, plots: [Plot]) -> Bool {
-  every headline: Text {
-    if may_circle(task, headline) {
-      thread < plots.size and has_circle(plots[thread].first, headline)
-    }
-  }
-}

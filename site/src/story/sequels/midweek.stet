@@ -11,7 +11,6 @@ pub const fire = Plot {
     "The fire in the server cupboard is a year old, and is due its first appraisal.",
     :ask(put_out),
   ),
-  circle: "The fire is invited to sit on a committee, which it does",
 }
 
 const put_out = Request {
@@ -29,6 +28,7 @@ const put_out = Request {
   ),
   no: :tomorrow(:ask(corner_room)),
   silence: :tomorrow(:ask(corner_room)),
+  circle: "The fire is invited to sit on a committee, which it does",
 }
 
 const corner_room = Request {
@@ -65,7 +65,6 @@ pub const updates = Plot {
     "The server is not on fire. It has been putting off 3,000 updates since you were at school.",
     :ask(install),
   ),
-  circle: "The Update Board is 99 percent done, and stays that way",
 }
 
 const install = Request {
@@ -93,6 +92,7 @@ const install = Request {
     "Wen takes up knitting",
     "No word from <you>, so I didn't touch the server. It has a cozy now.",
   ),
+  circle: "The Update Board is 99 percent done, and stays that way",
 }
 
 pub const stand_in = Plot {
@@ -104,7 +104,6 @@ pub const stand_in = Plot {
     "Tomorrow is the staff photo, and <you> is away again. Do something with cardboard.",
     :tomorrow(:ask(cutout)),
   ),
-  circle: "The staff photo is of a committee, deciding where to stand",
 }
 
 const cutout = Request {
@@ -124,6 +123,7 @@ const cutout = Request {
     "You are played by a fern",
     "I didn't hear from <you>, so we put a lanyard on the fern. It blinked, somehow.",
   ),
+  circle: "The staff photo is of a committee, deciding where to stand",
 }
 
 const credit_card = Request {
@@ -166,7 +166,6 @@ pub const alpaca = Plot {
     "We hear that your alpaca, Douglas, feels unstretched. We can offer him a corner field.",
     :ask(counteroffer),
   ),
-  circle: "Douglas eats the agenda of his own pay review",
 }
 
 const counteroffer = Request {
@@ -192,6 +191,7 @@ const counteroffer = Request {
     "Douglas is quietly quitting",
     "Nothing from <you>, so Douglas just stands there, chewing. It's different from before. You can tell.",
   ),
+  circle: "Douglas eats the agenda of his own pay review",
 }
 
 pub const goose = Plot {
@@ -203,7 +203,6 @@ pub const goose = Plot {
     "Reminder: you are still the intern, morale is still your project, and there is no alpaca.",
     :ask(therapy_goose),
   ),
-  circle: "A committee is formed on the goose, and then chased",
 }
 
 const therapy_goose = Request {
@@ -233,6 +232,7 @@ const therapy_goose = Request {
     "I was waiting for <you>, but the man just slowed down and opened the van.",
     prop: :goose,
   ),
+  circle: "A committee is formed on the goose, and then chased",
 }
 
 // As before, Noor is the only one who understands her questions, so they have no other desk.
@@ -248,7 +248,6 @@ pub const border = Plot {
       """,
     :tomorrow(:ask(objection)),
   ),
-  circle: "A Border Commission is stopped at the border",
 }
 
 const objection = Request {
@@ -277,6 +276,7 @@ const objection = Request {
     "Absent a word from <you>, I failed to object, and the border has gone. I may bill for this.",
     clears: :border,
   ),
+  circle: "A Border Commission is stopped at the border",
 }
 
 pub const merger = Plot {
@@ -291,7 +291,6 @@ pub const merger = Plot {
       """,
     :tomorrow(:ask(rejection)),
   ),
-  circle: "The Merger Committee splits",
 }
 
 const rejection = Request {
@@ -314,6 +313,7 @@ const rejection = Request {
     "Under clause 90, hearing nothing from <you> is a proposal of marriage. They've put up a border.",
     prop: :border,
   ),
+  circle: "The Merger Committee splits",
 }
 
 const cooling_off = Request {

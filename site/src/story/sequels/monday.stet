@@ -12,7 +12,6 @@ pub const chairs = Plot {
     "The 400 chairs have been here for a year. Something is living in the middle.",
     :ask(let_go),
   ),
-  circle: "A committee on the 400 chairs can't agree on a chair",
 }
 
 const let_go = Request {
@@ -34,6 +33,7 @@ const let_go = Request {
     "The chairs miss their big break",
     "The theater couldn't wait for <you>, and has cast some benches. I haven't told the chairs.",
   ),
+  circle: "A committee on the 400 chairs can't agree on a chair",
 }
 
 const footstools = Request {
@@ -70,7 +70,6 @@ pub const seating = Plot {
     "Seating audit: this office does not have 400 chairs. There is a great deal of floor.",
     :ask(ball_pit),
   ),
-  circle: "The seating question is tabled, for want of anywhere else to put it",
 }
 
 const ball_pit = Request {
@@ -96,6 +95,7 @@ const ball_pit = Request {
     "Gus runs a pilot, with one ball",
     "Lacking a ruling from <you>, I've bought a single ball. Wen has sat on it, and has notes.",
   ),
+  circle: "The seating question is tabled, for want of anywhere else to put it",
 }
 
 pub const old_name = Plot {
@@ -107,7 +107,6 @@ pub const old_name = Plot {
     "Further research shows that CLYP is a disease of sheep. Our bill is attached.",
     :ask(change_back),
   ),
-  circle: "CLYP's Naming Committee is quarantined by a vet",
 }
 
 const change_back = Request {
@@ -136,6 +135,7 @@ const change_back = Request {
     "Sales starts giving advice on sheep",
     "Nothing from <you>, so we're still CLYP. I've been telling the farmers to circle back.",
   ),
+  circle: "CLYP's Naming Committee is quarantined by a vet",
 }
 
 pub const jingle = Plot {
@@ -147,7 +147,6 @@ pub const jingle = Plot {
     "You've kept your old name, so our research shows that you should sing it. Our bill is attached.",
     :ask(radio),
   ),
-  circle: "The jingle is arranged for committee, and nobody gets the tune",
 }
 
 const radio = Request {
@@ -167,6 +166,7 @@ const radio = Request {
     "Rex forgets how it went",
     "Was waiting on <you> about a jingle. Had it a moment back. Da da... no, that's the microwave.",
   ),
+  circle: "The jingle is arranged for committee, and nobody gets the tune",
 }
 
 const musical = Request {
@@ -202,7 +202,6 @@ pub const yacht = Plot {
   opens: time_on(:monday, 14, 0),
   from: :impostor,
   first: :ask(give_back),
-  circle: "The yacht also goes in a circle",
 }
 
 const give_back = Request {
@@ -233,6 +232,7 @@ const give_back = Request {
     "The pension fund drifts out of range",
     "Dear real Odile, I waited for <you> as long as I could, but I do not know how to park.",
   ),
+  circle: "The yacht also goes in a circle",
 }
 
 pub const new_fraud = Plot {
@@ -240,7 +240,6 @@ pub const new_fraud = Plot {
   opens: time_on(:monday, 14, 0),
   from: :impostor,
   first: :ask(routine_invoice),
-  circle: "A fraudster is asked to fill in a new supplier form, and weeps",
 }
 
 const routine_invoice = Request {
@@ -263,6 +262,7 @@ const routine_invoice = Request {
     "A fraudster's invoice is treated like a real one",
     "Dear real Odile, <you> has simply not paid me. Is this how you treat your honest suppliers?",
   ),
+  circle: "A fraudster is asked to fill in a new supplier form, and weeps",
 }
 
 const deeds = Request {
@@ -304,7 +304,6 @@ pub const bees = Plot {
       """,
     :tomorrow(:ask(bookkeepers)),
   ),
-  circle: "The bees are referred to a committee, and are shocked by the inefficiency",
 }
 
 const bookkeepers = Request {
@@ -324,6 +323,7 @@ const bookkeepers = Request {
     "The bees are classed as interns",
     "With no word from <you>, I'm paying the bees in experience. Kit is showing them around.",
   ),
+  circle: "The bees are referred to a committee, and are shocked by the inefficiency",
 }
 
 const board_seat = Request {
@@ -363,7 +363,6 @@ pub const rebate = Plot {
     "There's a rebate for any office that has no bees indoors. Send us Form 9B tomorrow.",
     :tomorrow(:ask(claim_rebate)),
   ),
-  circle: "A committee looks for bees, and finds only itself",
 }
 
 const claim_rebate = Request {
@@ -391,4 +390,5 @@ const claim_rebate = Request {
     "Form 9B is framed, unsent",
     "Nothing from <you>, so we go on having no bees indoors as amateurs.",
   ),
+  circle: "A committee looks for bees, and finds only itself",
 }

@@ -11,7 +11,6 @@ pub const ducks = Plot {
     "The ducks on the second floor now number 31. A birdwatcher has fainted in the elevator.",
     :ask(tickets),
   ),
-  circle: "A committee tries to get the ducks in a row",
 }
 
 const tickets = Request {
@@ -31,6 +30,7 @@ const tickets = Request {
     "The ducks operate an honesty box",
     "With no word from <you>, I left out a box. So far it's taken a button and an egg.",
   ),
+  circle: "A committee tries to get the ducks in a row",
 }
 
 const crocodile = Request {
@@ -70,7 +70,6 @@ pub const drought = Plot {
     "The second floor has no pond, no ducks, and a humidity of 2%. The ferns are crackling.",
     :ask(humidifier),
   ),
-  circle: "The Humidity Panel produces a very dry report",
 }
 
 const humidifier = Request {
@@ -90,6 +89,7 @@ const humidifier = Request {
     "Gus breathes on things",
     "Lacking a ruling from <you>, I've been going round saying “hah” to the ferns.",
   ),
+  circle: "The Humidity Panel produces a very dry report",
 }
 
 const waterfall = Request {
@@ -128,7 +128,6 @@ pub const stairs = Plot {
     "Tomorrow: put a really good idea to <you>, and see if anyone here can still say yes.",
     :tomorrow(:ask(slide)),
   ),
-  circle: "The slide is referred upward",
 }
 
 const slide = Request {
@@ -155,6 +154,7 @@ const slide = Request {
     "Odile tries the stairs on a tray",
     "Note to self: nothing from <you>. Improvised. Dictating this from the X-ray department.",
   ),
+  circle: "The slide is referred upward",
 }
 
 pub const dinosaur = Plot {
@@ -166,7 +166,6 @@ pub const dinosaur = Plot {
     "While mending the road, we found a dinosaur under your parking space. It has no permit.",
     :ask(parking_fine),
   ),
-  circle: "The dinosaur is referred to a committee, and notices no change of pace",
 }
 
 const parking_fine = Request {
@@ -184,6 +183,7 @@ const parking_fine = Request {
   ),
   no: :tomorrow(:ask(museum)),
   silence: :tomorrow(:ask(museum)),
+  circle: "The dinosaur is referred to a committee, and notices no change of pace",
 }
 
 const museum = Request {
@@ -223,7 +223,6 @@ pub const birthday = Plot {
     "Tomorrow is your birthday again. You have told the whole city to look up.",
     :tomorrow(:ask(balloon)),
   ),
-  circle: "The Balloon Committee supplies its own hot air",
 }
 
 const balloon = Request {
@@ -250,4 +249,5 @@ const balloon = Request {
     "Didn't hear a no from <you>! Only filled it halfway. If you feel lighter, that's my gift to you.",
     prop: :airship,
   ),
+  circle: "The Balloon Committee supplies its own hot air",
 }
