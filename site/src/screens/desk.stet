@@ -7,9 +7,10 @@ import ../mail/rules { Position, first_match }
 import ../story/handover { Letter }
 import ../story/review { promotion_merit }
 import ../ui/directory { Directory }
-import ../ui/parts { DesktopWindow, Highlighted, MenuBar, NoRuleStamp, RuleStamp }
+import ../ui/parts { DesktopWindow, Highlighted, MenuBar }
 import ../ui/rule_card { RuleCard, condition }
 import ../ui/rule_editor { EditButton, RuleEditor }
+import ../ui/stamps { Stamped, stamp_by }
 import ../vacation { Change }
 
 pub view Desk() {
@@ -121,18 +122,14 @@ view StickyNotes() {
 }
 
 view Sample(letter: Letter) {
-  handler = first_match(game.rules, letter.incoming())
-  words = if handler is some(at) { game.rules[at].words } else { [] }
+  stamp = stamp_by(game.rules, first_match(game.rules, letter.incoming()))
+  words = stamp.rule?.words else []
 
   <li>
     <p>
       <b>"{letter.from.label}: " <Highlighted text={letter.subject} words={words}/></b>
       <Highlighted text={letter.body} words={words}/>
     </p>
-    if handler is some(at) {
-      <RuleStamp position={at} action={game.rules[at].action}/>
-    } else {
-      <NoRuleStamp/>
-    }
+    <Stamped stamp={stamp}/>
   </li>
 }

@@ -6,7 +6,7 @@ import ../game
 import ../mail/message { MessageId }
 import ../mail/post { Post }
 import ../mail/week { clock, date, weekday }
-import ../ui/parts { Stamp, stamp_label }
+import ../ui/stamps { Stamped, stamp_on }
 
 // The filter goes by `rule`, and the search by all of `stamp`.
 data Row { id: MessageId, from: Text, subject: Text, body: Text, rule: Text, stamp: Text }
@@ -14,14 +14,15 @@ Row is fields.Fields
 
 fn row_for(post: Post, id: MessageId) -> Row {
   message = post.messages[id]
-  rule = match message.fate {
-    :handled(at) => "Rule {at + 1}"
-    :circled => "Circle"
-    else => "No rule"
+  stamp = stamp_on(post, message) else panic("all mail to you is stamped")
+  Row {
+    id,
+    from: message.from.label,
+    subject: message.subject,
+    body: message.body,
+    rule: stamp.handler,
+    stamp: stamp.label(),
   }
-
-  stamp = stamp_label(post, message)
-  Row { id, from: message.from.label, subject: message.subject, body: message.body, rule, stamp }
 }
 
 fn rows_for(post: Post) -> List<Row> {
@@ -54,7 +55,7 @@ pub view Inbox(on.open: Size) {
           <b>{row.subject}</b><span class="snippet">{row.body}</span>
         </button>
         "from" => <span class="sender"><Face person={message.from}/>{row.from}</span>
-        "rule" => <Stamp post={game.post} message={message}/>
+        "rule" => <Stamped stamp={stamp_on(game.post, message)}/>
         else => <time>
           "{weekday(message.sent.day)[..3]} {date(message.sent.day)}, {clock(message.sent)}"
         </time>

@@ -2,7 +2,6 @@
 import ../mail/message { Message }
 import ../mail/people { Person }
 import ../mail/post { Post }
-import ../mail/rules { Rule }
 
 pub data Thread { key number: Size, subject: Text, messages: List<Message> }
 
@@ -48,11 +47,6 @@ pub fn Thread.writers(self) -> List<Person> {
   }
 
   found
-}
-
-// The rule that handled a message, as it was on that day.
-pub fn handler(post: Post, message: Message) -> Rule? {
-  if message.fate is :handled(at) { post.rulebooks[message.sent.day][at] } else { none }
 }
 
 // Whether it has had its last message.

@@ -6,7 +6,8 @@ import ../game
 import ../mail/message { Message }
 import ../mail/people { Person }
 import ../mail/week { clock }
-import ./parts { DesktopWindow, Shift, Stamp, recipient_label, sender_label }
+import ./parts { DesktopWindow, Shift, recipient_label, sender_label }
+import ./stamps { Stamped, stamp_on }
 
 const time_per_message = 1100ms
 
@@ -36,7 +37,7 @@ pub view Camera(day: Size) {
         if @in_flight is some(message) {
           <time>{clock(message.sent)}</time>
           <span>"{sender_label(message)} to {recipient_label(message)}"</span>
-          <Stamp post={game.post} message={message}/>
+          <Stamped stamp={stamp_on(game.post, message)}/>
           <Shift year={game.year} post={game.post} id={@earlier + @landed}/>
         } else {
           {@scene.description()}

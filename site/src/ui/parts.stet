@@ -2,7 +2,6 @@
 import icons { Icon }
 import ../mail/message { Message, MessageId }
 import ../mail/post { Post }
-import ../mail/rules { Action, Position }
 import ../mail/wording
 import ../story/year { Year }
 
@@ -27,59 +26,6 @@ pub fn sender_label(message: Message) -> Str {
 
 pub fn recipient_label(message: Message) -> Str {
   if message.to == :you { "you" } else { message.to.label }
-}
-
-pub fn action_label(action: Action) -> Text {
-  match action {
-    :approve => "Approve"
-    :decline => "Decline"
-    :stall => "Stall"
-    :forward(colleague) => "Forward to {colleague.label}"
-  }
-}
-
-// The class that gives each kind of action its color.
-pub fn tone(action: Action) -> Literal {
-  match action {
-    :approve => "approve"
-    :decline => "decline"
-    :stall => "stall"
-    :forward(_) => "forward"
-  }
-}
-
-const no_rule_label = "No rule · Out of office"
-
-fn rule_label(position: Position, action: Action) -> Text {
-  "Rule {position + 1} · {action_label(action)}"
-}
-
-// The words on a message's stamp.
-pub fn stamp_label(post: Post, message: Message) -> Text {
-  match message.fate {
-    :handled(at) => rule_label(at, post.rulebooks[message.sent.day][at].action)
-    :unmatched => no_rule_label
-    :circled => "Circle · Stopped"
-    :delivered => ""
-  }
-}
-
-pub view RuleStamp(position: Position, action: Action) {
-  <span class="stamp {tone(action)}">{rule_label(position, action)}</span>
-}
-
-pub view NoRuleStamp() {
-  <span class="stamp">{no_rule_label}</span>
-}
-
-// Shows which rule handled a message, or why none did.
-pub view Stamp(post: Post, message: Message) {
-  match message.fate {
-    :handled(at) => <RuleStamp position={at} action={post.rulebooks[message.sent.day][at].action}/>
-    :unmatched => <NoRuleStamp/>
-    :circled => <span class="stamp circled">{stamp_label(post, message)}</span>
-    :delivered => {}
-  }
 }
 
 pub fn signed(merit: Int) -> Text {

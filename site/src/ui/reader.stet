@@ -4,9 +4,10 @@ import ../game
 import ../mail/message { Message, MessageId }
 import ../mail/week { clock, date, weekday }
 import ../story/goodwill { takes_as_yes }
-import ../story/threads { Thread, handler }
-import ./parts { Highlighted, Merit, Shift, Stamp, recipient_label, sender_label }
+import ../story/threads { Thread }
+import ./parts { Highlighted, Merit, Shift, recipient_label, sender_label }
 import ./rule_card { condition }
+import ./stamps { Stamped, stamp_on }
 
 pub view Reader(thread: Thread) {
   <ol class="thread" aria-label={thread.subject}>
@@ -30,7 +31,8 @@ pub view Reader(thread: Thread) {
 }
 
 view Mail(message: Message, id: MessageId) {
-  rule = handler(game.post, message)
+  stamp = stamp_on(game.post, message)
+  rule = stamp?.rule
   is_automatic = message.from == :you
 
   <article class="mail" class.automatic={is_automatic}>
@@ -45,9 +47,9 @@ view Mail(message: Message, id: MessageId) {
       <p class="body"><Highlighted text={message.body} words={rule?.words else []}/></p>
     }
     <Shift year={game.year} post={game.post} id={id}/>
-    if message.fate != :delivered {
+    if stamp is not none {
       <footer>
-        <Stamp post={game.post} message={message}/>
+        <Stamped stamp={stamp}/>
         if rule is some(it) { <small>{condition(it)}</small> }
         if message.fate == :circled {
           <small>"{message.to.label} had already had this message."</small>

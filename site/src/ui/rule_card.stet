@@ -1,6 +1,6 @@
 // A rule, written out as a sentence.
 import ../mail/rules { Position, Rule, Rulebook, hidden_by }
-import ./parts { action_label, tone }
+import ./verbs { action_label, verb_of }
 
 pub fn condition(rule: Rule) -> Text {
   who = if rule.sender is some(sender) { "From {sender.label}" } else { "From anyone" }
@@ -15,7 +15,7 @@ pub fn condition(rule: Rule) -> Text {
 pub view RuleCard(rules: Rulebook, position: Position, children: view()) {
   rule = rules[position]
 
-  <div class="rule {tone(rule.action)}">
+  <div class="rule {verb_of(rule.action).name}">
     <span class="place">"{position + 1}"</span>
     <div class="wording">
       <p class="condition">{condition(rule)}</p>

@@ -4,28 +4,13 @@ import widgets/dialog { AlertDialog }
 import widgets/toasts
 import ../game
 import ../mail/people { Colleague, Person, colleagues }
-import ../mail/rules { Action, Position, Rule, Words, first_match, max_words, rule_count }
+import ../mail/rules { Position, Rule, Words, first_match, max_words, rule_count }
 import ../mail/week { clock, weekday }
 import ../mail/wording { phrase, tidy }
 import ../story/handover { Letter }
 import ../vacation { Change, changed }
 import ./curly_quotes { CurlyQuotes }
-
-table Verb | label: Str | stock_reply: Str {
-  approve  | "Approve"  | "Make it so."
-  decline  | "Decline"  | "Not on my watch."
-  stall    | "Stall"    | "Let me sit with this."
-  forward  | "Forward"  | "One for you, I think."
-}
-
-fn verb_of(action: Action) -> Verb {
-  match action {
-    :approve => :approve
-    :decline => :decline
-    :stall => :stall
-    :forward(_) => :forward
-  }
-}
+import ./verbs { Verb, verb_of }
 
 const senders = Person.all.filter(it => it.is_colleague or it is :impostor | :press)
 const common_words: List<Text> = ["urgent", "please", "invoice", "repair", "bulk", "exciting"]
@@ -48,18 +33,15 @@ pub view RuleEditor(position: Position, samples: [Letter], samples_label: Str, o
   var new_position = position
 
   live change: Change? = Words.of(@words).map(words => {
-    rule = Rule { sender: @sender, words, action: action(), reply: reply_or_stock() }
+    rule = Rule {
+      sender: @sender,
+      words,
+      action: @verb.action(@colleague),
+      reply: reply_or_stock(),
+    }
+
     Change { from: position, to: @new_position, rule }
   })
-
-  fn action() -> Action {
-    match @verb {
-      :approve => :approve
-      :decline => :decline
-      :stall => :stall
-      :forward => :forward(@colleague)
-    }
-  }
 
   fn reply_or_stock() -> Text {
     if tidy(@reply).is_empty() { @verb.stock_reply } else { tidy(@reply) }

@@ -4,7 +4,7 @@ import ../art/figures { Face }
 import ../game
 import ../mail/message { Message }
 import ../story/threads { Thread }
-import ./parts { Stamp }
+import ./stamps { Stamped, stamp_on }
 
 // `mail` is the part of the thread to count and show the stamps of.
 pub view ThreadRow(thread: Thread, mail: [Message], ...button) {
@@ -37,7 +37,7 @@ pub view ThreadRow(thread: Thread, mail: [Message], ...button) {
         </small>
       </span>
       <span class="stamps">
-        for at, message in mail key at { <Stamp post={game.post} message={message}/> }
+        for at, message in mail key at { <Stamped stamp={stamp_on(game.post, message)}/> }
         if is_downloaded {
           <small class="downloaded"><Icon name={icons.download}/>"Downloaded"</small>
         }
