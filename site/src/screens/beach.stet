@@ -2,7 +2,7 @@
 import icons { Icon }
 import ../art/seaside { Seaside }
 import ../game
-import ../mail/week { date, days_away, weekday }
+import ../mail/week { date, days_away, long_date, weekday }
 import ../ui/camera { Camera }
 import ./phone { Phone }
 
@@ -10,7 +10,7 @@ pub view Beach(day: Size) {
   <main class="beach">
     <Seaside day={day}/>
     <header>
-      <h1 tabindex="-1" autofocus>"{weekday(day)} the {date(day)}th"</h1>
+      <h1 tabindex="-1" autofocus>{long_date(day)}</h1>
       <WeekStrip today={day}/>
     </header>
     <div class="camera"><Camera day={day}/></div>

@@ -1,7 +1,7 @@
 // The week's headlines, and what they did for your standing.
 import ../game
 import ../mail/message { Time }
-import ../mail/week { date, days_away, weekday }
+import ../mail/week { days_away, long_date, short_weekday }
 import ../story/chronicle { Event }
 import ../story/review { promotion_merit }
 import ../ui/parts { Merit, signed }
@@ -22,7 +22,7 @@ pub view Gazette(on.open: Size) {
         todays = events.filter(event => event.sent.day == day)
         if todays.is_empty() { continue }
         <section>
-          <h4>"{weekday(day)} the {date(day)}th"</h4>
+          <h4>{long_date(day)}</h4>
           for event in todays key event.thread {
             <button class="plain headline" on.click={on.open(event.thread)}>
               <span>{event.news.headline}</span>
@@ -70,7 +70,7 @@ view Standing(events: [Event]) {
     for day in 0..days_away {
       left = "{(F64(day) * 100.0 / F64(days_away)).to_fixed(2)}%"
       <line class="grid" x1={left} x2={left} y2={chart_height + 18}/>
-      <text x={left} dx="5" y={chart_height + 16}>{weekday(day)[..3]}</text>
+      <text x={left} dx="5" y={chart_height + 16}>{short_weekday(day)}</text>
     }
     <line class="bar" x2="100%" y1={bar} y2={bar}/>
     <text class="bar-label" x="5" y={bar - 5}>"Promotion, at +{promotion_merit}"</text>

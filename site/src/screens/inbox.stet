@@ -5,7 +5,7 @@ import ../art/figures { Face }
 import ../game
 import ../mail/message { MessageId }
 import ../mail/post { Post }
-import ../mail/week { clock, date, weekday }
+import ../mail/week { clock, date, short_weekday }
 import ../ui/stamps { Stamped, stamp_on }
 
 // The filter goes by `rule`, and the search by all of `stamp`.
@@ -57,7 +57,7 @@ pub view Inbox(on.open: Size) {
         "from" => <span class="sender"><Face person={message.from}/>{row.from}</span>
         "rule" => <Stamped stamp={stamp_on(game.post, message)}/>
         else => <time>
-          "{weekday(message.sent.day)[..3]} {date(message.sent.day)}, {clock(message.sent)}"
+          "{short_weekday(message.sent.day)} {date(message.sent.day)}, {clock(message.sent)}"
         </time>
       }
     }

@@ -2,7 +2,7 @@
 import ../art/figures { Face }
 import ../game
 import ../mail/message { Message, MessageId }
-import ../mail/week { clock, date, weekday }
+import ../mail/week { clock, long_date }
 import ../story/goodwill { takes_as_yes }
 import ../story/threads { Thread }
 import ./parts { Highlighted, Merit, Shift, recipient_label, sender_label }
@@ -16,7 +16,7 @@ pub view Reader(thread: Thread) {
       id = game.post.messages.find(message) else panic("a thread's mail is all in the post")
       <li>
         if at == 0 or thread.messages[at - 1].sent.day != day {
-          <p class="day">"{weekday(day)} the {date(day)}th"</p>
+          <p class="day">{long_date(day)}</p>
         }
         <Mail message={message} id={id}/>
         if takes_as_yes(game.year.mood_for(game.post.messages, id), message) {

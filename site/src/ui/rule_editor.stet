@@ -5,7 +5,7 @@ import widgets/toasts
 import ../game
 import ../mail/people { Colleague, Person, colleagues }
 import ../mail/rules { Position, Rule, Words, first_match, max_words, rule_count }
-import ../mail/week { clock, weekday }
+import ../mail/week { clock, short_weekday }
 import ../mail/wording { phrase, tidy }
 import ../story/handover { Letter }
 import ../vacation { Change, changed }
@@ -142,7 +142,7 @@ fn preview(change: Change, samples: [Letter]) -> Text {
 // The messages of one thread share a subject, so those are told apart by when they were sent.
 fn name_of(letter: Letter, samples: [Letter]) -> Text {
   if letter.sent is some(sent) and samples.count(other => other.subject == letter.subject) > 1 {
-    return "“{letter.subject}” ({weekday(sent.day)[..3]} {clock(sent)})"
+    return "“{letter.subject}” ({short_weekday(sent.day)} {clock(sent)})"
   }
 
   "“{letter.subject}”"
