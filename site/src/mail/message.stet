@@ -31,6 +31,7 @@ pub type Fate = delivered | handled(Position) | unmatched | circled
 pub data Draft { to: Person, kind: Kind = :letter, body: Text }
 
 pub data Message {
+  id: MessageId,
   thread: Size,
   sent: Time,
   from: Person,

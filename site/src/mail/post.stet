@@ -9,6 +9,7 @@ pub const out_of_office = "I'm out of the office, and back on the nineteenth."
 
 // `rulebooks` has the rules that were in force on each day.
 pub type Post { pub readonly rulebooks: List<Rulebook>, pub readonly messages: List<Message> }
+  claim every id in 0..@messages.size { @messages[id].id == id }
   claim every id in 0..@messages.size { promises.follows_from_received_mail(@messages, id) }
   claim every id in 0..@messages.size { promises.stops_only_on_a_second_visit(@messages, id) }
   claim every message in @messages { promises.shows_first_matching_rule(@rulebooks, message) }
@@ -39,6 +40,7 @@ pub fn Post.write_in(
   claim result == promises.left_to_deal_with(@messages)
 
   message = Message {
+    id: @messages.size,
     thread,
     sent: now,
     from,
@@ -66,7 +68,7 @@ pub fn Post.act_on(edit self, cause: MessageId, draft: Draft, now: Time) -> Mess
 }
 
 fn Post.send(edit self, take message: Message) -> MessageId? {
-  proved require message.from != :you
+  proved require message.id == @messages.size and message.from != :you
   proved require promises.can_be_sent(@messages, message) and message.sent.day < @rulebooks.size
   spec handed = old message
   spec handed_draft = Draft { to: handed.to, kind: handed.kind, body: handed.body }
@@ -81,7 +83,7 @@ fn Post.send(edit self, take message: Message) -> MessageId? {
   claim result == promises.left_to_deal_with(@messages)
 
   rules = @rulebooks[message.sent.day]
-  (id, now) = (@messages.size, message.sent)
+  (id, now) = (message.id, message.sent)
   fate = fate_of(@messages, message, rules)
   @messages.push(Message { ..message, fate })
   if fate is :handled(_) | :unmatched {
@@ -119,6 +121,7 @@ fn follow_up(earlier: [Message], cause: MessageId, draft: Draft, now: Time) -> M
   received = earlier[cause]
   is_forward = draft.kind is :forward(_)
   Message {
+    id: earlier.size,
     thread: received.thread,
     sent: now,
     from: received.to,

@@ -3,7 +3,7 @@ import fields
 import extra/data_table { DataTable, column }
 import ../art/figures { Face }
 import ../game
-import ../mail/message { MessageId }
+import ../mail/message { Message, MessageId }
 import ../mail/post { Post }
 import ../mail/week { clock, date, short_weekday }
 import ../ui/stamps { Stamped, stamp_on }
@@ -12,11 +12,10 @@ import ../ui/stamps { Stamped, stamp_on }
 data Row { id: MessageId, from: Text, subject: Text, body: Text, rule: Text, stamp: Text }
 Row is fields.Fields
 
-fn row_for(post: Post, id: MessageId) -> Row {
-  message = post.messages[id]
+fn row_for(post: Post, message: Message) -> Row {
   stamp = stamp_on(post, message) else panic("all mail to you is stamped")
   Row {
-    id,
+    id: message.id,
     from: message.from.label,
     subject: message.subject,
     body: message.body,
@@ -27,8 +26,8 @@ fn row_for(post: Post, id: MessageId) -> Row {
 
 fn rows_for(post: Post) -> List<Row> {
   var rows = List<Row>()
-  for id, message in post.messages {
-    if message.to == :you { rows.push(row_for(post, id)) }
+  for message in post.messages {
+    if message.to == :you { rows.push(row_for(post, message)) }
   }
 
   rows

@@ -48,6 +48,7 @@ pub fn year_with(counts: [(Person, Int)]) -> Year {
     kind = Kind.answer(if count > 0 { :yes } else { :no })
     sent = Time { day: 0, minute: 0 }
     reply = Message {
+      id: 0,
       thread: 0,
       sent,
       from: :you,

@@ -38,7 +38,7 @@ pub view Camera(day: Size) {
           <time>{clock(message.sent)}</time>
           <span>"{sender_label(message)} to {recipient_label(message)}"</span>
           <Stamped stamp={stamp_on(game.post, message)}/>
-          <Shift year={game.year} post={game.post} id={@earlier + @landed}/>
+          <Shift year={game.year} post={game.post} id={message.id}/>
         } else {
           {@scene.description()}
         }

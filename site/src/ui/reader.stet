@@ -1,7 +1,7 @@
 // A thread, opened for reading.
 import ../art/figures { Face }
 import ../game
-import ../mail/message { Message, MessageId }
+import ../mail/message { Message }
 import ../mail/week { clock, long_date }
 import ../story/goodwill { takes_as_yes }
 import ../story/threads { Thread }
@@ -13,13 +13,12 @@ pub view Reader(thread: Thread) {
   <ol class="thread" aria-label={thread.subject}>
     for at, message in thread.messages key at {
       day = message.sent.day
-      id = game.post.messages.find(message) else panic("a thread's mail is all in the post")
       <li>
         if at == 0 or thread.messages[at - 1].sent.day != day {
           <p class="day">{long_date(day)}</p>
         }
-        <Mail message={message} id={id}/>
-        if takes_as_yes(game.year.mood_for(game.post.messages, id), message) {
+        <Mail message={message}/>
+        if takes_as_yes(game.year.mood_for(game.post.messages, message.id), message) {
           <p class="overruled">"{message.to.label} was fed up, and took this as a yes."</p>
         }
         if message.kind is :report(news) {
@@ -30,7 +29,7 @@ pub view Reader(thread: Thread) {
   </ol>
 }
 
-view Mail(message: Message, id: MessageId) {
+view Mail(message: Message) {
   stamp = stamp_on(game.post, message)
   rule = stamp?.rule
   is_automatic = message.from == :you
@@ -46,7 +45,7 @@ view Mail(message: Message, id: MessageId) {
     } else {
       <p class="body"><Highlighted text={message.body} words={rule?.words else []}/></p>
     }
-    <Shift year={game.year} post={game.post} id={id}/>
+    <Shift year={game.year} post={game.post} id={message.id}/>
     if stamp is not none {
       <footer>
         <Stamped stamp={stamp}/>
