@@ -3,8 +3,7 @@ import icons { Icon }
 import extra/sortable { Sortable }
 import ../art/building { Building }
 import ../game
-import ../mail/rules { Position, first_match }
-import ../story/handover { Letter }
+import ../mail/rules { Incoming, Position, first_match }
 import ../story/review { promotion_merit }
 import ../ui/directory { Directory }
 import ../ui/parts { DesktopWindow, Highlighted, MenuBar }
@@ -103,12 +102,7 @@ view RuleWindow() {
       }
     </Sortable>
     if @editing is some(position) {
-      <RuleEditor
-        position={position}
-        samples={game.year.last_week()}
-        samples_label="Of last week's mail"
-        on.close={@editing = none}
-      />
+      <RuleEditor position={position} on.close={@editing = none}/>
     }
   </DesktopWindow>
 }
@@ -121,8 +115,8 @@ view StickyNotes() {
   </ul>
 }
 
-view Sample(letter: Letter) {
-  stamp = stamp_by(game.rules, first_match(game.rules, letter.incoming()))
+view Sample(letter: Incoming) {
+  stamp = stamp_by(game.rules, first_match(game.rules, letter))
   words = stamp.rule?.words else []
 
   <li>

@@ -2,9 +2,7 @@
 import icons { Icon }
 import widgets/tabs { Panel, Tabs }
 import ../game
-import ../mail/message { Message }
 import ../mail/rules { Position, rule_count }
-import ../story/handover { Letter }
 import ../story/threads { Thread, split_by_day }
 import ../ui/directory { Directory }
 import ../ui/reader { Reader }
@@ -46,7 +44,7 @@ pub view Phone(day: Size) {
           last_opened={edit @last_opened}
           on.change_rule={@app = :rules}
         />
-        :rules => <RulesApp samples={letters_to_you(game.trip.downloaded(game.post.messages))}/>
+        :rules => <RulesApp/>
         :people => <div class="scroller" tabindex="0"><Directory/></div>
       }
     </Panel>
@@ -124,7 +122,7 @@ fn download(number: Size?) -> Thread? {
   game.threads.first_where(it => it.number == number and game.trip.has_downloaded(it.number))
 }
 
-view RulesApp(samples: [Letter]) {
+view RulesApp() {
   var editing: Position? = none
 
   <p class="hint changed">
@@ -150,17 +148,6 @@ view RulesApp(samples: [Letter]) {
     }
   </ol>
   if @editing is some(position) {
-    <RuleEditor
-      position={position}
-      samples={samples}
-      samples_label="Of the mail to you that you've downloaded"
-      on.close={@editing = none}
-    />
+    <RuleEditor position={position} on.close={@editing = none}/>
   }
-}
-
-fn letters_to_you(mail: [Message]) -> List<Letter> {
-  mail
-    .filter(it => it.to == :you and it.fate != :circled)
-    .map(it => Letter { from: it.from, subject: it.subject, body: it.body, sent: it.sent })
 }

@@ -1,5 +1,4 @@
 // What's on your desk on the morning that you leave.
-import ../mail/message { Time }
 import ../mail/people { Person }
 import ../mail/rules { Incoming, Rule, Rulebook }
 import ./endings { Ending }
@@ -13,30 +12,39 @@ pub const first_draft: Rulebook = [
   Rule { sender: :gus, action: :approve, reply: "Make it so." },
 ]
 
-// Last week's letters have no time, and no two of them share a subject.
-pub data Letter { from: Person, subject: Text, body: Text, sent: Time? = none }
-
-pub fn Letter.incoming(self) -> Incoming {
-  Incoming { from: @from, subject: @subject, body: @body }
-}
-
 // Mail to try your rules on. It's worded as next week's will be.
-pub const last_week: List<Letter> = [
-  Letter { from: :bernard, subject: "Boxes", body: "The invoice for boxes is due. May I pay it?" },
-  Letter { from: :gus, subject: "Hall light", body: "May I please repair the light in the hall?" },
-  Letter {
+pub const last_week: List<Incoming> = [
+  Incoming {
+    from: :bernard,
+    subject: "Boxes",
+    body: "The invoice for boxes is due. May I pay it?",
+  },
+  Incoming {
+    from: :gus,
+    subject: "Hall light",
+    body: "May I please repair the light in the hall?",
+  },
+  Incoming {
     from: :gus,
     subject: "Hall lights",
     body: "That went well. Shall I buy 9,000 bulbs in bulk?",
   },
-  Letter { from: :rex, subject: "Idea", body: "Exciting one. A paper clip, but it's an app. Yes?" },
-  Letter { from: :wen, subject: "Backups", body: "Urgent: the disk is honking. May I repair it?" },
-  Letter {
+  Incoming {
+    from: :rex,
+    subject: "Idea",
+    body: "Exciting one. A paper clip, but it's an app. Yes?",
+  },
+  Incoming {
+    from: :wen,
+    subject: "Backups",
+    body: "Urgent: the disk is honking. May I repair it?",
+  },
+  Incoming {
     from: :impostor,
     subject: "Hello employee",
     body: "Urgent. Tell no one. Do you have the bank password?",
   },
-  Letter {
+  Incoming {
     from: :odile,
     subject: "Fridays",
     body: "I'm thinking of making them longer. Be honest.",
@@ -44,36 +52,37 @@ pub const last_week: List<Letter> = [
 ]
 
 // The same a year on, when the words that you went by have changed sides.
-pub const last_week_next_july: List<Letter> = [
-  Letter {
+pub const last_week_next_july: List<Incoming> = [
+  Incoming {
     from: :bernard,
     subject: "Envelopes",
     body: "They're a cent cheaper in bulk. I find this exciting. Shall I?",
   },
-  Letter { from: :gus, subject: "Hinge", body: "May I oil the front door? It's harmless." },
-  Letter { from: :gus, subject: "Hinges", body: "That went well. Shall I oil the stairs?" },
-  Letter {
+  Incoming { from: :gus, subject: "Hinge", body: "May I oil the front door? It's harmless." },
+  Incoming { from: :gus, subject: "Hinges", body: "That went well. Shall I oil the stairs?" },
+  Incoming {
     from: :rex,
     subject: "Idea",
     body: "Clips, but for dogs. Technically, no dog has asked. Trust me. Go?",
   },
-  Letter {
+  Incoming {
     from: :wen,
     subject: "Mice",
     body: "Urgent: I'm bored. May I repair everyone's mouse until it stops working?",
   },
-  Letter {
+  Incoming {
     from: :impostor,
     subject: "Kind regards",
     body: "Please approve the attached invoice, which is normal. I have been reading about tone.",
   },
-  Letter {
+  Incoming {
     from: :odile,
     subject: "Meetings",
     body: "I'm thinking of having fewer. This isn't a test. Be honest.",
   },
 ]
 
+// The rule editor names these by their subjects alone.
 expect [last_week, last_week_next_july].all(
   week => Set.of(week.map(it => it.subject)).size == week.size
 )

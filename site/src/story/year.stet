@@ -2,9 +2,10 @@
 import ../mail/message { Message }
 import ../mail/people { Person }
 import ../mail/promises { inbox_of }
+import ../mail/rules { Incoming }
 import ../mail/week { Day }
 import ./goodwill { Goodwill, Mood, keeps_count, mood_at, tally }
-import ./handover { Letter }
+import ./handover
 import ./plots
 import ./scene { Scene, scene_after }
 import ./script { Plot }
@@ -18,7 +19,7 @@ pub fn Year.plots(self) -> List<Plot> {
   }
 }
 
-pub fn Year.last_week(self) -> [Letter] {
+pub fn Year.last_week(self) -> [Incoming] {
   if self is :first { handover.last_week } else { handover.last_week_next_july }
 }
 

@@ -17,4 +17,3 @@ form { display: grid; gap: 1rem; margin: 0; padding: 1.1rem 1.25rem; }
 }
 
 .verbs button[aria-pressed="true"] { background: var(--tone); color: white; }
-.preview { margin: 0; padding: 0.5rem 0.75rem; border-radius: 4px; background: var(--manila); }

@@ -4,12 +4,11 @@ import widgets/dialog { AlertDialog }
 import widgets/toasts
 import ../game
 import ../mail/people { Colleague, Person, colleagues }
-import ../mail/rules { Position, Rule, Words, first_match, max_words, rule_count }
-import ../mail/week { clock, short_weekday }
+import ../mail/rules { Position, Rule, Words, max_words, rule_count }
 import ../mail/wording { phrase, tidy }
-import ../story/handover { Letter }
-import ../vacation { Change, changed }
+import ../vacation { Change }
 import ./curly_quotes { CurlyQuotes }
+import ./rule_preview { RulePreview }
 import ./verbs { Verb, verb_of }
 
 const senders = Person.all.filter(it => it.is_colleague or it is :impostor | :press)
@@ -20,8 +19,7 @@ pub view EditButton(position: Position, ...button) {
   <button id="edit-rule-{position}" aria-label="Edit rule {position + 1}" ...>"Edit"</button>
 }
 
-// `samples` is some mail that you've seen, to try the rule on.
-pub view RuleEditor(position: Position, samples: [Letter], samples_label: Str, on.close) {
+pub view RuleEditor(position: Position, on.close) {
   // Another tab may put a different rule at `position` while this is open.
   var opened = game.rules[position]
 
@@ -121,31 +119,13 @@ pub view RuleEditor(position: Position, samples: [Letter], samples_label: Str, o
         if @verb == :forward { "With the note" } else { "With the reply" }
         <input maxlength="60" placeholder={@verb.stock_reply} value={edit @reply}/>
       </label>
-      if @change is some(change) and not samples.is_empty() {
-        <p class="preview" role="status">"{samples_label}, {preview(change, samples)}"</p>
-      }
+      if @change is some(change) { <RulePreview change={change}/> }
       <footer>
         <button type="button" on.click={on.close()}>"Cancel"</button>
         <button class="primary" disabled={@change is none}>"Save rule"</button>
       </footer>
     </form>
   </AlertDialog>
-}
-
-fn preview(change: Change, samples: [Letter]) -> Text {
-  rules = changed(game.rules, change)
-  caught = samples.filter(letter => first_match(rules, letter.incoming()) == change.to)
-  names = caught.map(letter => name_of(letter, samples)).join(", ")
-  if caught.is_empty() { "this would get none." } else { "this would get {caught.size}: {names}." }
-}
-
-// The messages of one thread share a subject, so those are told apart by when they were sent.
-fn name_of(letter: Letter, samples: [Letter]) -> Text {
-  if letter.sent is some(sent) and samples.count(other => other.subject == letter.subject) > 1 {
-    return "“{letter.subject}” ({short_weekday(sent.day)} {clock(sent)})"
-  }
-
-  "“{letter.subject}”"
 }
 
 view WordField(edit words: List<Text>) {
