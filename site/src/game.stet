@@ -3,7 +3,7 @@ import storage
 import widgets/dialog
 import widgets/toasts
 import ./mail/rules { Rule }
-import ./mail/wording { tidy }
+import ./mail/typing { tidy }
 import ./progress { Choice, Outcome, Progress }
 import ./story/office
 import ./story/plots

@@ -1,39 +1,5 @@
 // How a rule's words are found in a message. The mail is in English, so only A to Z have capitals.
-import unicode
 import ./promises
-
-// Cleans up what someone has typed, so that text which looks the same is the same. A page shows any
-// gap as one space, and a phone types a curly apostrophe, which the mail doesn't use.
-pub fn tidy(typed: Str) -> Text {
-  var plain = ""
-  for char in unicode.trim(typed).chars {
-    plain.push_char(if char.is_space() { ' ' } else { char })
-  }
-
-  plain.words().list().join(" ").replace("’", "'")
-}
-
-// What a rule should look for, given what was typed as one of its words. Quotation marks around it
-// aren't part of it.
-pub fn phrase(typed: Str) -> Text {
-  tidied = tidy(typed)
-  trim_double_quotes(trim_single_quotes(trim_double_quotes(tidied))).lower_ascii()
-}
-
-fn trim_double_quotes(text: Str) -> Str {
-  var rest = text
-  loop {
-    size = rest.size
-    for mark in [`"`, "“", "”", " "] { rest = rest.trim_prefix(mark).trim_suffix(mark) }
-    if rest.size == size { return rest }
-  }
-}
-
-// A single quote is an apostrophe, unless there's one at each end. `tidy` has straightened any ’.
-fn trim_single_quotes(text: Str) -> Str {
-  rest = text.strip_prefix("'") else text.strip_prefix("‘") else return text
-  rest.strip_suffix("'") else rest.strip_suffix("‘") else text
-}
 
 fn is_at(text: Str, at: Size, word: Str) -> Bool {
   claim result == promises.has_word_at(text, at, word)

@@ -1,6 +1,7 @@
 // A MultiSelect splits its text at each separator that isn't in straight double quotes, and has no
 // setting for the curly ones that a phone types. So its text is put right just before it looks.
 import browser
+import ../mail/typing { on_one_line, straighten }
 
 // Goes around a MultiSelect.
 pub view CurlyQuotes(children: view()) {
@@ -38,39 +39,4 @@ pub view CurlyQuotes(children: view()) {
   }
 
   <div on.mount={listen(element)}>children()</div>
-}
-
-// Straightens as few quotes as will make the line split where it would if they were all straight.
-// The rest are left, since the mail has curly quotes, and a phrase may be copied from it.
-fn straighten(line: Str) -> Text {
-  var chars = line.char_list(), unpaired = List<Size>()
-  for at in 0..chars.size {
-    match chars[at] {
-      '”' if not unpaired.is_empty() => _ = unpaired.pop()
-      '“' | '”' => unpaired.push(at)
-      ',' | ';' | '\t' => {
-        if unpaired.size % 2 == 1 { chars[unpaired[0]] = '"' }
-        unpaired.clear()
-      }
-      else => {}
-    }
-  }
-
-  chars.map(char => "{char}").join("")
-}
-
-// A field holds one line. A line break ends a phrase, even one whose quotes are still open.
-fn on_one_line(text: Str) -> Text {
-  var joined = "", is_quoted = false
-  for char in text.chars {
-    if char is '"' | '“' | '”' { is_quoted = not is_quoted }
-    if char is '\n' | '\r' {
-      joined.add(if is_quoted { `",` } else { "," })
-      is_quoted = false
-    } else {
-      joined.push_char(char)
-    }
-  }
-
-  joined
 }

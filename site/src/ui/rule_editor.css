@@ -5,7 +5,6 @@ dialog.window { overflow: auto; }
 
 form { display: grid; gap: 1rem; margin: 0; padding: 1.1rem 1.25rem; }
 .pair { display: grid; grid-template-columns: minmax(0, 1fr) auto; gap: 1rem; }
-.words { display: grid; gap: 0.35rem; }
 .verbs { display: grid; grid-template-columns: repeat(4, 1fr); gap: 0.4rem; }
 
 .verbs button {

@@ -1,18 +1,16 @@
 // The dialog for changing one rule. Nothing is changed until it's saved.
-import widgets/combobox { MultiSelect, Option }
 import widgets/dialog { AlertDialog }
 import widgets/toasts
 import ../game
 import ../mail/people { Colleague, Person, colleagues }
-import ../mail/rules { Position, Rule, Words, max_words, rule_count }
-import ../mail/wording { phrase, tidy }
+import ../mail/rules { Position, Rule, Words, rule_count }
+import ../mail/typing { tidy }
 import ../vacation { Change }
-import ./curly_quotes { CurlyQuotes }
 import ./rule_preview { RulePreview }
 import ./verbs { Verb, verb_of }
+import ./word_field { WordField }
 
 const senders = Person.all.filter(it => it.is_colleague or it is :impostor | :press)
-const common_words: List<Text> = ["urgent", "please", "invoice", "repair", "bulk", "exciting"]
 
 // The button that opens a rule. The editor finds it by its id, to hand the focus back.
 pub view EditButton(position: Position, ...button) {
@@ -126,73 +124,4 @@ pub view RuleEditor(position: Position, on.close) {
       </footer>
     </form>
   </AlertDialog>
-}
-
-view WordField(edit words: List<Text>) {
-  var search = ""
-
-  // A word that's already there is left as it is, since an earlier build may have saved its quotes.
-  fn set(chosen: [Option]) {
-    had = replace(edit @words, [])
-    chips = as_options(had)
-    for option in chosen {
-      word = if chips.find(option) is some(at) { had[at] } else { phrase(option.value) }
-      if not word.is_empty() and not @words.has(word) { @words.push(word) }
-    }
-  }
-
-  <div class="words">
-    <label for="words">"And mentions any of"</label>
-    <CurlyQuotes>
-      <MultiSelect
-        id="words"
-        maxlength="30"
-        placeholder={if @words.is_empty() { "Any wording" } else { "" }}
-        allows_custom={true}
-        chosen={as_options(@words)}
-        options={options_for(@search, @words)}
-        on.search={@search = phrase(value)}
-        on.change={set(value)}
-      >
-        view row(option) {
-          if option == no_word {
-            <span class="muted">"Type a word, or pick one"</span>
-          } else {
-            {option.label}
-          }
-        }
-      </MultiSelect>
-    </CurlyQuotes>
-    if @words.size > max_words {
-      <small class="danger" role="alert">
-        "A rule has room for {max_words} words or phrases. Remove {@words.size - max_words}."
-      </small>
-    } else {
-      <small>
-        "Up to {max_words} words or phrases, in the subject or the text. Press Enter after each. "
-        "Put one in double quotes if it has a comma."
-      </small>
-    }
-  </div>
-}
-
-// A screen reader is told "Added: nothing" if this is picked.
-const no_word = Option { value: "", label: "nothing" }
-
-// Enter picks the first of these, so that has to be what was typed, even if that's nothing. The
-// field leaves a chosen word out of its list, so then nothing is offered.
-fn options_for(typed: Text, chosen: [Text]) -> List<Option> {
-  found = common_words.filter(word => word.starts_with(typed))
-  if typed.is_empty() { return [no_word] + as_options(found) }
-  if found.all(word => word == typed) { return as_options(found) }
-  if chosen.has(typed) { [] } else { as_options([typed] + found) }
-}
-
-// The field splits text at a comma or a semicolon, unless it's in quotes. So a phrase that has one
-// gets its quotes back, in case it's reopened to be corrected.
-fn as_options(words: [Text]) -> List<Option> {
-  words.map(word => {
-    text: Text = if word.has(',') or word.has(';') { "\"{word}\"" } else { word }
-    Option { value: text, label: text }
-  })
 }

@@ -1,6 +1,7 @@
 import ../story/helpers as story_helpers { all_week, run_office }
 import ./helpers { rulebook }
 import ./rules { Action, Rule }
+import ./wording { mentions }
 
 // Ways of typing the same words.
 table Gap  | text: Str {
@@ -78,4 +79,55 @@ test "only the quotes around a phrase are dropped, and an apostrophe at one end 
   for wanted in ["a{inside}a", "'{inside}a", "a{inside}'"] {
     expect phrase("{quotes.open}{wanted}{quotes.close}") == wanted
   }
+}
+
+table Key   | text: Str {
+  letter    | "a"
+  comma     | ","
+  semicolon | ";"
+  tab       | "\t"
+  straight  | `"`
+  opening   | "“"
+  closing   | "”"
+}
+
+fn all_straight(text: Str) -> Text { text.replace("“", `"`).replace("”", `"`) }
+
+// How a MultiSelect's guide says that it splits a line.
+fn split(line: Str) -> List<Text> {
+  var parts: List<Text> = [""], is_quoted = false
+  for char in line.chars {
+    if char == '"' { is_quoted = not is_quoted }
+    if char is ',' | ';' | '\t' and not is_quoted {
+      parts.push("")
+    } else {
+      parts[parts.size - 1].push_char(char)
+    }
+  }
+
+  parts
+}
+
+test "a line splits just where it would with straight quotes, and only its quotes change" (
+  keys: List<Key>,
+) {
+  line = keys.map(it => it.text).join("")
+  expect split(straighten(line)).map(it => all_straight(it)) == split(all_straight(line))
+  expect all_straight(straighten(line)) == all_straight(line)
+}
+
+test "pasted lines split as they would one at a time" (keys: List<Key>, next: List<Key>) {
+  lines = [keys, next].map(line => "a{line.map(it => it.text).join("")}")
+  together = split(all_straight(on_one_line(lines.join("\n"))))
+  apart = lines.flat_map(line => split(all_straight(line)))
+  expect together.map(it => phrase(it)) == apart.map(it => phrase(it))
+}
+
+expect straighten("said “let me") == "said “let me"
+expect straighten("“said “no”, twice”") == `"said “no”, twice”`
+
+test "a word that the rule had is kept as it is, and a new entry becomes a phrase, once" {
+  had: List<Text> = ["'gift cards'", "a, b", "Gone"]
+  entries: List<Text> = ["'gift cards'", `"a, b"`, " ‘BEES’", "bees", "", `"`]
+  expect words_from(entries, had) == ["'gift cards'", "a, b", "bees"]
 }

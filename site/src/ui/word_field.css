@@ -1,0 +1,1 @@
+.words { display: grid; gap: 0.35rem; }
