@@ -28,7 +28,7 @@ live last_year = @store.value.last_year
 pub live is_second_year = @last_year is not none
 
 pub live year: Year = if @last_year is some(first) {
-  :second(office.run(plots.all, @name, first.rulebooks()).post.messages)
+  :second(office.run(plots.first_july, @name, first.rulebooks()).post.messages)
 } else {
   :first
 }

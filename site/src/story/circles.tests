@@ -104,9 +104,9 @@ fn is_left_after_a_circle(plot: Plot, prop: Prop) -> Bool {
 
 test "a circle's news takes up whatever its thread has said, and says if that has gone" {
   set_time_limit(120s)
-  both_years = plots.all.filter(it => it != weekend.future) + sequels
+  both_years = plots.first_july.filter(it => it != weekend.future) + sequels
   plot = both_years[each(0..both_years.size)]
-  tellings = if plots.all.has(plot) {
+  tellings = if plots.first_july.has(plot) {
     every_telling(plot)
   } else {
     every_outcome([plot], List.filled(8, List<Rule>()), year: everyone_at(0))

@@ -41,7 +41,8 @@ pub type Decision =
   | wait(until: Time, task: Task)
 
 // All that a person knows. `reading` is the message that they're acting on, and `mood` is how
-// they felt just before it arrived. Nothing can be put off on the last day.
+// they felt just before it arrived. `must_finish_today` is true from the second year's Sunday on,
+// and never in the first year, when a request can be left waiting for your return.
 pub data Mind {
   who: Person,
   inbox: List<Message>,
@@ -49,7 +50,7 @@ pub data Mind {
   mood: Mood?,
   your_name: Text,
   now: Time,
-  is_last_day: Bool,
+  must_finish_today: Bool,
 } where inbox.all(message => message.to == who and message.fate != :circled)
 
 pub fn Mind.decide(self, task: Task) -> Decision {
@@ -72,7 +73,7 @@ pub fn Mind.decide(self, task: Task) -> Decision {
   }
 
   // Only Odile's decision is left for the morning that you're back.
-  claim if @is_last_day and result is :wait(_, later) { later == :follow(:review) }
+  claim if @must_finish_today and result is :wait(_, later) { later == :follow(:review) }
 
   match task {
     :follow(step) => @follow(step)
@@ -88,7 +89,7 @@ fn Mind.follow(self, step: Step) -> Decision {
   claim stays_within(result, step)
   claim if step is :report(_, news) { tells_odile(result, news) }
   claim if result is :wait(until, _) { @now < until }
-  claim if @is_last_day and result is :wait(_, later) { later == :follow(:review) }
+  claim if @must_finish_today and result is :wait(_, later) { later == :follow(:review) }
 
   match step {
     :tell(to, body, then) => send(Draft { to, body: @fill(body) }, then: :follow(then))
@@ -101,7 +102,11 @@ fn Mind.follow(self, step: Step) -> Decision {
       opening = if @hears_yes_anyway() { defiance(@who) } else { credit }
       send(Draft { to: :odile, kind: :report(news), body: @fill("{opening} {body}") })
     }
-    :tomorrow(next) => if @is_last_day { @follow(next) } else { :wait(@tomorrow(), :follow(next)) }
+    :tomorrow(next) => if @must_finish_today {
+      @follow(next)
+    } else {
+      :wait(@tomorrow(), :follow(next))
+    }
     :if_told(prop, then, otherwise) => @follow(if @was_told(prop) { then } else { otherwise })
     :review => if @now < review_time { :wait(review_time, :follow(step)) } else { @review() }
   }
@@ -120,7 +125,7 @@ fn Mind.respond(self, matter: Matter) -> Decision {
 
   // Someone loyal questions the worse answer next morning, and only once.
   claim (result is :wait(_, :ask_again(_)))
-    == (@mood == :loyal and is_worse and not matter.was_doubted and not @is_last_day)
+    == (@mood == :loyal and is_worse and not matter.was_doubted and not @must_finish_today)
   claim if result is :wait(until, :ask_again(again)) {
     until.day == @now.day + 1
       and until.minute < 13 * 60
@@ -144,7 +149,7 @@ fn Mind.respond(self, matter: Matter) -> Decision {
     result is :wait(_, :ask_again(_)) or result == @follow(request.yes)
   }
 
-  claim if @is_last_day and @mood != :fed_up and from_rules == :answer(:later) {
+  claim if @must_finish_today and @mood != :fed_up and from_rules == :answer(:later) {
     result == @follow(request.silence)
   }
 
@@ -156,7 +161,7 @@ fn Mind.respond(self, matter: Matter) -> Decision {
   match @reading?.kind {
     some(:answer(:yes)) => @follow(matter.request.yes)
     some(:answer(:no)) => @follow(matter.request.no)
-    some(:answer(:later)) if matter.stalls < reminders.size and not @is_last_day =>
+    some(:answer(:later)) if matter.stalls < reminders.size and not @must_finish_today =>
       :wait(@tomorrow(), :chase(Matter { ..matter, stalls: matter.stalls + 1 }))
     some(:answer(_)) => @follow(matter.request.silence)
     else => @handle_forward(matter)
@@ -164,7 +169,7 @@ fn Mind.respond(self, matter: Matter) -> Decision {
 }
 
 fn Mind.has_doubts(self, matter: Matter) -> Bool {
-  if @mood != :loyal or @reading?.from != :you or matter.was_doubted or @is_last_day {
+  if @mood != :loyal or @reading?.from != :you or matter.was_doubted or @must_finish_today {
     return false
   }
 

@@ -135,7 +135,7 @@ fn Office.mind_for(self, job: Job) -> Mind {
   }
 
   claim (result.mood == :loyal) == (count == 3) and (result.mood == :fed_up) == (count == -3)
-  claim result.is_last_day == (@year is :second(_) and job.due.day >= 6)
+  claim result.must_finish_today == (@year is :second(_) and job.due.day >= 6)
 
   (who, reading): (Person, Message?) = match job.cue {
     :outsider(person) => (person, none)
@@ -149,7 +149,7 @@ fn Office.mind_for(self, job: Job) -> Mind {
     mood: if job.cue is :mail(id) { @year.mood_for(@post.messages, id) } else { none },
     your_name: @your_name,
     now: job.due,
-    is_last_day: @year.is_last_day(job.due.day),
+    must_finish_today: @year.must_finish_on(job.due.day),
   }
 }
 

@@ -150,7 +150,7 @@ fn expect_every_headline(plot: Plot, tellings: [List<Message>]) {
 
 test "however its mail is treated, each plot ends, and each of its headlines can be had" {
   set_time_limit(120s)
-  plot = plots.all[each(0..plots.all.size - 1)]
+  plot = plots.first_july[each(0..plots.first_july.size - 1)]
   expect_every_headline(plot, every_telling(plot))
 }
 

@@ -1,4 +1,4 @@
-// Every plot of each year. Its place in that year's list is its thread's number.
+// The plots of each year. A plot's place in that year's list is its thread's number.
 import ./news { Prop }
 import ./plots/monday
 import ./plots/tuesday
@@ -9,7 +9,7 @@ import ./sequels/monday as next_monday
 import ./sequels/midweek as next_midweek
 import ./sequels/weekend as next_weekend
 
-pub const all: List<Plot> = [
+pub const first_july: List<Plot> = [
   monday.chair, monday.favor, monday.wire, monday.rebrand,
   tuesday.bees, tuesday.server, tuesday.order,
   midweek.interview, midweek.morale, midweek.contract, midweek.inspection,

@@ -28,8 +28,12 @@ fn fingerprint(outcomes: [List<Message>]) -> Text {
 
 test "the same choices have the same consequences as in the first years that people have saved" {
   set_time_limit(120s)
-  outcomes =
-    plots.all.map(it => if it == weekend.future { every_review() } else { every_telling(it) })
+  outcomes = plots.first_july.map(it => if it == weekend.future {
+    every_review()
+  } else {
+    every_telling(it)
+  })
+
   expect outcomes.map(it => fingerprint(it)) == [
     "921618a2", "d8787d06", "1cd53cec", "3cdc88c0", "b6debf79", "61c1b7ea", "f66375f0", "be5ec569",
     "d54461b7", "98e83eef", "38c89f40", "ed36265d", "9c5ff244", "1268351b", "e9c6ff42", "38c31571",

@@ -43,7 +43,8 @@ test "whatever one answer is given to everything, each plot comes to an end" {
   for action in [Action.approve, :decline] + forwards {
     messages = play(all_week(rulebook([rule(action)])))
     check_week(messages)
-    expect messages.count(message => message.kind is :report(_) | :ending(_)) == plots.all.size
+    expect messages.count(message => message.kind is :report(_) | :ending(_))
+      == plots.first_july.size
   }
 }
 

@@ -14,7 +14,7 @@ pub type Year = first | second(last_year: List<Message>)
 
 pub fn Year.plots(self) -> List<Plot> {
   match self {
-    :first => plots.all
+    :first => plots.first_july
     :second(last_year) => plots.next_july(scene_after(last_year).props)
   }
 }
@@ -79,5 +79,8 @@ pub fn Year.shift(self, mail: [Message], id: Size) -> (Goodwill, Goodwill)? {
   if before == after { none } else { (before, after) }
 }
 
-// In the second year, every plot has to be reported before Odile decides.
-pub fn Year.is_last_day(self, day: Size) -> Bool { self is :second(_) and day >= Int(Day.sunday) }
+// Whether nothing can be put off from this day. In the second year, every plot has to be reported
+// before Odile decides. The first year has no such day.
+pub fn Year.must_finish_on(self, day: Size) -> Bool {
+  self is :second(_) and day >= Int(Day.sunday)
+}
