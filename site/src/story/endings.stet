@@ -1,7 +1,8 @@
 // Odile's decision comes by mail like everything else, so your rules have the last word.
 import json { Json }
-import ../mail/message { Answer }
+import ../mail/message { Answer, Draft }
 import ../mail/people { Person }
+import ./habits { Decision, Mind, send }
 import ./review { Verdict }
 
 // `job` is what's on your door afterward.
@@ -45,7 +46,18 @@ claim every verdict in [Verdict.top, Verdict.promoted] {
   ending(verdict, :answered(:yes)).is_promotion and ending(verdict, :answered(:away)).is_promotion
 }
 
-// Whoever gets your rules' response writes this to Payroll.
+// Whoever gets your rules' response to her letter writes the last word to Payroll.
+pub fn conclude(reader: Mind, verdict: Verdict) -> Decision {
+  response: Response = if reader.reading?.kind is some(:answer(it)) {
+    :answered(it)
+  } else {
+    :forwarded(reader.who)
+  }
+
+  end = ending(verdict, response)
+  send(Draft { to: :payroll, kind: :ending(end), body: reader.fill(last_word(end)) })
+}
+
 pub fn last_word(ending: Ending) -> Str {
   match ending {
     :corner_office => """

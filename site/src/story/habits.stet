@@ -2,18 +2,13 @@
 // can't act on mail that they didn't receive.
 import ../mail/message { Answer, Draft, Message, Time }
 import ../mail/people { Person }
-import ../mail/week { days_away }
-import ./endings { Response }
+import ./endings
 import ./goodwill { Mood, takes_as_yes }
 import ./news { News, Prop }
+import ./phrases
 import ./proofs/circles { is_within, stays_within, tells_odile }
 import ./review { Verdict }
 import ./script { Request, Step }
-
-// People chase a stalled request with each of these in turn, and then give up.
-const reminders = ["You said “<reply>” I've given it a day.", "This is now urgent."]
-
-const review_time = Time { day: days_away, minute: 8 * 60 + 10 }
 
 // A request that's waiting for an answer. `body` is what was asked, with its blanks filled in.
 pub data Matter {
@@ -78,9 +73,9 @@ pub fn Mind.decide(self, task: Task) -> Decision {
   match task {
     :follow(step) => @follow(step)
     :respond(matter) => @respond(matter)
-    :chase(matter) => @ask(matter, "{@fill(reminders[matter.stalls - 1])} {matter.body}")
-    :ask_again(matter) => @ask(matter, "Are you sure? {matter.body}")
-    :conclude(verdict) => @conclude(verdict)
+    :chase(matter) => @ask(matter, "{@fill(phrases.reminders[matter.stalls - 1])} {matter.body}")
+    :ask_again(matter) => @ask(matter, "{phrases.doubt} {matter.body}")
+    :conclude(verdict) => endings.conclude(self, verdict)
   }
 }
 
@@ -99,7 +94,7 @@ fn Mind.follow(self, step: Step) -> Decision {
     }
     :report(body, news) => send(Draft { to: :odile, kind: :report(news), body: @fill(body) })
     :go_ahead(credit, body, news) => {
-      opening = if @hears_yes_anyway() { defiance(@who) } else { credit }
+      opening = if @hears_yes_anyway() { phrases.defiance(@who) } else { credit }
       send(Draft { to: :odile, kind: :report(news), body: @fill("{opening} {body}") })
     }
     :tomorrow(next) => if @must_finish_today {
@@ -108,7 +103,7 @@ fn Mind.follow(self, step: Step) -> Decision {
       :wait(@tomorrow(), :follow(next))
     }
     :if_told(prop, then, otherwise) => @follow(if @was_told(prop) { then } else { otherwise })
-    :review => if @now < review_time { :wait(review_time, :follow(step)) } else { @review() }
+    :review => review.decide(self)
   }
 }
 
@@ -161,7 +156,7 @@ fn Mind.respond(self, matter: Matter) -> Decision {
   match @reading?.kind {
     some(:answer(:yes)) => @follow(matter.request.yes)
     some(:answer(:no)) => @follow(matter.request.no)
-    some(:answer(:later)) if matter.stalls < reminders.size and not @must_finish_today =>
+    some(:answer(:later)) if matter.stalls < phrases.reminders.size and not @must_finish_today =>
       :wait(@tomorrow(), :chase(Matter { ..matter, stalls: matter.stalls + 1 }))
     some(:answer(_)) => @follow(matter.request.silence)
     else => @handle_forward(matter)
@@ -183,24 +178,12 @@ fn Mind.has_doubts(self, matter: Matter) -> Bool {
 
 fn Mind.hears_yes_anyway(self) -> Bool { @reading is some(reply) and takes_as_yes(@mood, reply) }
 
-// How someone begins a report when they've gone ahead without a yes.
-table defiance(person: Person) -> Str {
-  :bernard => "<you> withheld approval, which I have written off."
-  :noor    => "<you> did not consent, and has been overruled."
-  :gus     => "I didn't get a yes from <you>, so I made one in the workshop."
-  :wen     => "Permission from <you> failed to load, so I've bypassed it."
-  :rex     => "No green light from <you>, so I brought my own."
-  else     => "<you> didn't say yes, and I did it anyway! I'm not even sorry!"
-}
-
 fn Mind.handle_forward(self, matter: Matter) -> Decision {
   if @mood == :fed_up and @reading?.from == :you {
-    return :pass_on(:you, "No. One for you, I think.", matter)
+    return :pass_on(:you, phrases.fed_up_note, matter)
   }
 
-  if @who == matter.asker {
-    return :pass_on(:you, "I think this is my own message?", matter)
-  }
+  if @who == matter.asker { return :pass_on(:you, phrases.own_message_note, matter) }
 
   if @who == matter.request.desk {
     return :send([@answer_for_you(matter, @best_answer(matter.request))])
@@ -209,28 +192,28 @@ fn Mind.handle_forward(self, matter: Matter) -> Decision {
   match @who {
     :rex => :send([@answer_for_you(matter, :yes)])
     :kit => :send([@answer_for_you(matter, @best_answer(matter.request)), @boast()])
-    :bernard => :pass_on(:noor, "Not a Finance matter. Legal?", matter)
-    :noor => :pass_on(:bernard, "Without prejudice, this looks like money.", matter)
-    :gus => :pass_on(:wen, "This came on the computer, so it's yours.", matter)
-    :wen => :pass_on(:you, "Ticket reassigned to the person who opened it.", matter)
-    else => :pass_on(:you, "This is what I pay you for.", matter)
+    else => :pass_on(next_desk(@who), phrases.wrong_desk_note(@who), matter)
   }
+}
+
+// Where someone sends a request that isn't their job.
+table next_desk(person: Person) -> Person {
+  :bernard => :noor
+  :noor    => :bernard
+  :gus     => :wen
+  else     => :you
 }
 
 fn Mind.answer_for_you(self, matter: Matter, answer: Answer) -> Outgoing {
-  body = match (@who, answer) {
-    (:rex, :yes) => "Didn't read it, love it, <you> says go."
-    (_, :yes) => "On behalf of <you>: yes."
-    else => "On behalf of <you>: no."
+  body = @fill(phrases.on_your_behalf(@who, answer))
+  Outgoing {
+    draft: Draft { to: matter.asker, kind: :answer(answer), body },
+    then: :respond(matter),
   }
-
-  draft = Draft { to: matter.asker, kind: :answer(answer), body: @fill(body) }
-  Outgoing { draft, then: :respond(matter) }
 }
 
 fn Mind.boast(self) -> Outgoing {
-  body = @fill("Just so you know, I took care of this one for <you>. Happy to do more!")
-  Outgoing { draft: Draft { to: :odile, kind: :boast, body } }
+  Outgoing { draft: Draft { to: :odile, kind: :boast, body: @fill(phrases.boast) } }
 }
 
 // Someone who knows their job gives the answer that can turn out best.
@@ -249,22 +232,6 @@ fn Mind.best_merit(self, step: Step) -> Int {
   }
 }
 
-fn Mind.review(self) -> Decision {
-  verdict = review.verdict(review.merit(@inbox), review.boasts(@inbox))
-  send(Draft { to: :you, body: @fill(review.letter(verdict)) }, then: :conclude(verdict))
-}
-
-fn Mind.conclude(self, verdict: Verdict) -> Decision {
-  response: Response = if @reading?.kind is some(:answer(it)) {
-    :answered(it)
-  } else {
-    :forwarded(@who)
-  }
-
-  ending = endings.ending(verdict, response)
-  send(Draft { to: :payroll, kind: :ending(ending), body: @fill(endings.last_word(ending)) })
-}
-
 fn Mind.was_told(self, prop: Prop) -> Bool {
   @inbox.any(message => message.kind is :report(news) and news.prop == prop)
 }
@@ -275,12 +242,12 @@ fn Mind.tomorrow(self) -> Time {
 }
 
 // Your reply and your name may look like blanks themselves, so neither is searched for the other.
-fn Mind.fill(self, text: Str) -> Text {
+pub fn Mind.fill(self, text: Str) -> Text {
   one_line = text.replace("\n", " ")
   parts = one_line.split_text("<reply>").list().map(part => part.replace("<you>", @your_name))
   parts.join(@reading?.body else "")
 }
 
-fn send(take draft: Draft, take then: Task? = none) -> Decision {
+pub fn send(take draft: Draft, take then: Task? = none) -> Decision {
   :send([Outgoing { draft, then }])
 }

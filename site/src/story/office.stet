@@ -164,6 +164,7 @@ fn Office.send(edit self, job: Job, outgoing: Outgoing) {
     :mail(cause) => @post.act_on(cause, outgoing.draft, job.due)
   }
 
+  // The post only stops a forward, so there's no circle to announce here.
   prove waiting is not none
   id = waiting else panic("a new message can't have gone in a circle")
   if outgoing.then is some(task) { @agenda.push(@job_after(job, id, task)) }

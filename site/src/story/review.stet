@@ -1,5 +1,7 @@
 // How Odile makes up her mind about you. She goes by her own inbox, and by nothing else.
-import ../mail/message { Message }
+import ../mail/message { Draft, Message, Time }
+import ../mail/week { days_away }
+import ./habits { Decision, Mind, send }
 import ./news { Merit }
 
 pub const promotion_merit = 10
@@ -9,6 +11,15 @@ pub const top_merit = 22
 pub const too_many_boasts = 5
 
 pub type Verdict = top | promoted | unchanged | replaced | dismissed
+
+const review_time = Time { day: days_away, minute: 8 * 60 + 10 }
+
+// She waits until just before you're back, and then writes to you with her verdict.
+pub fn decide(odile: Mind) -> Decision {
+  if odile.now < review_time { return :wait(review_time, :follow(:review)) }
+  decided = verdict(merit(odile.inbox), boasts(odile.inbox))
+  send(Draft { to: :you, body: odile.fill(letter(decided)) }, then: :conclude(decided))
+}
 
 pub fn merit(inbox: [Message]) -> Int {
   claim result
