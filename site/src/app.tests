@@ -1,13 +1,40 @@
-// What holds on every screen.
+// The page as a whole, and what holds on every screen.
 import test_tabs { BrowserTab, css, open_tab, wait }
 import ./mail/rules { Position }
 import ./screens/helpers {
-  leave, next_july_with, open_rules, read_verdict, sleep_through, tab_on, trip_on,
+  edit_rule, leave, next_july_with, open_rules, read_verdict, save_rule, sleep_through, tab_on,
+  trip_on,
 }
 import ./story/handover { first_draft }
 import ./vacation { Vacation }
 
 with test_tabs
+
+test "the week that README.md plays goes as it says" {
+  set_time_limit(120s)
+  tab = open_tab("/")
+  leave(tab)
+  tab.click("Read “Your chair”")
+  expect tab.texts(css(".body"))[1].ends_with("I'll write tomorrow about a bulk discount.")
+  expect tab.texts(css(".mail .stamp")) == ["Rule 5 · Approve"]
+  tab.click("Look at your rules")
+  edit_rule(tab, 5, verb: "Decline")
+  save_rule(tab)
+  sleep_through(tab, 0, 1)
+  tab.click("Read “Your chair”")
+  tab.click("Use today's signal")
+  expect tab.texts(css(".body"))[3].contains("400 chairs")
+  expect tab.texts(css(".mail .stamp, .news > *"))
+    == ["Rule 5 · Approve", "Rule 5 · Decline", "Exactly one chair is bought", "+2"]
+  sleep_through(tab, 1, 7)
+  tab.click("Open Odile's letter")
+  expect tab.texts(css("dialog .body"))[1].ends_with("best if you resigned. Will you?")
+  expect tab.texts(css("dialog :is(.stamp, .automatic .body)"))
+    == ["Rule 1 · Approve", "Absolutely. I was thinking the same."]
+  tab.click("Close")
+  expect tab.texts(css(".verdict h3, .score"))
+    == ["Out of office", "Odile scored your week at −6. An offer takes +10."]
+}
 
 test "every screen of the first year fits a phone" {
   set_time_limit(120s)
