@@ -27,7 +27,8 @@ pub type Task =
   | conclude(Verdict)
 
 // A new message, and the task for whoever ends up with it.
-pub data Outgoing { draft: Draft, then: Task? = none } where draft.kind is not :forward(_)
+pub type Outgoing { pub readonly draft: Draft, pub readonly then: Task? = none }
+  claim @draft.kind is not :forward(_)
 
 // Only a request is ever forwarded, so whatever goes in a circle has a headline for it.
 pub type Decision =
@@ -249,5 +250,7 @@ pub fn Mind.fill(self, text: Str) -> Text {
 }
 
 pub fn send(take draft: Draft, take then: Task? = none) -> Decision {
+  proved require draft.kind is not :forward(_)
+
   :send([Outgoing { draft, then }])
 }
